@@ -1,0 +1,21 @@
+# Notes
+
+## Open questions about the spec
+- **What is 1 GiB divided by 7 MB/s?** A seventh isn't an integer times powers of two, three and five. `div` refuses such a quotient, and `div_round` gives it in whole units, in the direction that the caller chooses.
+- **What are the base units?** The spec doesn't name them. They are the byte, the nanosecond, the byte per second, and one per second.
+- **Is the shortest text wanted even where it's unusual?** The spec is taken at its word, so 5 min prints as `300 s`, and 100 Mbit/s as `45 GB/h`. `text_in` prints in a unit of the caller's choice.
+- **Does a fraction count as the shortest text?** It's used only when no unit gives a decimal that ends. So a third of a second is `1/3 s`, but 20 min isn't `1/3 h`.
+
+## Rules that must always hold
+1. The value that I get is exactly the one that I wrote or computed.
+2. If I print a quantity and parse it back, I get exactly the same value.
+3. A value that isn't a whole number of units is refused unless I chose a rounding direction, and then it's rounded once, in that direction.
+4. If I mix dimensions that don't go together, I'm told.
+5. If a result is too large, too small or too precise to hold, I'm told. One that fits is never refused.
+6. No unit gives a shorter exact decimal than the one that's printed.
+7. No text and no value crashes my program.
+
+## Other rules
+- Of two texts that are equally short, the one per second wins, then the one in bytes, then the one with a decimal prefix, and then the one in the smaller unit: `1500 B`, not `1.5 kB`.
+- Zero prints as `0 B`, `0 s`, `0 B/s`, `0/s` or `0`.
+- When several things are wrong, the first of these is reported: a bad number, an unknown unit, mismatched dimensions, division by zero, a value that isn't exact or whole, overflow.
