@@ -1,0 +1,90 @@
+// Products of powers of two, three and five. Every unit is one: a KiB is 2^10 bytes, a kB is
+// 2^3 * 5^3 bytes, and an hour is 2^4 * 3^2 * 5^2 seconds.
+import big { Integer }
+
+// The number 2^twos * 3^threes * 5^fives.
+pub data Powers { twos: Int = 0, threes: Int = 0, fives: Int = 0 }
+
+pub fn Powers.of_ten(exponent: Int) -> Powers { Powers { twos: exponent, fives: exponent } }
+
+pub fn Powers.are_within(self, limit: Size) -> Bool {
+  -limit <= @twos <= limit and -limit <= @threes <= limit and -limit <= @fives <= limit
+}
+
+pub fn Powers.are_whole(self) -> Bool { @twos >= 0 and @threes >= 0 and @fives >= 0 }
+
+pub inline fn Powers.times(self, other: Powers) -> Powers {
+  Powers { twos: @twos + other.twos, threes: @threes + other.threes, fives: @fives + other.fives }
+}
+
+pub inline fn Powers.over(self, other: Powers) -> Powers {
+  Powers { twos: @twos - other.twos, threes: @threes - other.threes, fives: @fives - other.fives }
+}
+
+pub fn Powers.numerator(self) -> Powers {
+  Powers { twos: max(@twos, 0), threes: max(@threes, 0), fives: max(@fives, 0) }
+}
+
+pub inline fn Powers.denominator(self) -> Powers { @numerator().over(self) }
+
+// Each table has all the powers that fit in an Int.
+const powers_of_three: List<Int> = List.filled_by(40, n => 3.pow(n))
+const powers_of_five: List<Int> = List.filled_by(28, n => 5.pow(n))
+
+// Multiplies n by these powers without allocating. It returns none if the product doesn't fit, or
+// if one of the powers is beyond an Int, and the caller then falls back on `scale_big`.
+pub fn Powers.scale(self, n: i128) -> i128? {
+  require @are_whole()
+
+  if @twos > 62 { return none }
+  odd = i128(try powers_of_three.get(@threes)) * (try powers_of_five.get(@fives))
+  (try odd.checked_mul(1 << @twos)).checked_mul(n)
+}
+
+pub fn Powers.scale_big(self, n: i128) -> Integer {
+  require @are_whole(), @are_within(10_000)
+
+  odd = Integer.from_int(3).pow(@threes).mul(Integer.from_int(5).pow(@fives))
+  Integer.from_i128(n).mul(odd).shl(@twos)
+}
+
+// Splits n into the part that has no factor of 2, 3 or 5, and the powers that make up the rest.
+pub fn factor(n: u64) -> (u64, Powers) {
+  require n > 0
+
+  twos = n.trailing_zeros()
+  var rest = n >> twos, threes = 0, fives = 0
+  while rest % 3 == 0 {
+    rest /= 3
+    threes += 1
+  }
+
+  while rest % 5 == 0 {
+    rest /= 5
+    fives += 1
+  }
+
+  (rest, Powers { twos, threes, fives })
+}
+
+pub fn factor_big(n: Integer) -> (Integer, Powers) {
+  require not n.is_zero()
+
+  var rest = copy n
+  twos = divide_out(edit rest, 2)
+  threes = divide_out(edit rest, 3)
+  fives = divide_out(edit rest, 5)
+  (rest, Powers { twos, threes, fives })
+}
+
+// Divides n by the prime as often as it goes, and returns how often that was.
+fn divide_out(edit n: Integer, prime: Int) -> Int {
+  divisor = Integer.from_int(prime)
+  var count = 0
+  while n.div_rem_truncated(divisor) is some(division) and division.remainder.is_zero() {
+    n = division.quotient
+    count += 1
+  }
+
+  count
+}
