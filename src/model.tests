@@ -1,0 +1,61 @@
+// The plain version that the package is tested against: a fraction of two big integers. It's
+// written from the spec, and calls none of the package's code.
+import big { Integer }
+
+// This is always in lowest terms, with a positive denominator.
+pub data Ratio { top: Integer, bottom: Integer }
+
+pub fn int(n: i128) -> Integer { Integer.from_i128(n) }
+
+fn quotient(a: Integer, b: Integer) -> Integer {
+  (a.div_rem_truncated(b) else panic("the model divided by zero")).quotient
+}
+
+pub fn Ratio.new(top: Integer, bottom: Integer) -> Ratio {
+  common = top.magnitude.gcd(bottom.magnitude).to_integer().mul_int(bottom.sign())
+  Ratio { top: quotient(top, common), bottom: quotient(bottom, common) }
+}
+
+pub fn whole(n: i128) -> Ratio { Ratio { top: int(n), bottom: int(1) } }
+
+pub fn power(base: Int, exponent: Int) -> Ratio {
+  n = int(base).pow(exponent.abs())
+  if exponent >= 0 { Ratio { top: n, bottom: int(1) } } else { Ratio { top: int(1), bottom: n } }
+}
+
+pub fn product(n: i128, twos: Int, threes: Int, fives: Int) -> Ratio {
+  whole(n).mul(power(2, twos)).mul(power(3, threes)).mul(power(5, fives))
+}
+
+pub fn Ratio.mul(self, other: Ratio) -> Ratio {
+  Ratio(@top.mul(other.top), @bottom.mul(other.bottom))
+}
+
+pub fn Ratio.div(self, other: Ratio) -> Ratio {
+  Ratio(@top.mul(other.bottom), @bottom.mul(other.top))
+}
+
+// What the package has to give for a value.
+pub type Outcome = value(Ratio) | refused(Text)
+
+pub fn Ratio.outcome(self) -> Outcome {
+  if @top.is_zero() { return :value(self) }
+  var top = copy @top, bottom = copy @bottom
+  exponents = [2, 3, 5].map(prime => strip(edit top, prime) - strip(edit bottom, prime))
+  if bottom != int(1) { return :refused("inexact") }
+  if top.magnitude.bit_length() > 127 or exponents.any(e => e.abs() > 127) {
+    return :refused("overflow")
+  }
+
+  :value(self)
+}
+
+fn strip(edit n: Integer, prime: Int) -> Int {
+  var count = 0
+  while quotient(n, int(prime)).mul_int(prime) == n {
+    n = quotient(n, int(prime))
+    count += 1
+  }
+
+  count
+}

@@ -1,0 +1,43 @@
+import ./model
+import ./samples { Far, Sample, outcome, ratio }
+
+fn whole(n: i128) -> Number { Number.of(n, Powers {}) }
+
+test "a number is made exactly, or overflows" (n: i128, twos: Far, threes: Far, fives: Far) {
+  expect outcome(() => Number.of(n, Powers { twos, threes, fives }))
+    == model.product(n, twos, threes, fives).outcome()
+}
+
+test "the ends of the integer types are held exactly" {
+  n = each(i128.min_value(), i128.max_value(), i128(Int.min_value()), i128(Int.max_value()) + 1)
+  expect ratio(whole(n)) == model.whole(n)
+}
+
+test "products and quotients agree with the model" (first: Sample, second: Sample) {
+  (a, b) = (first.number(), second.number())
+  expect outcome(() => a.mul(b)) == ratio(a).mul(ratio(b)).outcome()
+  if not b.is_zero() {
+    expect outcome(() => a.div(b)) == ratio(a).div(ratio(b)).outcome()
+  }
+}
+
+test "division undoes multiplication" (first: Sample, second: Sample) {
+  (a, b) = (first.number(), second.number())
+  product = a.mul(b) catch _ { return }
+  if not b.is_zero() { expect product.div(b) == a }
+}
+
+test "a quotient that can't be held is refused" {
+  expect whole(1).div(whole(7)) fails :inexact
+  expect whole(each(0, 1)).div(zero) fails :division_by_zero
+}
+
+test "each exponent goes up to its limit, and no further" {
+  (prime, limit) =
+    each((2, Powers { twos: 127 }), (3, Powers { threes: 127 }), (5, Powers { fives: 127 }))
+
+  largest = Number.of(1, limit)
+  expect largest.mul(whole(prime)) fails :overflow
+  expect whole(1).div(largest).div(whole(prime)) fails :overflow
+  expect whole(i128.max_value()).mul(whole(7)) fails :overflow
+}

@@ -1,0 +1,47 @@
+// Generated numbers, and their values in the model.
+import ./errors { Error }
+import ./model { Outcome, Ratio }
+import ./number { Number }
+import ./powers { Powers }
+
+pub type Near = Int where -12 <= it <= 12
+pub type Far = Int where -127 <= it <= 127
+
+// The kinds take the quick path, the edge of it, and the big integers.
+pub type Sample =
+  | everyday(i16, Near, Near)
+  | word(Int, Near, Near, Near)
+  | wide(i128, Far, Far, Far)
+
+pub fn Sample.number(self) -> Number {
+  (n, powers) = match self {
+    :everyday(n, twos, fives) => (i128(n), Powers { twos, fives })
+    :word(n, twos, threes, fives) => (i128(n), Powers { twos, threes, fives })
+    :wide(n, twos, threes, fives) => (n, Powers { twos, threes, fives })
+  }
+
+  // Only n's core is used, so that every sample is in range.
+  (Number.of(Number.of(n, Powers {}).core, powers)) catch e { panic("a sample was refused: {e}") }
+}
+
+pub fn ratio(n: Number) -> Ratio {
+  model.product(n.core, n.powers.twos, n.powers.threes, n.powers.fives)
+}
+
+// Runs an operation, checks that its result is in the one allowed form, and returns how it ended.
+pub fn outcome(operation: fn() -> Number fails Error) -> Outcome {
+  n = operation() catch e { return refusal(e) }
+  if n != number.zero and [2, 3, 5].any(prime => n.core % prime == 0) {
+    panic("the core {n.core} has a small factor")
+  }
+
+  :value(ratio(n))
+}
+
+pub fn refusal(error: Error) -> Outcome {
+  match error {
+    :overflow => :refused("overflow")
+    :inexact => :refused("inexact")
+    :division_by_zero => :refused("division by zero")
+  }
+}
