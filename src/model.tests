@@ -35,6 +35,34 @@ pub fn Ratio.div(self, other: Ratio) -> Ratio {
   Ratio(@top.mul(other.bottom), @bottom.mul(other.top))
 }
 
+pub fn Ratio.add(self, other: Ratio) -> Ratio {
+  Ratio(@top.mul(other.bottom).add(other.top.mul(@bottom)), @bottom.mul(other.bottom))
+}
+
+pub fn Ratio.sub(self, other: Ratio) -> Ratio { @add(other.mul(whole(-1))) }
+
+pub fn Ratio.compare(self, other: Ratio) -> Int { @sub(other).top.sign() }
+
+pub fn Ratio.is_whole(self) -> Bool { @bottom == int(1) }
+
+pub fn Ratio.rounded(self, rounding: Round) -> Integer {
+  if @is_whole() { return @top }
+  toward = quotient(@top, @bottom)
+  away = toward.add_int(@top.sign())
+  versus_half = @top.sub(toward.mul(@bottom)).abs().mul_int(2).compare(@bottom)
+  goes_away = match rounding {
+    :up => true
+    :down => false
+    :ceiling => not @top.negative
+    :floor => @top.negative
+    :half_up => versus_half >= 0
+    :half_down => versus_half > 0
+    :half_even => versus_half > 0 or (versus_half == 0 and toward.magnitude.is_odd())
+  }
+
+  if goes_away { away } else { toward }
+}
+
 // What the package has to give for a value.
 pub type Outcome = value(Ratio) | refused(Text)
 
@@ -48,6 +76,13 @@ pub fn Ratio.outcome(self) -> Outcome {
   }
 
   :value(self)
+}
+
+// The same, for a conversion to a whole number.
+pub fn Ratio.count(self, rounding: Round?) -> Outcome {
+  if rounding is none and not @is_whole() { return :refused("not whole") }
+  n = @rounded(rounding else :down).to_i128() else return :refused("overflow")
+  :value(whole(n))
 }
 
 fn strip(edit n: Integer, prime: Int) -> Int {

@@ -41,3 +41,42 @@ test "each exponent goes up to its limit, and no further" {
   expect whole(1).div(largest).div(whole(prime)) fails :overflow
   expect whole(i128.max_value()).mul(whole(7)) fails :overflow
 }
+
+test "sums, differences and order agree with the model" (first: Sample, second: Sample) {
+  (a, b) = (first.number(), second.number())
+  expect outcome(() => a.add(b)) == ratio(a).add(ratio(b)).outcome()
+  expect outcome(() => a.add(b.neg())) == ratio(a).sub(ratio(b)).outcome()
+  expect a.compare(b) == ratio(a).compare(ratio(b))
+  expect a.compare(a) == 0 and a.add(a.neg()) == zero
+}
+
+test "a sum that fits isn't refused because its terms are wide" {
+  largest = whole(i128.max_value())
+  expect largest.add(largest) == Number.of(i128.max_value(), Powers { twos: 1 })
+
+  // 2^127 - 1
+  expect Number.of(1, Powers { twos: 127 }).add(whole(-1)) == largest
+}
+
+test "whole quotients agree with the model" (first: Sample, second: Sample, rounding: Round?) {
+  (a, b) = (first.number(), second.number())
+  if b.is_zero() {
+    expect a.whole_quotient(b, rounding) fails :division_by_zero
+  } else {
+    expect outcome(() => whole(a.whole_quotient(b, rounding)))
+      == ratio(a).div(ratio(b)).count(rounding)
+  }
+}
+
+// Generated numbers seldom divide evenly or land on a tie. The wide core forces big integers.
+test "small quotients are rounded alike in both widths" {
+  scale = whole(each(1, 0x7fff_ffff_ffff_ffff_ffff_ffff_ffff_ffff))
+  rounding: Round? = each(none, :up, :down, :ceiling, :floor, :half_up, :half_down, :half_even)
+  for top in -10..=10 {
+    for bottom in [-4, -1, 1, 2, 3] {
+      a = whole(top).mul(scale) catch :overflow { continue }
+      expect outcome(() => whole(a.whole_quotient(whole(bottom).mul(scale), rounding)))
+        == model.whole(top).div(model.whole(bottom)).count(rounding)
+    }
+  }
+}

@@ -41,6 +41,7 @@ pub fn outcome(operation: fn() -> Number fails Error) -> Outcome {
 pub fn refusal(error: Error) -> Outcome {
   match error {
     :overflow => :refused("overflow")
+    :not_whole => :refused("not whole")
     :inexact => :refused("inexact")
     :division_by_zero => :refused("division by zero")
   }
