@@ -94,3 +94,26 @@ fn strip(edit n: Integer, prime: Int) -> Int {
 
   count
 }
+
+// What a unit is worth in bytes and seconds, worked out from its symbol.
+pub fn worth(symbol: Str) -> Ratio {
+  if symbol.cut('/') is (amount, some(time)) { return worth(amount).div(worth(time)) }
+  if symbol.strip_suffix("bit") is some(prefix) { return prefix_worth(prefix).div(whole(8)) }
+  if symbol.strip_suffix("B") is some(prefix) { return prefix_worth(prefix) }
+  match symbol {
+    "" | "s" => whole(1)
+    "ns" => power(10, -9)
+    "us" => power(10, -6)
+    "ms" => power(10, -3)
+    "min" => whole(60)
+    "h" => whole(60 * 60)
+    "d" => whole(24 * 60 * 60)
+    else => panic("the model has no unit {symbol}")
+  }
+}
+
+fn prefix_worth(prefix: Str) -> Ratio {
+  if prefix.is_empty() { return whole(1) }
+  place = "KMGTPEZY".find_bytes(prefix[..1].upper_ascii()) else panic("no prefix {prefix}")
+  power(if prefix.ends_with("i") { 1024 } else { 1000 }, place + 1)
+}

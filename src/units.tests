@@ -1,0 +1,53 @@
+import ./model
+
+fn all_units() -> List<Unit> {
+  var units: List<Unit> = [:one]
+  for size in SizeUnit.all { units.push(:size(size)) }
+  for time in TimeUnit.all {
+    units.extend([:duration(time), :frequency(time)])
+    for size in SizeUnit.all { units.push(:rate(size, time)) }
+  }
+
+  units
+}
+
+test "every unit is worth what its symbol says, and is found by it" {
+  for unit in all_units() {
+    scale = scale_of(unit)
+    expect model.product(1, scale.twos, scale.threes, scale.fives) == model.worth(unit.text())
+    expect Unit.from_symbol(unit.text()) == unit
+  }
+}
+
+test "other common spellings are understood" {
+  expect Unit.from_symbol("KB") == :size(:kilobyte)
+  expect Unit.from_symbol(each("µs", "μs")) == :duration(:microsecond)
+  expect Unit.from_symbol("m") == :duration(:minute)
+  expect Unit.from_symbol("Mbps") == :rate(:megabit, :second)
+  expect Unit.from_symbol(each("kbps", "Kbps", "Kbit/s")) == :rate(:kilobit, :second)
+}
+
+test "a symbol that would need a guess isn't a unit" {
+  symbol = each("Mb", "mb", "mB", "b", "M", "Gi", "kiB", "S", "Mb/s", "s/B", "B/", "/", "B/s/s")
+  expect Unit.from_symbol(symbol) is none
+}
+
+// The exponents of bytes and of seconds.
+table exponents(dimension: Dimension) -> (Int, Int) {
+  :number    => (0, 0)
+  :size      => (1, 0)
+  :duration  => (0, 1)
+  :rate      => (1, -1)
+  :frequency => (0, -1)
+}
+
+test "dimensions combine as their exponents do" {
+  (a, b) = (each(Dimension.all), each(Dimension.all))
+  (x, y) = (exponents(a), exponents(b))
+  for c in Dimension.all {
+    expect (product(a, b) == c) == (exponents(c) == (x.0 + y.0, x.1 + y.1))
+    expect (quotient(a, b) == c) == (exponents(c) == (x.0 - y.0, x.1 - y.1))
+  }
+
+  expect a.base_unit().dimension() == a
+}
