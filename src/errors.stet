@@ -1,10 +1,20 @@
 // The ways in which a call can be refused.
+import ./units { Dimension }
 
-pub type Error = overflow | not_whole | inexact | division_by_zero
+pub type Error =
+  // The dimension of the quantity, and then that of the other operand or the unit.
+  | mismatch(Dimension, Dimension)
+  | overflow
+  // A conversion would have to round, and wasn't told which way.
+  | not_whole
+  // A quotient can't be held exactly, as a seventh can't.
+  | inexact
+  | division_by_zero
 
 pub Error is Shown {
   fn text(self) -> Text {
     match self {
+      :mismatch(a, b) => "mismatched dimensions: {a.name} and {b.name}"
       :overflow => "the value is too large, too small or too precise"
       :not_whole => "the value isn't a whole number of units, and no rounding was chosen"
       :inexact => "the quotient isn't an integer times powers of 2, 3 and 5"

@@ -3,6 +3,7 @@ import ./errors { Error }
 import ./model { Outcome, Ratio }
 import ./number { Number }
 import ./powers { Powers }
+import ./units { SizeUnit, TimeUnit, Unit }
 
 pub type Near = Int where -12 <= it <= 12
 pub type Far = Int where -127 <= it <= 127
@@ -24,6 +25,17 @@ pub fn Sample.number(self) -> Number {
   (Number.of(Number.of(n, Powers {}).core, powers)) catch e { panic("a sample was refused: {e}") }
 }
 
+pub fn all_units() -> List<Unit> {
+  var units: List<Unit> = [:one]
+  for size in SizeUnit.all { units.push(:size(size)) }
+  for time in TimeUnit.all {
+    units.extend([:duration(time), :frequency(time)])
+    for size in SizeUnit.all { units.push(:rate(size, time)) }
+  }
+
+  units
+}
+
 pub fn ratio(n: Number) -> Ratio {
   model.product(n.core, n.powers.twos, n.powers.threes, n.powers.fives)
 }
@@ -40,6 +52,7 @@ pub fn outcome(operation: fn() -> Number fails Error) -> Outcome {
 
 pub fn refusal(error: Error) -> Outcome {
   match error {
+    :mismatch(_, _) => :refused("mismatch")
     :overflow => :refused("overflow")
     :not_whole => :refused("not whole")
     :inexact => :refused("inexact")

@@ -1,15 +1,5 @@
 import ./model
-
-fn all_units() -> List<Unit> {
-  var units: List<Unit> = [:one]
-  for size in SizeUnit.all { units.push(:size(size)) }
-  for time in TimeUnit.all {
-    units.extend([:duration(time), :frequency(time)])
-    for size in SizeUnit.all { units.push(:rate(size, time)) }
-  }
-
-  units
-}
+import ./samples { all_units }
 
 test "every unit is worth what its symbol says, and is found by it" {
   for unit in all_units() {
