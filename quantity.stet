@@ -82,6 +82,63 @@ pub fn Quantity.div(self, other: Quantity) -> Quantity fails Error {
   Quantity { dimension, value: @value.div(other.value) }
 }
 
+// Divides, and rounds the quotient to a whole number of `unit`, or by default of its base unit.
+pub fn Quantity.div_round(self, other: Quantity, rounding: Round, unit: Unit? = none) -> Quantity
+    fails Error {
+  claim (fails :mismatch(_, _))
+    == not (units.quotient(@dimension, other.dimension) is some(found)
+      and (unit is none or (unit is some(asked) and asked.dimension() == found)))
+  claim if succeeds {
+    units.quotient(@dimension, other.dimension) == result.dimension
+  }
+
+  dimension =
+    units.quotient(@dimension, other.dimension) else fail :mismatch(@dimension, other.dimension)
+  step = unit else dimension.base_unit()
+  if step.dimension() != dimension { fail :mismatch(dimension, step.dimension()) }
+  Quantity.of(@value.count(other.value, scale_of(step), rounding), step)
+}
+
+// Returns how many of a unit this is. If that isn't a whole number, it fails with `:not_whole`
+// unless it's given a rounding.
+pub fn Quantity.count_in(self, unit: Unit, rounding: Round? = none) -> Int fails Error {
+  claim (fails :mismatch(_, _)) == (@dimension != unit.dimension())
+
+  @check_dimension(unit.dimension())
+  Int.of(@value.count(number.one, scale_of(unit), rounding)) else fail :overflow
+}
+
+pub fn Quantity.to_bytes(self, rounding: Round? = none) -> Int fails Error {
+  claim (fails :mismatch(_, _)) == (@dimension != :size)
+
+  @count_in(:size(:byte), rounding)
+}
+
+pub fn Quantity.to_nanoseconds(self, rounding: Round? = none) -> Int fails Error {
+  claim (fails :mismatch(_, _)) == (@dimension != :duration)
+
+  @count_in(:duration(:nanosecond), rounding)
+}
+
+pub fn Quantity.to_bytes_per_second(self, rounding: Round? = none) -> Int fails Error {
+  claim (fails :mismatch(_, _)) == (@dimension != :rate)
+
+  @count_in(:rate(:byte, :second), rounding)
+}
+
+// A Duration counts microseconds, so anything finer needs a rounding.
+pub fn Quantity.to_duration(self, rounding: Round? = none) -> Duration fails Error {
+  claim (fails :mismatch(_, _)) == (@dimension != :duration)
+
+  Duration.checked_from_micros(@count_in(:duration(:microsecond), rounding)) else fail :overflow
+}
+
+pub fn Quantity.from_duration(duration: Duration) -> Quantity {
+  Quantity.of(duration.micros(), :duration(:microsecond)) catch _ {
+    panic("every Duration is in range")
+  }
+}
+
 fn Quantity.check_dimension(self, wanted: Dimension) fails Error {
   if @dimension != wanted { fail :mismatch(@dimension, wanted) }
 }

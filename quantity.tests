@@ -50,3 +50,82 @@ test "arithmetic agrees with the model" (first: Sample, second: Sample) {
   if not b.is_zero() { expect outcome(() => a.div(b).value) == x.div(y).outcome() }
   expect a.compare(b) == x.compare(y)
 }
+
+test "a value that isn't whole is refused unless a rounding is chosen" {
+  size = Quantity.of(12, :size(:bit))
+  expect size.to_bytes() fails :not_whole
+  expect size.to_bytes(:floor) == 1 and size.to_bytes(:ceiling) == 2
+  expect size.neg().to_bytes(:floor) == -2 and size.neg().to_bytes(:down) == -1
+  expect Quantity.of(1, :rate(:kibibyte, :minute)).to_bytes_per_second() fails :not_whole
+  expect Quantity.of(1, :rate(:kibibyte, :minute)).to_bytes_per_second(:half_even) == 17
+}
+
+test "a conversion checks the dimension" {
+  expect seconds(1).to_bytes() fails :mismatch(:duration, :size)
+  expect bytes(1).to_nanoseconds() fails :mismatch(:size, :duration)
+  expect Quantity.of(1, :frequency(:second)).to_bytes_per_second() fails :mismatch(
+    :frequency, :rate,
+  )
+}
+
+test "a count goes to the ends of an Int, and no further" {
+  expect bytes(Int.max_value()).to_bytes() == Int.max_value()
+  expect Quantity.of(-8, :size(:exbibyte)).to_bytes() == Int.min_value()
+  expect Quantity.of(8, :size(:exbibyte)).to_bytes() fails :overflow
+
+  just_over = bytes(Int.max_value()).add(Quantity.of(1, :size(:bit)))
+  expect just_over.to_bytes(:floor) == Int.max_value()
+  expect just_over.to_bytes(:ceiling) fails :overflow
+}
+
+test "counts agree with the model" (value: Sample, unit: Unit, rounding: Round?) {
+  given = sample(unit.dimension(), value)
+  exact = ratio(given.value).div(model.worth(unit.text()))
+  if rounding is none and not exact.is_whole() {
+    expect given.count_in(unit) fails :not_whole
+  } else if exact.rounded(rounding else :down).to_int() is some(count) {
+    expect given.count_in(unit, rounding) == count
+  } else {
+    expect given.count_in(unit, rounding) fails :overflow
+  }
+}
+
+test "a quotient that can't be held exactly can be rounded" {
+  size = Quantity.of(1, :size(:gibibyte))
+  rate = Quantity.of(7, :rate(:megabyte, :second))
+  expect size.div(rate) fails :inexact
+  expect size.div_round(rate, :floor).to_nanoseconds() == 153_391_689_142
+  expect size.div_round(rate, :ceiling).to_nanoseconds() == 153_391_689_143
+  expect size.div_round(rate, :ceiling, :duration(:minute)) == seconds(180)
+  expect size.div_round(rate, :ceiling, :size(:byte)) fails :mismatch(:duration, :size)
+  expect rate.div_round(seconds(1), :ceiling) fails :mismatch(:rate, :duration)
+  expect size.div_round(seconds(0), :ceiling) fails :division_by_zero
+}
+
+test "rounded quotients agree with the model" (
+  first: Sample,
+  second: Sample,
+  time: TimeUnit,
+  rounding: Round,
+) {
+  (size, rate) = (sample(:size, first), sample(:rate, second))
+  if rate.is_zero() { return }
+  step = model.worth(time.symbol)
+  expected = match ratio(size.value).div(ratio(rate.value)).div(step).count(rounding) {
+    :value(count) => count.mul(step).outcome()
+    refused => refused
+  }
+
+  expect outcome(() => size.div_round(rate, rounding, :duration(time)).value) == expected
+}
+
+test "a Duration converts both ways" (duration: Duration) {
+  expect Quantity.from_duration(duration).to_duration() == duration
+}
+
+test "a Duration is neither cut short nor clamped" {
+  expect Quantity.from_duration(1.5s) == Quantity.of(1500, :duration(:millisecond))
+  expect Quantity.of(1500, :duration(:nanosecond)).to_duration() fails :not_whole
+  expect Quantity.of(1500, :duration(:nanosecond)).to_duration(:ceiling) == 2us
+  expect Quantity.of((1 << 60) + 1, :duration(:microsecond)).to_duration() fails :overflow
+}

@@ -14,6 +14,7 @@ pub type Number { pub readonly core: i128, pub readonly powers: Powers }
   where powers.are_within(max_exponent)
 
 pub const zero = Number { core: 0, powers: Powers {} }
+pub const one = Number { core: 1, powers: Powers {} }
 
 pub fn Number.is_zero(self) -> Bool { @core == 0 }
 
@@ -53,46 +54,51 @@ pub fn Number.neg(self) -> Number { Number { core: -@core, powers: @powers } }
 pub fn Number.add(self, other: Number) -> Number fails Error {
   if @is_zero() { return other }
   if other.is_zero() { return self }
-  common = @powers.over(@powers.over(other.powers).numerator())
-  if aligned(self, other) is some((a, b)) and a.checked_add(b) is some(sum) {
+  ratio = @powers.over(other.powers)
+  common = @powers.over(ratio.numerator())
+  if aligned(@core, other.core, ratio) is some((a, b)) and a.checked_add(b) is some(sum) {
     return Number.of(sum, common)
   }
 
-  (big_a, big_b) = aligned_big(self, other)
+  (big_a, big_b) = aligned_big(@core, other.core, ratio)
   Number.of_big(big_a.add(big_b), common)
 }
 
 // Returns -1, 0 or 1, as this number is less than, equal to or greater than the other.
 pub fn Number.compare(self, other: Number) -> Int {
-  if aligned(self, other) is some((a, b)) { return Int(a > b) - Int(a < b) }
-  (big_a, big_b) = aligned_big(self, other)
+  ratio = @powers.over(other.powers)
+  if aligned(@core, other.core, ratio) is some((a, b)) { return Int(a > b) - Int(a < b) }
+  (big_a, big_b) = aligned_big(@core, other.core, ratio)
   big_a.compare(big_b)
 }
 
-// Divides, and returns a whole number. With no rounding, the division has to leave nothing over.
-pub fn Number.whole_quotient(self, divisor: Number, rounding: Round?) -> i128 fails Error {
+// Returns self / divisor as a whole number of units. With no rounding, nothing may be left over.
+// The unit is applied in the same step, so that the answer is rounded only once.
+pub fn Number.count(self, divisor: Number, unit: Powers, rounding: Round?) -> i128 fails Error {
   if divisor.is_zero() { fail :division_by_zero }
-  (a, b) = aligned(self, divisor) else return @whole_quotient_big(divisor, rounding)
+  ratio = @powers.over(divisor.powers).over(unit)
+  (a, b) = aligned(@core, divisor.core, ratio) else {
+    (big_a, big_b) = aligned_big(@core, divisor.core, ratio)
+    return whole_quotient_big(big_a, big_b, rounding)
+  }
+
   if b == 1 { return a }
   if rounding is none and a % b != 0 { fail :not_whole }
   a.div_round(b, rounding else :down) else fail :overflow
 }
 
-fn Number.whole_quotient_big(self, divisor: Number, rounding: Round?) -> i128 fails Error {
-  (a, b) = aligned_big(self, divisor)
+fn whole_quotient_big(a: Integer, b: Integer, rounding: Round?) -> i128 fails Error {
   quotient = a.div_rounded(b, rounding else :down) else fail :division_by_zero
   if rounding is none and quotient.mul(b) != a { fail :not_whole }
   quotient.to_i128() else fail :overflow
 }
 
-// Divides both numbers by the powers that they have in common, which leaves two integers in the
-// same proportion. It returns none if that needs big integers.
-fn aligned(a: Number, b: Number) -> (i128, i128)? {
-  ratio = a.powers.over(b.powers)
-  (try ratio.numerator().scale(a.core), try ratio.denominator().scale(b.core))
+// Returns two integers that are in the same proportion as a * ratio and b, or none if that needs
+// big integers.
+fn aligned(a: i128, b: i128, ratio: Powers) -> (i128, i128)? {
+  (try ratio.numerator().scale(a), try ratio.denominator().scale(b))
 }
 
-fn aligned_big(a: Number, b: Number) -> (Integer, Integer) {
-  ratio = a.powers.over(b.powers)
-  (ratio.numerator().scale_big(a.core), ratio.denominator().scale_big(b.core))
+fn aligned_big(a: i128, b: i128, ratio: Powers) -> (Integer, Integer) {
+  (ratio.numerator().scale_big(a), ratio.denominator().scale_big(b))
 }

@@ -61,9 +61,9 @@ test "a sum that fits isn't refused because its terms are wide" {
 test "whole quotients agree with the model" (first: Sample, second: Sample, rounding: Round?) {
   (a, b) = (first.number(), second.number())
   if b.is_zero() {
-    expect a.whole_quotient(b, rounding) fails :division_by_zero
+    expect a.count(b, Powers {}, rounding) fails :division_by_zero
   } else {
-    expect outcome(() => whole(a.whole_quotient(b, rounding)))
+    expect outcome(() => whole(a.count(b, Powers {}, rounding)))
       == ratio(a).div(ratio(b)).count(rounding)
   }
 }
@@ -75,7 +75,7 @@ test "small quotients are rounded alike in both widths" {
   for top in -10..=10 {
     for bottom in [-4, -1, 1, 2, 3] {
       a = whole(top).mul(scale) catch :overflow { continue }
-      expect outcome(() => whole(a.whole_quotient(whole(bottom).mul(scale), rounding)))
+      expect outcome(() => whole(a.count(whole(bottom).mul(scale), Powers {}, rounding)))
         == model.whole(top).div(model.whole(bottom)).count(rounding)
     }
   }
