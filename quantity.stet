@@ -6,6 +6,7 @@ pub module
 
 import ./src/errors
 import ./src/number { Number }
+import ./src/reading
 import ./src/units { scale_of }
 
 pub type Error = errors.Error
@@ -18,6 +19,13 @@ pub type TimeUnit = units.TimeUnit
 pub type Quantity { pub readonly dimension: Dimension, value: Number }
 
 pub Quantity is Equal
+
+// Reads text such as "1.5 GiB", "250us", "1e6 B/s", "100/min" or "1/3 s". A number with no unit has
+// the dimension `:number`.
+pub fn parse(text: Str) -> Quantity fails Error {
+  (value, unit) = reading.read(text)
+  Quantity { dimension: unit.dimension(), value }
+}
 
 // Returns so many of a unit, as in `Quantity.of(4, :size(:kibibyte))`.
 pub fn Quantity.of(count: i128, unit: Unit) -> Quantity fails Error {

@@ -9,6 +9,21 @@ fn sample(dimension: Dimension, value: Sample) -> Quantity {
   Quantity { dimension, value: value.number() }
 }
 
+test "text becomes an exact count" {
+  expect parse("1.5 GiB").to_bytes() == 1_610_612_736
+  expect parse("0.25 ms").to_nanoseconds() == 250_000
+  expect parse("100 Mbit/s").to_bytes_per_second() == 12_500_000
+  expect parse("6000/min").count_in(:frequency(:second)) == 100
+  expect parse("0.1 KiB").to_bytes() fails :not_whole
+  expect parse("1024").to_bytes() fails :mismatch(:number, :size)
+}
+
+test "values that floating point would get wrong" {
+  expect parse("0.1 s").add(parse("0.2 s")) == parse("0.3 s")
+  expect parse("9007199254740993 B").to_bytes() == 9_007_199_254_740_993
+  expect parse("4.35 kB").to_bytes() == 4350
+}
+
 test "a count of a unit is worth what its symbol says" (count: i128, unit: Unit) {
   expect outcome(() => Quantity.of(count, unit).value)
     == model.whole(count).mul(model.worth(unit.text())).outcome()

@@ -2,6 +2,8 @@
 import ./units { Dimension }
 
 pub type Error =
+  | bad_number
+  | unknown_unit(Text)
   // The dimension of the quantity, and then that of the other operand or the unit.
   | mismatch(Dimension, Dimension)
   | overflow
@@ -14,6 +16,8 @@ pub type Error =
 pub Error is Shown {
   fn text(self) -> Text {
     match self {
+      :bad_number => "expected a number such as 12, 1.5 or 1/3, and then a unit"
+      :unknown_unit(symbol) => "unknown unit \"{symbol}\""
       :mismatch(a, b) => "mismatched dimensions: {a.name} and {b.name}"
       :overflow => "the value is too large, too small or too precise"
       :not_whole => "the value isn't a whole number of units, and no rounding was chosen"

@@ -32,6 +32,16 @@ pub fn Number.of_big(n: Integer, powers: Powers) -> Number fails Error {
   in_range(core.to_i128() else fail :overflow, found.times(powers))
 }
 
+// Returns top / bottom * powers.
+pub fn Number.of_fraction(top: Integer, bottom: Integer, powers: Powers) -> Number fails Error {
+  require not bottom.is_zero()
+
+  (core, found) = factor_big(bottom)
+  division = top.div_rem_truncated(core) else fail :division_by_zero
+  if not division.remainder.is_zero() { fail :inexact }
+  Number.of_big(division.quotient, powers.over(found))
+}
+
 fn in_range(core: i128, powers: Powers) -> Number fails Error {
   if not powers.are_within(max_exponent) { fail :overflow }
   Number { core, powers }

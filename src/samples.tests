@@ -52,6 +52,8 @@ pub fn outcome(operation: fn() -> Number fails Error) -> Outcome {
 
 pub fn refusal(error: Error) -> Outcome {
   match error {
+    :bad_number => :refused("bad number")
+    :unknown_unit(_) => :refused("unknown unit")
     :mismatch(_, _) => :refused("mismatch")
     :overflow => :refused("overflow")
     :not_whole => :refused("not whole")

@@ -1,0 +1,112 @@
+// Reads a number and its unit from text.
+import big { Integer }
+import ./errors { Error }
+import ./number { Number }
+import ./powers { Powers }
+import ./units { Unit, scale_of }
+
+// No value needs even 400 significant digits in any unit, so a longer decimal is out of range.
+// Refusing it early keeps the time linear in the text's size.
+const max_digits = 1000
+
+// With so few digits, a larger power of ten can't be brought back into range.
+const max_shift = 10_000
+
+// This many digits always fit in an Int.
+const word_digits = 18
+
+const digit = ascii_set("0123456789")
+
+// What a number would go on with if it had a second point or separators, as "1,5" and "1 000" do.
+const number_part = ascii_set("0123456789.,_+-")
+
+// The digits of a number as it was written. The exponent is none if it's beyond an Int.
+type Numeral = decimal(whole: Str, fraction: Str, exponent: Int?) | fraction(top: Str, bottom: Str)
+
+pub fn read(text: Str) -> (Number, Unit) fails Error {
+  (is_negative, unsigned) = cut_sign(text.trim())
+  (numeral, rest) = cut_numeral(unsigned) else fail :bad_number
+  symbol = rest.trim_start()
+  unit = Unit.from_symbol(symbol) else {
+    if symbol.skip(0, number_part) > 0 { fail :bad_number }
+    fail :unknown_unit(symbol)
+  }
+
+  magnitude = match numeral {
+    :decimal(whole, fraction, exponent) => decimal_value(whole, fraction, exponent, scale_of(unit))
+    :fraction(top, bottom) => fraction_value(top, bottom, scale_of(unit))
+  }
+
+  (if is_negative { magnitude.neg() } else { magnitude }, unit)
+}
+
+fn cut_numeral(text: Str) -> (Numeral, Str)? {
+  (whole, after_whole) = cut_digits(text)
+
+  // A slash with no digits after it belongs to the unit, as in "100/s".
+  if after_whole.strip_prefix("/") is some(below) and not whole.is_empty() {
+    (bottom, rest) = cut_digits(below)
+    if not bottom.is_empty() { return (:fraction(whole, bottom), rest) }
+  }
+
+  (fraction, after_fraction) = cut_digits(after_whole.strip_prefix(".") else after_whole)
+  if whole.is_empty() and fraction.is_empty() { return none }
+  (exponent, rest) = cut_exponent(after_fraction)
+  (:decimal(whole, fraction, exponent), rest)
+}
+
+// An E with no digits after it belongs to the unit, as in "2EiB".
+fn cut_exponent(text: Str) -> (Int?, Str) {
+  signed = text.strip_prefix("e") else text.strip_prefix("E") else return (0, text)
+  (is_negative, unsigned) = cut_sign(signed)
+  (digits, rest) = cut_digits(unsigned)
+  if digits.is_empty() { return (0, text) }
+  (digits.parse_digits(10).map(n => if is_negative { -n } else { n }), rest)
+}
+
+// Returns whether the text starts with a minus sign, and what follows any sign.
+fn cut_sign(text: Str) -> (Bool, Str) {
+  if text.strip_prefix("-") is some(rest) { return (true, rest) }
+  (false, text.trim_prefix("+"))
+}
+
+fn cut_digits(text: Str) -> (Str, Str) {
+  end = text.skip(0, digit)
+  (text[..end], text[end..])
+}
+
+fn decimal_value(whole: Str, fraction: Str, exponent: Int?, unit: Powers) -> Number fails Error {
+  if whole.size + fraction.size <= word_digits
+      and exponent is some(shift)
+      and -max_shift <= shift <= max_shift {
+    var n = 0
+    for byte in whole.bytes { n = n * 10 + Int(byte - '0') }
+    for byte in fraction.bytes { n = n * 10 + Int(byte - '0') }
+    return Number.of(n, Powers.of_ten(shift - fraction.size).times(unit))
+  }
+
+  (significand, zeros) = long_integer(whole + fraction)
+  if significand.is_zero() { return number.zero }
+  shift = i128(exponent else fail :overflow) + zeros - fraction.size
+  Number.of_big(significand, power_of_ten(shift).times(unit))
+}
+
+fn fraction_value(top: Str, bottom: Str, unit: Powers) -> Number fails Error {
+  (denominator, bottom_zeros) = long_integer(bottom)
+  if denominator.is_zero() { fail :division_by_zero }
+  (numerator, top_zeros) = long_integer(top)
+  if numerator.is_zero() { return number.zero }
+  Number.of_fraction(numerator, denominator, power_of_ten(top_zeros - bottom_zeros).times(unit))
+}
+
+// Returns the number that the digits spell without their trailing zeros, and how many those were.
+fn long_integer(digits: Str) -> (Integer, Size) fails Error {
+  last = digits.bytes.find_last_where(byte => byte != '0') else return (Integer.from_int(0), 0)
+  significant = digits[..last + 1].trim_chars("0")
+  (Integer.parse_decimal(significant, max_digits) else fail :overflow, digits.size - last - 1)
+}
+
+fn power_of_ten(shift: i128) -> Powers fails Error {
+  if not (-max_shift <= shift <= max_shift) { fail :overflow }
+  Powers.of_ten(Int(shift))
+}
