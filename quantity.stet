@@ -6,6 +6,7 @@ pub module
 
 import ./src/errors
 import ./src/number { Number }
+import ./src/printing
 import ./src/reading
 import ./src/units { scale_of }
 
@@ -144,6 +145,29 @@ pub fn Quantity.to_duration(self, rounding: Round? = none) -> Duration fails Err
 pub fn Quantity.from_duration(duration: Duration) -> Quantity {
   Quantity.of(duration.micros(), :duration(:microsecond)) catch _ {
     panic("every Duration is in range")
+  }
+}
+
+// Returns the exact value in a unit of the caller's choice, as a fraction if it has to be.
+pub fn Quantity.text_in(self, unit: Unit) -> Text fails Error {
+  claim fails == (@dimension != unit.dimension())
+
+  @check_dimension(unit.dimension())
+  printing.text_in(@value, unit)
+}
+
+// This lets a Quantity be interpolated, and be a field of a record that's read from JSON or TOML.
+pub Quantity is Shown, FromText {
+  misfit = "must be a quantity, such as 1.5 GiB or 250 ms"
+
+  fn read(text: Str) -> Quantity? {
+    parse(text) catch _ { none }
+  }
+
+  // Returns the exact value, in the unit that gives the shortest text. It's a fraction, such as
+  // "1/3 s", only if no unit gives a decimal that ends.
+  fn text(self) -> Text {
+    printing.text_in(@value, printing.shortest_unit(@value, @dimension))
   }
 }
 

@@ -1,5 +1,7 @@
+import json { Json }
 import ./src/model
-import ./src/samples { Sample, outcome, ratio }
+import ./src/powers { Powers }
+import ./src/samples { Sample, all_units, outcome, ratio }
 
 fn bytes(n: i128) -> Quantity { Quantity.of(n, :size(:byte)) }
 
@@ -143,4 +145,94 @@ test "a Duration is neither cut short nor clamped" {
   expect Quantity.of(1500, :duration(:nanosecond)).to_duration() fails :not_whole
   expect Quantity.of(1500, :duration(:nanosecond)).to_duration(:ceiling) == 2us
   expect Quantity.of((1 << 60) + 1, :duration(:microsecond)).to_duration() fails :overflow
+}
+
+fn reprint(text: Str) -> Text { parse(text).text() }
+
+test reprint {
+  "1536 MiB"   => "1.5 GiB"
+  "0.25 ms"    => "250 us"
+  "1048576 B"  => "1 MiB"
+  "1000000 B"  => "1 MB"
+  "1000 KiB"   => "1024 kB"
+  "1.5 kB"     => "1500 B"
+  "0.125 B"    => "1 bit"
+  "-0.05 ns"   => "-0.05 ns"
+  "5400 s"     => "1.5 h"
+  "5 min"      => "300 s"
+  "1/3 h"      => "1200 s"
+  "2/6 s"      => "1/3 s"
+  "1/3600 B/s" => "1 B/h"
+  "8 Gbps"     => "1 GB/s"
+  "100 Mbit/s" => "45 GB/h"
+  "6000/min"   => "100/s"
+  "1/81/s"     => "1/81/s"
+  "1.50"       => "1.5"
+  "-0 GiB"     => "0 B"
+  "0 ns"       => "0 s"
+  "0 kbit/d"   => "0 B/s"
+  "0/h"        => "0/s"
+}
+
+test "the caller can choose the unit" {
+  expect parse("45 GB/h").text_in(:rate(:megabit, :second)) == "100 Mbit/s"
+  expect parse("20 min").text_in(:duration(:hour)) == "1/3 h"
+  expect parse("1 B").text_in(:size(:kibibyte)) == "0.0009765625 KiB"
+  expect parse("1 B").text_in(:duration(:hour)) fails :mismatch(:size, :duration)
+}
+
+test "printing and parsing gives the same value" (value: Sample, unit: Unit) {
+  given = sample(unit.dimension(), value)
+  expect parse(given.text()) == given
+  expect parse(given.text_in(unit)) == given
+}
+
+test "the most extreme values print and parse back" {
+  powers = Powers { twos: each(-127, 127), threes: each(-127, 0, 127), fives: each(-127, 127) }
+  value = Number.of(each(1, -i128.max_value()), powers)
+  unit: Unit =
+    each(:one, :size(:bit), :duration(:day), :rate(:yobibyte, :nanosecond), :rate(:yottabyte, :day))
+  given = Quantity { dimension: unit.dimension(), value }
+  expect parse(given.text()) == given
+  expect parse(given.text_in(unit)) == given
+}
+
+// Writes the value in every unit, and returns the texts that are as short as any.
+fn shortest_texts(given: Quantity) -> List<Text> {
+  var decimals = List<Text>(), fractions = List<Text>()
+  value = ratio(given.value)
+  for unit in all_units().filter(unit => unit.dimension() == given.dimension) {
+    symbol = unit.text()
+    suffix = if symbol.is_empty() or symbol.starts_with("/") { symbol } else { " {symbol}" }
+    count = value.div(model.worth(symbol))
+    if count.decimal() is some(decimal) {
+      decimals.push("{decimal}{suffix}")
+    } else {
+      fractions.push("{count.top}/{count.bottom}{suffix}")
+    }
+  }
+
+  texts = if decimals.is_empty() { fractions } else { decimals }
+  least = texts.map(text => text.size).min()
+  texts.filter(text => text.size == least)
+}
+
+test "no unit gives a shorter text" (dimension: Dimension, value: Sample) {
+  set_time_limit(120s)
+  given = sample(dimension, value)
+  expect shortest_texts(given).has(given.text())
+}
+
+test "no unit gives a shorter text for an everyday amount" (count: u16, unit: Unit) {
+  set_time_limit(120s)
+  given = Quantity.of(count, unit)
+  expect shortest_texts(given).has(given.text())
+}
+
+data Settings is Json { cache: Quantity, timeout: Quantity }
+
+test "a quantity is text in JSON" {
+  settings = json.decode<Settings>(`{"cache":"1536 MiB","timeout":"0.25 ms"}`)
+  expect json.encode(settings) == `{"cache":"1.5 GiB","timeout":"250 us"}`
+  expect json.decode<Settings>(`{"cache":"1 Gb","timeout":"1 s"}`) fails _
 }

@@ -63,6 +63,16 @@ pub fn Ratio.rounded(self, rounding: Round) -> Integer {
   if goes_away { away } else { toward }
 }
 
+// The value as a decimal, or none if that wouldn't end.
+pub fn Ratio.decimal(self) -> Text? {
+  var rest = copy @bottom
+  places = max(strip(edit rest, 2), strip(edit rest, 5))
+  if rest != int(1) { return none }
+  var text = @mul(power(10, places)).top.abs().decimal().pad_start(places + 1, '0')
+  if places > 0 { text.insert(text.size - places, ".") }
+  if @top.negative { "-{text}" } else { text }
+}
+
 // What the package has to give for a value.
 pub type Outcome = value(Ratio) | refused(Text)
 

@@ -1,0 +1,141 @@
+// Writes a number in a unit, and finds the unit that makes that text shortest.
+import ./number { Number }
+import ./powers { Powers }
+import ./units { Dimension, SizeUnit, TimeUnit, Unit, scale_of }
+
+// Writes the value as a decimal if that would end, and otherwise as a fraction in lowest terms.
+pub fn text_in(value: Number, unit: Unit) -> Text {
+  var text = if value.core < 0 { "-" } else { "" }
+  core = value.core.abs()
+  powers = value.powers.over(scale_of(unit))
+  if value.is_zero() {
+    text.push('0')
+  } else if powers.threes >= 0 {
+    add_decimal(edit text, core, powers)
+  } else {
+    add_integer(edit text, core, powers.numerator())
+    text.push('/')
+    add_integer(edit text, 1, powers.denominator())
+  }
+
+  add_suffix(edit text, unit)
+  text
+}
+
+fn add_decimal(edit text: Text, core: i128, powers: Powers) {
+  places = decimal_places(powers)
+  start = text.size
+  add_integer(edit text, core, powers.times(Powers.of_ten(places)))
+  if places == 0 { return }
+  missing = places - (text.size - start)
+  if missing >= 0 { text.insert(start, "0".repeat(missing + 1)) }
+  text.insert(text.size - places, ".")
+}
+
+fn add_integer(edit text: Text, core: i128, powers: Powers) {
+  if in_word(core, powers) is some(n) {
+    text.add_int(n)
+  } else {
+    text.add(powers.scale_big(core).decimal())
+  }
+}
+
+fn add_suffix(edit text: Text, unit: Unit) {
+  if unit is not (:one | :frequency(_)) { text.push(' ') }
+  text.add(unit.text())
+}
+
+fn decimal_places(powers: Powers) -> Int { max(0, max(-powers.twos, -powers.fives)) }
+
+fn in_word(core: i128, powers: Powers) -> Int? { Int.of(try powers.scale(core)) }
+
+type Candidate { unit: Unit, scale: Powers, suffix_size: Size }
+
+// The units of each dimension. Of two that tie, the earlier one wins.
+const candidates: List<List<Candidate>> = Dimension.all.map(dimension => {
+  units_of(dimension).map(unit => {
+    var suffix = ""
+    add_suffix(edit suffix, unit)
+    Candidate { unit, scale: scale_of(unit), suffix_size: suffix.size }
+  })
+})
+
+fn units_of(dimension: Dimension) -> List<Unit> {
+  periods: List<TimeUnit> = [:second, :minute, :hour, :day, :millisecond, :microsecond, :nanosecond]
+  match dimension {
+    :number => [:one]
+    :size => SizeUnit.all.map(size => Unit.size(size))
+    :duration => TimeUnit.all.map(time => Unit.duration(time))
+    :rate => periods.flat_map(time => SizeUnit.all.map(size => Unit.rate(size, time)))
+    :frequency => periods.map(time => Unit.frequency(time))
+  }
+}
+
+// Returns the unit that gives the shortest decimal, or if none gives one, the shortest fraction.
+pub fn shortest_unit(value: Number, dimension: Dimension) -> Unit {
+  choices = candidates[Int(dimension)]
+  best = if value.is_zero() {
+    choices.min_by(choice => choice.suffix_size)?.unit
+  } else {
+    shortest_decimal(value, choices)
+      else choices.min_by(choice => fraction_size(value, choice.scale) + choice.suffix_size)?.unit
+  }
+
+  best else panic("every dimension has a unit")
+}
+
+// A rate has 238 units, so most are ruled out by an estimate before their digits are counted.
+fn shortest_decimal(value: Number, choices: [Candidate]) -> Unit? {
+  core = value.core.abs()
+  core_log = log_at_least(core)
+  var best: Unit? = none, best_size = Int.max_value()
+  for choice in choices {
+    powers = value.powers.over(choice.scale)
+    if powers.threes < 0 { continue }
+    places = decimal_places(powers)
+    shifted = powers.times(Powers.of_ten(places))
+    if decimal_size(digits_at_least(core_log, shifted), places) + choice.suffix_size >= best_size {
+      continue
+    }
+
+    size = decimal_size(digit_count(core, shifted), places) + choice.suffix_size
+    if size < best_size { (best, best_size) = (choice.unit, size) }
+  }
+
+  best
+}
+
+// A decimal has a point if it has places, and at least one digit before it.
+fn decimal_size(digits: Int, places: Int) -> Int { max(digits, places + 1) + Int(places > 0) }
+
+fn fraction_size(value: Number, unit: Powers) -> Int {
+  powers = value.powers.over(unit)
+  digit_count(value.core.abs(), powers.numerator()) + 1 + digit_count(1, powers.denominator())
+}
+
+fn digit_count(core: i128, powers: Powers) -> Int {
+  if in_word(core, powers) is some(n) {
+    n.ilog10() + 1
+  } else {
+    powers.scale_big(core).decimal().size
+  }
+}
+
+// Logarithms to base ten, in units of 2^-16. They're rounded down, so an estimate is never too
+// high.
+const log_of_two = 19_728
+const log_of_three = 31_268
+const log_of_five = 45_807
+
+fn log_at_least(core: i128) -> Int {
+  bits = if core >> 64 > 0 { 64 + u64(core >> 64).bit_width() } else { u64(core).bit_width() }
+  (bits - 1) * log_of_two
+}
+
+fn digits_at_least(core_log: Int, powers: Powers) -> Int {
+  log = core_log
+    + powers.twos * log_of_two
+    + powers.threes * log_of_three
+    + powers.fives * log_of_five
+  (log >> 16) + 1
+}
