@@ -236,3 +236,18 @@ test "a quantity is text in JSON" {
   expect json.encode(settings) == `{"cache":"1.5 GiB","timeout":"250 us"}`
   expect json.decode<Settings>(`{"cache":"1 Gb","timeout":"1 s"}`) fails _
 }
+
+fn message(text: Str) -> Text {
+  _ = parse(text).to_bytes() catch e { return "{e}" }
+  "no error"
+}
+
+test message {
+  "1.5 Gb" => "unknown unit Gb"
+  "1.5 ms" => "mismatched dimensions: duration and size"
+  "1,5 GB" => "expected a number such as 12, 1.5 or 1/3, and then a unit"
+  "1.5 B"  => "the value isn't a whole number of units, and no rounding was chosen"
+  "8 EiB"  => "the value is too large, too small or too precise"
+  "1/7 B"  => "the quotient isn't an integer times powers of 2, 3 and 5"
+  "1/0 B"  => "division by zero"
+}

@@ -14,10 +14,10 @@ pub type Error =
   | division_by_zero
 
 pub Error is Shown {
-  fn text(self) -> Text {
+  fn text(self) -> LogLine {
     match self {
       :bad_number => "expected a number such as 12, 1.5 or 1/3, and then a unit"
-      :unknown_unit(symbol) => "unknown unit \"{symbol}\""
+      :unknown_unit(symbol) => "unknown unit {symbol}"
       :mismatch(a, b) => "mismatched dimensions: {a.name} and {b.name}"
       :overflow => "the value is too large, too small or too precise"
       :not_whole => "the value isn't a whole number of units, and no rounding was chosen"
