@@ -4,6 +4,8 @@
 
 pub module
 
+must only panic explicitly
+
 import ./src/errors
 import ./src/number { Number }
 import ./src/printing

@@ -11,7 +11,7 @@ pub const max_exponent = 127
 // The number core * powers. The core has no factor of 2, 3 or 5, so each value has just one form,
 // and == compares values.
 pub type Number { pub readonly core: i128, pub readonly powers: Powers }
-  where powers.are_within(max_exponent)
+  where powers.are_within(max_exponent), core != i128.min_value()
 
 pub const zero = Number { core: 0, powers: Powers {} }
 pub const one = Number { core: 1, powers: Powers {} }
@@ -20,6 +20,8 @@ pub fn Number.is_zero(self) -> Bool { @core == 0 }
 
 // Returns n * powers.
 pub fn Number.of(n: i128, powers: Powers) -> Number fails Error {
+  require powers.are_within(1 << 57)
+
   if n == 0 { return zero }
   word = Int.of(n) else return Number.of_big(Integer.from_i128(n), powers)
   (core, found) = factor(u64(i128(word).abs()))
@@ -27,6 +29,8 @@ pub fn Number.of(n: i128, powers: Powers) -> Number fails Error {
 }
 
 pub fn Number.of_big(n: Integer, powers: Powers) -> Number fails Error {
+  require powers.are_within(1 << 57)
+
   if n.is_zero() { return zero }
   (core, found) = factor_big(n)
   in_range(core.to_i128() else fail :overflow, found.times(powers))
@@ -34,7 +38,7 @@ pub fn Number.of_big(n: Integer, powers: Powers) -> Number fails Error {
 
 // Returns top / bottom * powers.
 pub fn Number.of_fraction(top: Integer, bottom: Integer, powers: Powers) -> Number fails Error {
-  require not bottom.is_zero()
+  require not bottom.is_zero(), powers.are_within(1 << 56)
 
   (core, found) = factor_big(bottom)
   division = top.div_rem_truncated(core) else fail :division_by_zero
@@ -43,7 +47,7 @@ pub fn Number.of_fraction(top: Integer, bottom: Integer, powers: Powers) -> Numb
 }
 
 fn in_range(core: i128, powers: Powers) -> Number fails Error {
-  if not powers.are_within(max_exponent) { fail :overflow }
+  if core == i128.min_value() or not powers.are_within(max_exponent) { fail :overflow }
   Number { core, powers }
 }
 
@@ -85,6 +89,8 @@ pub fn Number.compare(self, other: Number) -> Int {
 // Returns self / divisor as a whole number of units. With no rounding, nothing may be left over.
 // The unit is applied in the same step, so that the answer is rounded only once.
 pub fn Number.count(self, divisor: Number, unit: Powers, rounding: Round?) -> i128 fails Error {
+  require unit.are_within(max_exponent)
+
   if divisor.is_zero() { fail :division_by_zero }
   ratio = @powers.over(divisor.powers).over(unit)
   (a, b) = aligned(@core, divisor.core, ratio) else {
@@ -106,9 +112,13 @@ fn whole_quotient_big(a: Integer, b: Integer, rounding: Round?) -> i128 fails Er
 // Returns two integers that are in the same proportion as a * ratio and b, or none if that needs
 // big integers.
 fn aligned(a: i128, b: i128, ratio: Powers) -> (i128, i128)? {
+  require ratio.are_within(3 * max_exponent)
+
   (try ratio.numerator().scale(a), try ratio.denominator().scale(b))
 }
 
 fn aligned_big(a: i128, b: i128, ratio: Powers) -> (Integer, Integer) {
+  require ratio.are_within(3 * max_exponent)
+
   (ratio.numerator().scale_big(a), ratio.denominator().scale_big(b))
 }

@@ -2,22 +2,31 @@
 // 2^3 * 5^3 bytes, and an hour is 2^4 * 3^2 * 5^2 seconds.
 import big { Integer }
 
+// Two exponents of this size can be added.
+const max_limit = 1 << 61
+
+pub type Limit = Int where 0 <= it <= max_limit
+
 // The number 2^twos * 3^threes * 5^fives.
 pub data Powers { twos: Int = 0, threes: Int = 0, fives: Int = 0 }
 
 pub fn Powers.of_ten(exponent: Int) -> Powers { Powers { twos: exponent, fives: exponent } }
 
-pub fn Powers.are_within(self, limit: Size) -> Bool {
+pub fn Powers.are_within(self, limit: Limit) -> Bool {
   -limit <= @twos <= limit and -limit <= @threes <= limit and -limit <= @fives <= limit
 }
 
 pub fn Powers.are_whole(self) -> Bool { @twos >= 0 and @threes >= 0 and @fives >= 0 }
 
-pub inline fn Powers.times(self, other: Powers) -> Powers {
+pub fn Powers.times(self, other: Powers) -> Powers {
+  require @are_within(max_limit), other.are_within(max_limit)
+
   Powers { twos: @twos + other.twos, threes: @threes + other.threes, fives: @fives + other.fives }
 }
 
-pub inline fn Powers.over(self, other: Powers) -> Powers {
+pub fn Powers.over(self, other: Powers) -> Powers {
+  require @are_within(max_limit), other.are_within(max_limit)
+
   Powers { twos: @twos - other.twos, threes: @threes - other.threes, fives: @fives - other.fives }
 }
 
@@ -25,7 +34,11 @@ pub fn Powers.numerator(self) -> Powers {
   Powers { twos: max(@twos, 0), threes: max(@threes, 0), fives: max(@fives, 0) }
 }
 
-pub inline fn Powers.denominator(self) -> Powers { @numerator().over(self) }
+pub fn Powers.denominator(self) -> Powers {
+  require @are_within(max_limit)
+
+  @numerator().over(self)
+}
 
 // Each table has all the powers that fit in an Int.
 const powers_of_three: List<Int> = List.filled_by(40, n => 3.pow(n))
@@ -52,8 +65,11 @@ pub fn Powers.scale_big(self, n: i128) -> Integer {
 pub fn factor(n: u64) -> (u64, Powers) {
   require n > 0
 
+  claim result.1.are_within(1 << 56)
+  claim result.0 % 2 != 0 and result.0 % 3 != 0 and result.0 % 5 != 0
+
   twos = n.trailing_zeros()
-  var rest = n >> twos, threes = 0, fives = 0
+  var rest = n >> twos, threes: Size = 0, fives: Size = 0
   while rest % 3 == 0 {
     rest /= 3
     threes += 1
@@ -70,6 +86,8 @@ pub fn factor(n: u64) -> (u64, Powers) {
 pub fn factor_big(n: Integer) -> (Integer, Powers) {
   require not n.is_zero()
 
+  claim result.1.are_within(1 << 56)
+
   var rest = copy n
   twos = divide_out(edit rest, 2)
   threes = divide_out(edit rest, 3)
@@ -78,9 +96,9 @@ pub fn factor_big(n: Integer) -> (Integer, Powers) {
 }
 
 // Divides n by the prime as often as it goes, and returns how often that was.
-fn divide_out(edit n: Integer, prime: Int) -> Int {
+fn divide_out(edit n: Integer, prime: Int) -> Size {
   divisor = Integer.from_int(prime)
-  var count = 0
+  var count: Size = 0
   while n.div_rem_truncated(divisor) is some(division) and division.remainder.is_zero() {
     n = division.quotient
     count += 1

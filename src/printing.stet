@@ -1,7 +1,10 @@
 // Writes a number in a unit, and finds the unit that makes that text shortest.
-import ./number { Number }
+import ./number { Number, max_exponent }
 import ./powers { Powers }
 import ./units { Dimension, SizeUnit, TimeUnit, Unit, scale_of }
+
+// No exponent is larger than this once a value has been divided by a unit.
+const max_in_unit = 2 * max_exponent
 
 // Writes the value as a decimal if that would end, and otherwise as a fraction in lowest terms.
 pub fn text_in(value: Number, unit: Unit) -> Text {
@@ -23,6 +26,8 @@ pub fn text_in(value: Number, unit: Unit) -> Text {
 }
 
 fn add_decimal(edit text: Text, core: i128, powers: Powers) {
+  require powers.threes >= 0, powers.are_within(max_in_unit)
+
   places = decimal_places(powers)
   start = text.size
   add_integer(edit text, core, powers.times(Powers.of_ten(places)))
@@ -33,6 +38,8 @@ fn add_decimal(edit text: Text, core: i128, powers: Powers) {
 }
 
 fn add_integer(edit text: Text, core: i128, powers: Powers) {
+  require powers.are_whole(), powers.are_within(2 * max_in_unit)
+
   if in_word(core, powers) is some(n) {
     text.add_int(n)
   } else {
@@ -45,11 +52,19 @@ fn add_suffix(edit text: Text, unit: Unit) {
   text.add(unit.text())
 }
 
-fn decimal_places(powers: Powers) -> Int { max(0, max(-powers.twos, -powers.fives)) }
+fn decimal_places(powers: Powers) -> Int {
+  require powers.are_within(max_in_unit)
 
-fn in_word(core: i128, powers: Powers) -> Int? { Int.of(try powers.scale(core)) }
+  max(0, max(-powers.twos, -powers.fives))
+}
 
-type Candidate { unit: Unit, scale: Powers, suffix_size: Size }
+fn in_word(core: i128, powers: Powers) -> Int? {
+  require powers.are_whole()
+
+  Int.of(try powers.scale(core))
+}
+
+type Candidate { unit: Unit, scale: Powers, suffix_size: Size } where scale.are_within(max_exponent)
 
 // The units of each dimension. Of two that tie, the earlier one wins.
 const candidates: List<List<Candidate>> = Dimension.all.map(dimension => {
@@ -86,6 +101,8 @@ pub fn shortest_unit(value: Number, dimension: Dimension) -> Unit {
 
 // A rate has 238 units, so most are ruled out by an estimate before their digits are counted.
 fn shortest_decimal(value: Number, choices: [Candidate]) -> Unit? {
+  require not value.is_zero()
+
   core = value.core.abs()
   core_log = log_at_least(core)
   var best: Unit? = none, best_size = Int.max_value()
@@ -106,14 +123,18 @@ fn shortest_decimal(value: Number, choices: [Candidate]) -> Unit? {
 }
 
 // A decimal has a point if it has places, and at least one digit before it.
-fn decimal_size(digits: Int, places: Int) -> Int { max(digits, places + 1) + Int(places > 0) }
+fn decimal_size(digits: Size, places: Size) -> Int { max(digits, places + 1) + Int(places > 0) }
 
 fn fraction_size(value: Number, unit: Powers) -> Int {
+  require not value.is_zero(), unit.are_within(max_exponent)
+
   powers = value.powers.over(unit)
   digit_count(value.core.abs(), powers.numerator()) + 1 + digit_count(1, powers.denominator())
 }
 
-fn digit_count(core: i128, powers: Powers) -> Int {
+fn digit_count(core: i128, powers: Powers) -> Size {
+  require core > 0, powers.are_whole(), powers.are_within(2 * max_in_unit)
+
   if in_word(core, powers) is some(n) {
     n.ilog10() + 1
   } else {
@@ -127,12 +148,16 @@ const log_of_two = 19_728
 const log_of_three = 31_268
 const log_of_five = 45_807
 
-fn log_at_least(core: i128) -> Int {
+fn log_at_least(core: i128) -> Size {
+  require core > 0
+
   bits = if core >> 64 > 0 { 64 + u64(core >> 64).bit_width() } else { u64(core).bit_width() }
   (bits - 1) * log_of_two
 }
 
-fn digits_at_least(core_log: Int, powers: Powers) -> Int {
+fn digits_at_least(core_log: Size, powers: Powers) -> Size {
+  require powers.are_whole(), powers.are_within(2 * max_in_unit)
+
   log = core_log
     + powers.twos * log_of_two
     + powers.threes * log_of_three

@@ -15,6 +15,8 @@ const max_shift = 10_000
 // This many digits always fit in an Int.
 const word_digits = 18
 
+const powers_of_ten: List<Int> = List.filled_by(word_digits + 1, n => 10.pow(n))
+
 const digit = ascii_set("0123456789")
 
 // What a number would go on with if it had a second point or separators, as "1,5" and "1 000" do.
@@ -76,12 +78,12 @@ fn cut_digits(text: Str) -> (Str, Str) {
 }
 
 fn decimal_value(whole: Str, fraction: Str, exponent: Int?, unit: Powers) -> Number fails Error {
+  require unit.are_within(number.max_exponent)
+
   if whole.size + fraction.size <= word_digits
       and exponent is some(shift)
       and -max_shift <= shift <= max_shift {
-    var n = 0
-    for byte in whole.bytes { n = n * 10 + Int(byte - '0') }
-    for byte in fraction.bytes { n = n * 10 + Int(byte - '0') }
+    n = i128(word_of(whole)) * powers_of_ten[fraction.size] + word_of(fraction)
     return Number.of(n, Powers.of_ten(shift - fraction.size).times(unit))
   }
 
@@ -91,7 +93,14 @@ fn decimal_value(whole: Str, fraction: Str, exponent: Int?, unit: Powers) -> Num
   Number.of_big(significand, power_of_ten(shift).times(unit))
 }
 
+fn word_of(digits: Str) -> Int {
+  if digits.is_empty() { return 0 }
+  digits.parse_digits(10) else panic("18 digits fit in an Int")
+}
+
 fn fraction_value(top: Str, bottom: Str, unit: Powers) -> Number fails Error {
+  require unit.are_within(number.max_exponent)
+
   (denominator, bottom_zeros) = long_integer(bottom)
   if denominator.is_zero() { fail :division_by_zero }
   (numerator, top_zeros) = long_integer(top)

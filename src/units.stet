@@ -119,6 +119,8 @@ pub table Dimension.base_unit(self) -> Unit {
 // What a unit is worth in bytes and seconds. Quantities are held in those, and not in nanoseconds,
 // so that a size divided by a rate needs no correction.
 pub fn scale_of(unit: Unit) -> Powers {
+  claim result.are_within(100)
+
   match unit {
     :one => Powers {}
     :size(size) => in_bytes(size)
