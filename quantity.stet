@@ -114,6 +114,13 @@ pub fn Quantity.div_round(self, other: Quantity, rounding: Round, unit: Unit? = 
 // unless it's given a rounding.
 pub fn Quantity.count_in(self, unit: Unit, rounding: Round? = none) -> Int fails Error {
   claim (fails :mismatch(_, _)) == (@dimension != unit.dimension())
+  claim (fails :not_whole) == @needs_rounding(unit, rounding)
+  claim if succeeds { @counts_as(result, unit, rounding) }
+  claim if fails :overflow {
+    every count: Int { not @counts_as(count, unit, rounding) }
+  }
+
+  claim succeeds or fails :mismatch(_, _) or fails :not_whole or fails :overflow
 
   @check_dimension(unit.dimension())
   Int.of(@value.count(number.one, scale_of(unit), rounding)) else fail :overflow
@@ -121,18 +128,24 @@ pub fn Quantity.count_in(self, unit: Unit, rounding: Round? = none) -> Int fails
 
 pub fn Quantity.to_bytes(self, rounding: Round? = none) -> Int fails Error {
   claim (fails :mismatch(_, _)) == (@dimension != :size)
+  claim (fails :not_whole) == @needs_rounding(:size(:byte), rounding)
+  claim if succeeds { @counts_as(result, :size(:byte), rounding) }
 
   @count_in(:size(:byte), rounding)
 }
 
 pub fn Quantity.to_nanoseconds(self, rounding: Round? = none) -> Int fails Error {
   claim (fails :mismatch(_, _)) == (@dimension != :duration)
+  claim (fails :not_whole) == @needs_rounding(:duration(:nanosecond), rounding)
+  claim if succeeds { @counts_as(result, :duration(:nanosecond), rounding) }
 
   @count_in(:duration(:nanosecond), rounding)
 }
 
 pub fn Quantity.to_bytes_per_second(self, rounding: Round? = none) -> Int fails Error {
   claim (fails :mismatch(_, _)) == (@dimension != :rate)
+  claim (fails :not_whole) == @needs_rounding(:rate(:byte, :second), rounding)
+  claim if succeeds { @counts_as(result, :rate(:byte, :second), rounding) }
 
   @count_in(:rate(:byte, :second), rounding)
 }
@@ -140,6 +153,10 @@ pub fn Quantity.to_bytes_per_second(self, rounding: Round? = none) -> Int fails 
 // A Duration counts microseconds, so anything finer needs a rounding.
 pub fn Quantity.to_duration(self, rounding: Round? = none) -> Duration fails Error {
   claim (fails :mismatch(_, _)) == (@dimension != :duration)
+  claim (fails :not_whole) == @needs_rounding(:duration(:microsecond), rounding)
+  claim if succeeds {
+    @counts_as(result.micros(), :duration(:microsecond), rounding)
+  }
 
   Duration.checked_from_micros(@count_in(:duration(:microsecond), rounding)) else fail :overflow
 }
@@ -175,4 +192,16 @@ pub Quantity is Shown, FromText {
 
 fn Quantity.check_dimension(self, wanted: Dimension) fails Error {
   if @dimension != wanted { fail :mismatch(@dimension, wanted) }
+}
+
+// The claims on conversions are written in terms of these two definitions.
+
+spec fn Quantity.counts_as(self, count: Int, unit: Unit, rounding: Round?) -> Bool {
+  (top, bottom) = @value.exact_count(number.one, scale_of(unit))
+  number.is_count(count, top, bottom, rounding)
+}
+
+spec fn Quantity.needs_rounding(self, unit: Unit, rounding: Round?) -> Bool {
+  (top, bottom) = @value.exact_count(number.one, scale_of(unit))
+  @dimension == unit.dimension() and rounding is none and top % bottom != 0
 }

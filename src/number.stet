@@ -86,26 +86,99 @@ pub fn Number.compare(self, other: Number) -> Int {
   big_a.compare(big_b)
 }
 
+// Whether n is the right answer for top / bottom: the exact one, or else the one that the rounding
+// asks for.
+pub spec fn is_count(n: Int, top: Int, bottom: Int, rounding: Round?) -> Bool {
+  if rounding is some(mode) {
+    big.is_rounded_quotient(n, top, bottom, mode)
+  } else {
+    n * bottom == top
+  }
+}
+
+// A rounding leaves no choice, so an answer that doesn't fit can't be swapped for one that does.
+proof fn count_is_unique(m: Int, n: Int, top: Int, bottom: Int, rounding: Round?) {
+  require bottom > 0
+
+  claim if is_count(m, top, bottom, rounding) and is_count(n, top, bottom, rounding) { m == n }
+
+  if m + 2 <= n { mul_monotonic(m + 2, n, bottom) }
+  if n + 2 <= m { mul_monotonic(n + 2, m, bottom) }
+  if m + 1 == n { prove n * bottom == m * bottom + bottom }
+  if n + 1 == m { prove m * bottom == n * bottom + bottom }
+}
+
+// The exact value of self / divisor in a unit, as a numerator and a positive denominator.
+pub spec fn Number.exact_count(self, divisor: Number, unit: Powers) -> (Int, Int) {
+  twos = @powers.twos - divisor.powers.twos - unit.twos
+  threes = @powers.threes - divisor.powers.threes - unit.threes
+  fives = @powers.fives - divisor.powers.fives - unit.fives
+  (sign, size) = if divisor.core < 0 { (-1, -divisor.core) } else { (1, divisor.core) }
+  (
+    sign * @core * (2.power(twos) * 3.power(threes) * 5.power(fives)),
+    size * (2.power(-twos) * 3.power(-threes) * 5.power(-fives)),
+  )
+}
+
 // Returns self / divisor as a whole number of units. With no rounding, nothing may be left over.
 // The unit is applied in the same step, so that the answer is rounded only once.
 pub fn Number.count(self, divisor: Number, unit: Powers, rounding: Round?) -> i128 fails Error {
   require unit.are_within(max_exponent)
 
-  if divisor.is_zero() { fail :division_by_zero }
-  ratio = @powers.over(divisor.powers).over(unit)
-  (a, b) = aligned(@core, divisor.core, ratio) else {
-    (big_a, big_b) = aligned_big(@core, divisor.core, ratio)
-    return whole_quotient_big(big_a, big_b, rounding)
+  spec exact = @exact_count(divisor, unit)
+
+  claim if succeeds { is_count(result, exact.0, exact.1, rounding) }
+  claim if exact.1 > 0 {
+    (fails :not_whole) == (rounding is none and exact.0 % exact.1 != 0)
   }
+
+  claim if fails :overflow {
+    every n: i128 { not is_count(n, exact.0, exact.1, rounding) }
+  }
+
+  claim if succeeds {
+    every n: i128 {
+      if is_count(n, exact.0, exact.1, rounding) { n == result }
+    }
+  }
+
+  if divisor.is_zero() { fail :division_by_zero }
+  (top, bottom) = if divisor.core < 0 { (-@core, -divisor.core) } else { (@core, divisor.core) }
+  ratio = @powers.over(divisor.powers).over(unit)
+  prove exact.0 == top * ratio.top() and exact.1 == bottom * ratio.bottom()
+  if aligned(top, bottom, ratio) is some((a, b)) { return whole_quotient(a, b, rounding) }
+  (big_a, big_b) = aligned_big(top, bottom, ratio)
+  whole_quotient_big(big_a, big_b, rounding)
+}
+
+fn whole_quotient(a: i128, b: i128, rounding: Round?) -> i128 fails Error {
+  require b > 0
+
+  claim if succeeds { is_count(result, a, b, rounding) }
+  claim if rounding is none and a % b != 0 { fails :not_whole } else { succeeds }
 
   if b == 1 { return a }
   if rounding is none and a % b != 0 { fail :not_whole }
-  a.div_round(b, rounding else :down) else fail :overflow
+  a.div_round(b, rounding else :down) else never
 }
 
 fn whole_quotient_big(a: Integer, b: Integer, rounding: Round?) -> i128 fails Error {
-  quotient = a.div_rounded(b, rounding else :down) else fail :division_by_zero
-  if rounding is none and quotient.mul(b) != a { fail :not_whole }
+  proved require b.value() > 0
+
+  claim if succeeds { is_count(result, a.value(), b.value(), rounding) }
+  claim (fails :not_whole) == (rounding is none and a.value() % b.value() != 0)
+  claim if fails :overflow {
+    every n: i128 { not is_count(n, a.value(), b.value(), rounding) }
+  }
+
+  quotient = a.div_rounded(b, rounding else :down) else never
+  if rounding is none and quotient.mul(b).compare(a) != 0 { fail :not_whole }
+  prove every n: i128 {
+    if is_count(n, a.value(), b.value(), rounding) { n == quotient.value() }
+  } by {
+    count_is_unique(n, quotient.value(), a.value(), b.value(), rounding)
+  }
+
   quotient.to_i128() else fail :overflow
 }
 
@@ -114,11 +187,15 @@ fn whole_quotient_big(a: Integer, b: Integer, rounding: Round?) -> i128 fails Er
 fn aligned(a: i128, b: i128, ratio: Powers) -> (i128, i128)? {
   require ratio.are_within(3 * max_exponent)
 
+  claim if result is some((x, y)) { x == a * ratio.top() and y == b * ratio.bottom() }
+
   (try ratio.numerator().scale(a), try ratio.denominator().scale(b))
 }
 
 fn aligned_big(a: i128, b: i128, ratio: Powers) -> (Integer, Integer) {
   require ratio.are_within(3 * max_exponent)
+
+  claim result.0.value() == a * ratio.top() and result.1.value() == b * ratio.bottom()
 
   (ratio.numerator().scale_big(a), ratio.denominator().scale_big(b))
 }

@@ -12,6 +12,20 @@ pub data Powers { twos: Int = 0, threes: Int = 0, fives: Int = 0 }
 
 pub fn Powers.of_ten(exponent: Int) -> Powers { Powers { twos: exponent, fives: exponent } }
 
+// As a fraction in lowest terms, the number is top() / bottom(). `power` gives 1 for an exponent
+// that's negative.
+pub spec fn Powers.top(self) -> Int {
+  claim result >= 1
+
+  2.power(@twos) * 3.power(@threes) * 5.power(@fives)
+}
+
+pub spec fn Powers.bottom(self) -> Int {
+  claim result >= 1
+
+  2.power(-@twos) * 3.power(-@threes) * 5.power(-@fives)
+}
+
 pub fn Powers.are_within(self, limit: Limit) -> Bool {
   -limit <= @twos <= limit and -limit <= @threes <= limit and -limit <= @fives <= limit
 }
@@ -31,11 +45,15 @@ pub fn Powers.over(self, other: Powers) -> Powers {
 }
 
 pub fn Powers.numerator(self) -> Powers {
+  claim result.top() == @top()
+
   Powers { twos: max(@twos, 0), threes: max(@threes, 0), fives: max(@fives, 0) }
 }
 
 pub fn Powers.denominator(self) -> Powers {
   require @are_within(max_limit)
+
+  claim result.top() == @bottom()
 
   @numerator().over(self)
 }
@@ -49,7 +67,20 @@ const powers_of_five: List<Int> = List.filled_by(28, n => 5.pow(n))
 pub fn Powers.scale(self, n: i128) -> i128? {
   require @are_whole()
 
+  claim if result is some(product) { product == n * @top() }
+
   if @twos > 62 { return none }
+  proof shift_is_power(@twos)
+  prove if @threes < 40 { powers_of_three[@threes] == 3.power(@threes) } by {
+    cases @threes
+    unfold 3.power(@threes) 41
+  }
+
+  prove if @fives < 28 { powers_of_five[@fives] == 5.power(@fives) } by {
+    cases @fives
+    unfold 5.power(@fives) 29
+  }
+
   odd = i128(try powers_of_three.get(@threes)) * (try powers_of_five.get(@fives))
   (try odd.checked_mul(1 << @twos)).checked_mul(n)
 }
@@ -57,8 +88,20 @@ pub fn Powers.scale(self, n: i128) -> i128? {
 pub fn Powers.scale_big(self, n: i128) -> Integer {
   require @are_whole(), @are_within(10_000)
 
+  claim result.value() == n * @top()
+
+  proof same_power(2, @twos)
+  proof same_power(3, @threes)
+  proof same_power(5, @fives)
   odd = Integer.from_int(3).pow(@threes).mul(Integer.from_int(5).pow(@fives))
   Integer.from_i128(n).mul(odd).shl(@twos)
+}
+
+// The package big has its own definition of a power.
+proof fn same_power(base: Int, n: Int) {
+  claim big.power(base, n) == base.power(n)
+
+  if n > 0 { same_power(base, n - 1) }
 }
 
 // Splits n into the part that has no factor of 2, 3 or 5, and the powers that make up the rest.
