@@ -4,7 +4,7 @@
 // only when its result does, and never because of a step on the way.
 import big { Integer }
 import ./errors { Error }
-import ./powers { Powers, factor, factor_big }
+import ./powers { Powers, factor, factor_big, has_no_small_factor }
 
 pub const max_exponent = 127
 
@@ -12,6 +12,7 @@ pub const max_exponent = 127
 // and == compares values.
 pub type Number { pub readonly core: i128, pub readonly powers: Powers }
   where powers.are_within(max_exponent), core != i128.min_value()
+  claim if @core == 0 { @powers == Powers {} } else { has_no_small_factor(@core) }
 
 pub const zero = Number { core: 0, powers: Powers {} }
 pub const one = Number { core: 1, powers: Powers {} }
@@ -47,12 +48,15 @@ pub fn Number.of_fraction(top: Integer, bottom: Integer, powers: Powers) -> Numb
 }
 
 fn in_range(core: i128, powers: Powers) -> Number fails Error {
-  if core == i128.min_value() or not powers.are_within(max_exponent) { fail :overflow }
+  proved require has_no_small_factor(core)
+
+  if not powers.are_within(max_exponent) { fail :overflow }
   Number { core, powers }
 }
 
 pub fn Number.mul(self, other: Number) -> Number fails Error {
   if @is_zero() or other.is_zero() { return zero }
+  proof powers.small_factors_of_product(@core, other.core)
   in_range(@core.checked_mul(other.core) else fail :overflow, @powers.times(other.powers))
 }
 
@@ -60,6 +64,7 @@ pub fn Number.div(self, other: Number) -> Number fails Error {
   if other.is_zero() { fail :division_by_zero }
   if @is_zero() { return zero }
   if @core % other.core != 0 { fail :inexact }
+  proof powers.small_factors_of_product(@core / other.core, other.core)
   in_range(@core / other.core, @powers.over(other.powers))
 }
 

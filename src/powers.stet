@@ -104,12 +104,25 @@ proof fn same_power(base: Int, n: Int) {
   if n > 0 { same_power(base, n - 1) }
 }
 
+pub spec fn has_no_small_factor(n: Int) -> Bool { n % 2 != 0 and n % 3 != 0 and n % 5 != 0 }
+
+pub proof fn small_factors_of_product(a: Int, b: Int) {
+  claim has_no_small_factor(a * b) == (has_no_small_factor(a) and has_no_small_factor(b))
+
+  prove a * b == 2 * (a / 2 * b + a % 2 * (b / 2)) + a % 2 * (b % 2)
+  prove a * b == 3 * (a / 3 * b + a % 3 * (b / 3)) + a % 3 * (b % 3)
+  prove a * b == 5 * (a / 5 * b + a % 5 * (b / 5)) + a % 5 * (b % 5)
+  prove (a * b % 2 == 0) == (a % 2 == 0 or b % 2 == 0) by { cases a % 2 }
+  prove (a * b % 3 == 0) == (a % 3 == 0 or b % 3 == 0) by { cases a % 3 }
+  prove (a * b % 5 == 0) == (a % 5 == 0 or b % 5 == 0) by { cases a % 5 }
+}
+
 // Splits n into the part that has no factor of 2, 3 or 5, and the powers that make up the rest.
 pub fn factor(n: u64) -> (u64, Powers) {
   require n > 0
 
   claim result.1.are_within(1 << 56)
-  claim result.0 % 2 != 0 and result.0 % 3 != 0 and result.0 % 5 != 0
+  claim has_no_small_factor(result.0)
 
   twos = n.trailing_zeros()
   var rest = n >> twos, threes: Size = 0, fives: Size = 0
@@ -130,6 +143,7 @@ pub fn factor_big(n: Integer) -> (Integer, Powers) {
   require not n.is_zero()
 
   claim result.1.are_within(1 << 56)
+  claim has_no_small_factor(result.0.value())
 
   var rest = copy n
   twos = divide_out(edit rest, 2)
@@ -140,9 +154,18 @@ pub fn factor_big(n: Integer) -> (Integer, Powers) {
 
 // Divides n by the prime as often as it goes, and returns how often that was.
 fn divide_out(edit n: Integer, prime: Int) -> Size {
+  require prime is 2 | 3 | 5
+
+  claim n.value() % prime != 0
+  claim if (old n).value() % 2 != 0 { n.value() % 2 != 0 }
+  claim if (old n).value() % 3 != 0 { n.value() % 3 != 0 }
+
   divisor = Integer.from_int(prime)
   var count: Size = 0
   while n.div_rem_truncated(divisor) is some(division) and division.remainder.is_zero() {
+    invariant if (old n).value() % 2 != 0 { n.value() % 2 != 0 }
+    invariant if (old n).value() % 3 != 0 { n.value() % 3 != 0 }
+
     n = division.quotient
     count += 1
   }
