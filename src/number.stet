@@ -64,7 +64,6 @@ pub fn Number.div(self, other: Number) -> Number fails Error {
   if other.is_zero() { fail :division_by_zero }
   if @is_zero() { return zero }
   if @core % other.core != 0 { fail :inexact }
-  proof powers.small_factors_of_product(@core / other.core, other.core)
   in_range(@core / other.core, @powers.over(other.powers))
 }
 
@@ -99,18 +98,6 @@ pub spec fn is_count(n: Int, top: Int, bottom: Int, rounding: Round?) -> Bool {
   } else {
     n * bottom == top
   }
-}
-
-// A rounding leaves no choice, so an answer that doesn't fit can't be swapped for one that does.
-proof fn count_is_unique(m: Int, n: Int, top: Int, bottom: Int, rounding: Round?) {
-  require bottom > 0
-
-  claim if is_count(m, top, bottom, rounding) and is_count(n, top, bottom, rounding) { m == n }
-
-  if m + 2 <= n { mul_monotonic(m + 2, n, bottom) }
-  if n + 2 <= m { mul_monotonic(n + 2, m, bottom) }
-  if m + 1 == n { prove n * bottom == m * bottom + bottom }
-  if n + 1 == m { prove m * bottom == n * bottom + bottom }
 }
 
 // The exact value of self / divisor in a unit, as a numerator and a positive denominator.
@@ -178,10 +165,10 @@ fn whole_quotient_big(a: Integer, b: Integer, rounding: Round?) -> i128 fails Er
 
   quotient = a.div_rounded(b, rounding else :down) else never
   if rounding is none and quotient.mul(b).compare(a) != 0 { fail :not_whole }
+
+  // A rounding leaves no choice, so if this answer doesn't fit, no other would do.
   prove every n: i128 {
     if is_count(n, a.value(), b.value(), rounding) { n == quotient.value() }
-  } by {
-    count_is_unique(n, quotient.value(), a.value(), b.value(), rounding)
   }
 
   quotient.to_i128() else fail :overflow

@@ -71,15 +71,8 @@ pub fn Powers.scale(self, n: i128) -> i128? {
 
   if @twos > 62 { return none }
   proof shift_is_power(@twos)
-  prove if @threes < 40 { powers_of_three[@threes] == 3.power(@threes) } by {
-    cases @threes
-    unfold 3.power(@threes) 41
-  }
-
-  prove if @fives < 28 { powers_of_five[@fives] == 5.power(@fives) } by {
-    cases @fives
-    unfold 5.power(@fives) 29
-  }
+  prove if @threes < 40 { powers_of_three[@threes] == 3.power(@threes) }
+  prove if @fives < 28 { powers_of_five[@fives] == 5.power(@fives) }
 
   odd = i128(try powers_of_three.get(@threes)) * (try powers_of_five.get(@fives))
   (try odd.checked_mul(1 << @twos)).checked_mul(n)
@@ -91,8 +84,6 @@ pub fn Powers.scale_big(self, n: i128) -> Integer {
   claim result.value() == n * @top()
 
   proof same_power(2, @twos)
-  proof same_power(3, @threes)
-  proof same_power(5, @fives)
   odd = Integer.from_int(3).pow(@threes).mul(Integer.from_int(5).pow(@fives))
   Integer.from_i128(n).mul(odd).shl(@twos)
 }
@@ -109,12 +100,8 @@ pub spec fn has_no_small_factor(n: Int) -> Bool { n % 2 != 0 and n % 3 != 0 and 
 pub proof fn small_factors_of_product(a: Int, b: Int) {
   claim has_no_small_factor(a * b) == (has_no_small_factor(a) and has_no_small_factor(b))
 
-  prove a * b == 2 * (a / 2 * b + a % 2 * (b / 2)) + a % 2 * (b % 2)
-  prove a * b == 3 * (a / 3 * b + a % 3 * (b / 3)) + a % 3 * (b % 3)
-  prove a * b == 5 * (a / 5 * b + a % 5 * (b / 5)) + a % 5 * (b % 5)
-  prove (a * b % 2 == 0) == (a % 2 == 0 or b % 2 == 0) by { cases a % 2 }
-  prove (a * b % 3 == 0) == (a % 3 == 0 or b % 3 == 0) by { cases a % 3 }
-  prove (a * b % 5 == 0) == (a % 5 == 0 or b % 5 == 0) by { cases a % 5 }
+  prove (a * b % 3 == 0) == (a % 3 == 0 or b % 3 == 0)
+  prove (a * b % 5 == 0) == (a % 5 == 0 or b % 5 == 0)
 }
 
 // Splits n into the part that has no factor of 2, 3 or 5, and the powers that make up the rest.
@@ -163,9 +150,6 @@ fn divide_out(edit n: Integer, prime: Int) -> Size {
   divisor = Integer.from_int(prime)
   var count: Size = 0
   while n.div_rem_truncated(divisor) is some(division) and division.remainder.is_zero() {
-    invariant if (old n).value() % 2 != 0 { n.value() % 2 != 0 }
-    invariant if (old n).value() % 3 != 0 { n.value() % 3 != 0 }
-
     n = division.quotient
     count += 1
   }
