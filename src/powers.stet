@@ -114,6 +114,9 @@ pub fn factor(n: u64) -> (u64, Powers) {
   twos = n.trailing_zeros()
   var rest = n >> twos, threes: Size = 0, fives: Size = 0
   while rest % 3 == 0 {
+    invariant rest > 0
+    decreases rest
+
     rest /= 3
     threes += 1
   }
@@ -141,8 +144,9 @@ pub fn factor_big(n: Integer) -> (Integer, Powers) {
 
 // Divides n by the prime as often as it goes, and returns how often that was.
 fn divide_out(edit n: Integer, prime: Int) -> Size {
-  require prime is 2 | 3 | 5
+  require prime is 2 | 3 | 5, not n.is_zero()
 
+  claim n.value() != 0
   claim n.value() % prime != 0
   claim if (old n).value() % 2 != 0 { n.value() % 2 != 0 }
   claim if (old n).value() % 3 != 0 { n.value() % 3 != 0 }
@@ -150,6 +154,9 @@ fn divide_out(edit n: Integer, prime: Int) -> Size {
   divisor = Integer.from_int(prime)
   var count: Size = 0
   while n.div_rem_truncated(divisor) is some(division) and division.remainder.is_zero() {
+    invariant n.value() != 0
+    decreases n.magnitude.value()
+
     n = division.quotient
     count += 1
   }
