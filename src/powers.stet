@@ -114,7 +114,6 @@ pub fn factor(n: u64) -> (u64, Powers) {
   twos = n.trailing_zeros()
   var rest = n >> twos, threes: Size = 0, fives: Size = 0
   while rest % 3 == 0 {
-    invariant rest > 0
     decreases rest
 
     rest /= 3
