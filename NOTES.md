@@ -11,7 +11,7 @@
 2. If I print a quantity and parse it back, I get exactly the same value.
 3. A value that isn't a whole number of units is refused unless I chose a rounding direction, and then it's rounded once, in that direction.
 4. If I mix dimensions that don't go together, I'm told.
-5. If a result is too large, too small or too precise to hold, I'm told. One that fits is never refused.
+5. If a result is too large, too small or too precise to hold, I'm told. One that's within the range in README.md is never refused as too large.
 6. No unit gives a shorter exact decimal than the one that's printed.
 7. No text and no value crashes my program.
 

@@ -58,7 +58,7 @@ Case matters. `Mb`, `mb` and a bare `M` are refused, since reading them would be
 In bytes and seconds, a value is n × 2^a × 3^b × 5^c, where n has no factor of 2, 3 or 5 and is less than 2^127 in magnitude, and each exponent is from -127 to 127. A result outside that range is an `:overflow`. So is a count that doesn't fit in an Int (in an i128, for `div_round`), and a fraction that's written with more than 1000 significant digits in either term.
 
 ## What's proved
-- A conversion to a count or a Duration gives the exact answer for the value that's held, or the one that your rounding asks for. It fails with `:not_whole` exactly when the value isn't whole and you chose no rounding. `count_in` overflows only when no Int is the answer. What each unit is worth is only tested.
+- When a conversion returns a count or a Duration, it is the exact answer for the value that's held, or the one that your rounding asks for. It fails with `:not_whole` exactly when the value isn't whole and you chose no rounding. `count_in` overflows only when no Int is the answer. What each unit is worth is only tested.
 - Adding, subtracting, comparing, converting and `text_in` report a mismatch exactly when the dimensions differ. `mul`, `div` and `div_round` follow the tables of dimensions in src/units.stet, and those tables are tested on every pair.
 - Every value is held in reduced form, as Range describes.
 - No index, sum or conversion in the package's own code goes out of range, apart from three counts of factors. Those counts are checked at run time, as are two assumptions: 18 digits fit in an Int, and every Duration is in range.
@@ -67,4 +67,4 @@ In bytes and seconds, a value is n × 2^a × 3^b × 5^c, where n has no factor o
 Parsing, arithmetic (with `div_round`) and when it overflows, and the choice of the shortest text are compared on generated inputs with a plain version that uses big fractions (src/model.tests). That printing and parsing back gives the same value is tested on generated values, and at the corners of the range.
 
 ## Speed
-Everyday values use machine integers, and only extreme ones fall back on big integers. bench/main.stet measured about 45 ns to parse, 20 ns to convert or add, 250 ns to print a size and 1.2 µs to print a rate. Extreme values take some 50 µs to print, and parsing takes time in proportion to the text's size.
+Everyday values use machine integers, and only extreme ones fall back on big integers. bench/main.stet measured about 45 ns to parse, 20 ns to convert or add, 200 ns to print a size and 1 µs to print a rate. Extreme values take some 50 µs to print, and parsing takes time in proportion to the text's size.
