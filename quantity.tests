@@ -1,7 +1,7 @@
 import json { Json }
 import ./src/model
 import ./src/powers { Powers }
-import ./src/samples { Sample, all_units, outcome, ratio }
+import ./src/samples { Sample, outcome, preferred_units, ratio }
 
 fn bytes(n: i128) -> Quantity { Quantity.of(n, :size(:byte)) }
 
@@ -37,6 +37,13 @@ test "binary and decimal prefixes mix exactly" {
   expect gigabyte.sub(gibibyte) == bytes(-73_741_824)
   expect gigabyte.sub(gibibyte).is_negative() and gigabyte.sub(gigabyte).is_zero()
   expect gibibyte.compare(gigabyte) == 1
+}
+
+test "zero isn't negative, however it was reached" {
+  zero = each(parse("0 B"), parse("-0 B"), bytes(0).neg(), bytes(-1).add(bytes(1)))
+  expect zero.is_zero() and not zero.is_negative()
+  expect parse("-1e-127").is_negative() and not parse("-1e-127").is_zero()
+  expect not parse("1e-127").is_negative() and not parse("1e-127").is_zero()
 }
 
 test "a size, a rate and a duration each follow from the other two" {
@@ -119,6 +126,20 @@ test "a quotient that can't be held exactly can be rounded" {
   expect size.div_round(seconds(0), :ceiling) fails :division_by_zero
 }
 
+fn rounded_up(dividend: Str, divisor: Str) -> Text {
+  parse(dividend).div_round(parse(divisor), :ceiling).text()
+}
+
+// With no unit, a quotient is rounded to the base unit of its dimension.
+test rounded_up {
+  "100", "7"     => "15"
+  "100 B", "7"   => "15 B"
+  "100 ns", "7"  => "15 ns"
+  "1 B", "3 s"   => "1 B/s"
+  "100 B", "7 s" => "15 B/s"
+  "100", "7 s"   => "15/s"
+}
+
 test "rounded quotients agree with the model" (
   first: Sample,
   second: Sample,
@@ -174,6 +195,26 @@ test reprint {
   "0/h"        => "0/s"
 }
 
+// Generated values seldom tie.
+test "of two texts that are equally short, the preferred one is printed" {
+  (winner, loser) = each(
+    ("1.25 B", "10 bit"),
+    ("1500 B", "1.5 kB"),
+    ("100864 B", "98.5 KiB"),
+    ("512 KiB", "0.5 MiB"),
+    ("360 s", "6 min"),
+    ("100 MB/h", "2.4 GB/d"),
+    ("0.1/s", "6/min"),
+    ("2/min", "120/h"),
+    ("0.1/h", "2.4/d"),
+    ("1500/s", "1.5/ms"),
+    ("100/ms", "0.1/us"),
+    ("100/us", "0.1/ns"),
+  )
+  expect winner.size == loser.size
+  expect reprint(loser) == winner
+}
+
 test "the caller can choose the unit" {
   expect parse("45 GB/h").text_in(:rate(:megabit, :second)) == "100 Mbit/s"
   expect parse("20 min").text_in(:duration(:hour)) == "1/3 h"
@@ -197,11 +238,11 @@ test "the most extreme values print and parse back" {
   expect parse(given.text_in(unit)) == given
 }
 
-// Writes the value in every unit, and returns the texts that are as short as any.
-fn shortest_texts(given: Quantity) -> List<Text> {
+// Writes the value in every unit, and returns the shortest text.
+fn shortest_text(given: Quantity) -> Text? {
   var decimals = List<Text>(), fractions = List<Text>()
   value = ratio(given.value)
-  for unit in all_units().filter(unit => unit.dimension() == given.dimension) {
+  for unit in preferred_units(given.dimension) {
     symbol = unit.text()
     suffix = if symbol.is_empty() or symbol.starts_with("/") { symbol } else { " {symbol}" }
     count = value.div(model.worth(symbol))
@@ -213,20 +254,23 @@ fn shortest_texts(given: Quantity) -> List<Text> {
   }
 
   texts = if decimals.is_empty() { fractions } else { decimals }
-  least = texts.map(text => text.size).min()
-  texts.filter(text => text.size == least)
+  least = try texts.map(text => text.size).min()
+  try texts.first_where(text => text.size == least)
 }
 
-test "no unit gives a shorter text" (dimension: Dimension, value: Sample) {
+test "the text is the shortest, and the first of those that tie" (
+  dimension: Dimension,
+  value: Sample,
+) {
   set_time_limit(120s)
   given = sample(dimension, value)
-  expect shortest_texts(given).has(given.text())
+  expect shortest_text(given) == given.text()
 }
 
-test "no unit gives a shorter text for an everyday amount" (count: u16, unit: Unit) {
+test "the same holds of an everyday amount" (count: u16, unit: Unit) {
   set_time_limit(120s)
   given = Quantity.of(count, unit)
-  expect shortest_texts(given).has(given.text())
+  expect shortest_text(given) == given.text()
 }
 
 data Settings is Json { cache: Quantity, timeout: Quantity }

@@ -127,3 +127,14 @@ fn prefix_worth(prefix: Str) -> Ratio {
   place = "KMGTPEZY".find_bytes(prefix[..1].upper_ascii()) else panic("no prefix {prefix}")
   power(if prefix.ends_with("i") { 1024 } else { 1000 }, place + 1)
 }
+
+// Where a unit stands in a tie between texts, by the rule in NOTES.md. The least one wins.
+pub fn tie_order(symbol: Str) -> (Int, Bool, Bool, Int) {
+  periods: List<Text> = ["s", "min", "h", "d", "ms", "us", "ns"]
+  (amount, period) = symbol.cut('/')
+  place = periods.find(period else "s") else panic("no period in {symbol}")
+  is_binary = amount.ends_with("iB") or amount.ends_with("ibit")
+  size = worth(amount)
+  magnitude = size.top.magnitude.bit_length() - size.bottom.magnitude.bit_length()
+  (place, amount.ends_with("bit"), is_binary, magnitude)
+}

@@ -3,7 +3,7 @@ import ./errors { Error }
 import ./model { Outcome, Ratio }
 import ./number { Number }
 import ./powers { Powers }
-import ./units { SizeUnit, TimeUnit, Unit }
+import ./units { Dimension, SizeUnit, TimeUnit, Unit }
 
 pub type Near = Int where -12 <= it <= 12
 pub type Far = Int where -127 <= it <= 127
@@ -34,6 +34,13 @@ pub fn all_units() -> List<Unit> {
   }
 
   units
+}
+
+// The units of a dimension, in the order in which they win a tie between texts.
+pub fn preferred_units(dimension: Dimension) -> List<Unit> {
+  all_units()
+    .filter(unit => unit.dimension() == dimension)
+    .sorted_by(unit => model.tie_order(unit.text()))
 }
 
 pub fn ratio(n: Number) -> Ratio {

@@ -1,0 +1,18 @@
+import ./model
+import ./samples { preferred_units }
+
+test "every unit is tried, in the order in which it wins a tie" {
+  dimension = each(Dimension.all)
+  expect candidates[Int(dimension)].map(choice => choice.unit) == preferred_units(dimension)
+}
+
+// An estimate that was too high would rule out the shortest text, but only for a few long values.
+test "no logarithm is rounded up" {
+  (n, log) = each((2, log_of_two), (3, log_of_three), (5, log_of_five))
+  expect model.int(10).pow(log).compare(model.int(n).pow(1 << 16)) <= 0
+}
+
+test "the estimate never has more digits than the smallest core of each width" {
+  core = i128(1) << each(0..127)
+  expect digits_at_least(log_at_least(core), Powers {}) <= "{core}".size
+}
