@@ -55,10 +55,13 @@ A quantity is one number and then one unit, with optional whitespace around each
 Case matters. `Mb`, `mb` and a bare `M` are refused, since reading them would be a guess.
 
 ## Range
-In bytes and seconds, a value is n × 2^a × 3^b × 5^c, where n has no factor of 2, 3 or 5 and is less than 2^127 in magnitude, and each exponent is from -127 to 127. A result outside that range is an `:overflow`. So is a count that doesn't fit in an Int (in an i128, for `div_round`), and a fraction that's written with more than 1000 significant digits in either term.
+In bytes and seconds, a value is n × 2^a × 3^b × 5^c, where n has no factor of 2, 3 or 5 and is less than 2^127 in magnitude, and each exponent is from -127 to 127. A result outside that range is an `:overflow`. So are these:
+- A count that doesn't fit in an Int, or for `div_round`, in an i128.
+- For `to_duration`, more than 2^60 microseconds (about 36,000 years) in either direction. That's all that a Duration holds, though the count would fit in an Int.
+- A fraction that's written with more than 1000 significant digits in either term.
 
 ## What's proved
-- When a conversion returns a count or a Duration, it is the exact answer for the value that's held, or the one that your rounding asks for. It fails with `:not_whole` exactly when the value isn't whole and you chose no rounding. `count_in` overflows only when no Int is the answer. What each unit is worth is only tested.
+- When a conversion returns a count or a Duration, it is the exact answer for the value that's held, or the one that your rounding asks for. It fails with `:not_whole` exactly when the value isn't whole and you chose no rounding. It overflows only when no Int, or no Duration, is the answer. What each unit is worth is only tested.
 - Adding, subtracting, comparing, converting and `text_in` report a mismatch exactly when the dimensions differ. `mul`, `div` and `div_round` follow the tables of dimensions in src/units.stet, and those tables are tested on every pair.
 - Every value is held in reduced form, as Range describes.
 - No index, sum or conversion in the package's own code goes out of range, apart from three counts of factors. Those counts are checked at run time, as are two assumptions: 18 digits fit in an Int, and every Duration is in range.

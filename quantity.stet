@@ -116,11 +116,13 @@ pub fn Quantity.count_in(self, unit: Unit, rounding: Round? = none) -> Int fails
   claim (fails :mismatch(_, _)) == (@dimension != unit.dimension())
   claim (fails :not_whole) == @needs_rounding(unit, rounding)
   claim if succeeds { @counts_as(result, unit, rounding) }
-  claim if fails :overflow {
-    every count: Int { not @counts_as(count, unit, rounding) }
-  }
-
+  claim if fails :overflow { @has_no_count(unit, rounding) }
   claim succeeds or fails :mismatch(_, _) or fails :not_whole or fails :overflow
+  claim if succeeds {
+    every count: Int {
+      if @counts_as(count, unit, rounding) { count == result }
+    }
+  }
 
   @check_dimension(unit.dimension())
   Int.of(@value.count(number.one, scale_of(unit), rounding)) else fail :overflow
@@ -130,6 +132,8 @@ pub fn Quantity.to_bytes(self, rounding: Round? = none) -> Int fails Error {
   claim (fails :mismatch(_, _)) == (@dimension != :size)
   claim (fails :not_whole) == @needs_rounding(:size(:byte), rounding)
   claim if succeeds { @counts_as(result, :size(:byte), rounding) }
+  claim if fails :overflow { @has_no_count(:size(:byte), rounding) }
+  claim succeeds or fails :mismatch(_, _) or fails :not_whole or fails :overflow
 
   @count_in(:size(:byte), rounding)
 }
@@ -138,6 +142,8 @@ pub fn Quantity.to_nanoseconds(self, rounding: Round? = none) -> Int fails Error
   claim (fails :mismatch(_, _)) == (@dimension != :duration)
   claim (fails :not_whole) == @needs_rounding(:duration(:nanosecond), rounding)
   claim if succeeds { @counts_as(result, :duration(:nanosecond), rounding) }
+  claim if fails :overflow { @has_no_count(:duration(:nanosecond), rounding) }
+  claim succeeds or fails :mismatch(_, _) or fails :not_whole or fails :overflow
 
   @count_in(:duration(:nanosecond), rounding)
 }
@@ -146,17 +152,28 @@ pub fn Quantity.to_bytes_per_second(self, rounding: Round? = none) -> Int fails 
   claim (fails :mismatch(_, _)) == (@dimension != :rate)
   claim (fails :not_whole) == @needs_rounding(:rate(:byte, :second), rounding)
   claim if succeeds { @counts_as(result, :rate(:byte, :second), rounding) }
+  claim if fails :overflow { @has_no_count(:rate(:byte, :second), rounding) }
+  claim succeeds or fails :mismatch(_, _) or fails :not_whole or fails :overflow
 
   @count_in(:rate(:byte, :second), rounding)
 }
 
-// A Duration counts microseconds, so anything finer needs a rounding.
+// A Duration counts microseconds, so anything finer needs a rounding. It holds at most 2^60 of
+// them.
 pub fn Quantity.to_duration(self, rounding: Round? = none) -> Duration fails Error {
   claim (fails :mismatch(_, _)) == (@dimension != :duration)
   claim (fails :not_whole) == @needs_rounding(:duration(:microsecond), rounding)
   claim if succeeds {
     @counts_as(result.micros(), :duration(:microsecond), rounding)
   }
+
+  claim if fails :overflow {
+    every duration: Duration {
+      not @counts_as(duration.micros(), :duration(:microsecond), rounding)
+    }
+  }
+
+  claim succeeds or fails :mismatch(_, _) or fails :not_whole or fails :overflow
 
   Duration.checked_from_micros(@count_in(:duration(:microsecond), rounding)) else fail :overflow
 }
@@ -194,11 +211,15 @@ fn Quantity.check_dimension(self, wanted: Dimension) fails Error {
   if @dimension != wanted { fail :mismatch(@dimension, wanted) }
 }
 
-// The claims on conversions are written in terms of these two definitions.
+// The claims on conversions are written in terms of these definitions.
 
 spec fn Quantity.counts_as(self, count: Int, unit: Unit, rounding: Round?) -> Bool {
   (top, bottom) = @value.exact_count(number.one, scale_of(unit))
   number.is_count(count, top, bottom, rounding)
+}
+
+spec fn Quantity.has_no_count(self, unit: Unit, rounding: Round?) -> Bool {
+  every count: Int { not @counts_as(count, unit, rounding) }
 }
 
 spec fn Quantity.needs_rounding(self, unit: Unit, rounding: Round?) -> Bool {

@@ -102,6 +102,16 @@ test "a count goes to the ends of an Int, and no further" {
   expect just_over.to_bytes(:ceiling) fails :overflow
 }
 
+test "so does a count of nanoseconds, or of bytes per second" {
+  (end, beyond) =
+    each((Int.max_value(), i128(Int.max_value()) + 1), (Int.min_value(), i128(Int.min_value()) - 1))
+  expect Quantity.of(end, :duration(:nanosecond)).to_nanoseconds() == end
+  expect Quantity.of(beyond, :duration(:nanosecond)).to_nanoseconds() fails :overflow
+  expect Quantity.of(end, :rate(:byte, :second)).to_bytes_per_second() == end
+  expect Quantity.of(beyond, :rate(:byte, :second)).to_bytes_per_second() fails :overflow
+  expect parse("30 d").to_nanoseconds() == 2_592_000_000_000_000
+}
+
 test "counts agree with the model" (value: Sample, unit: Unit, rounding: Round?) {
   given = sample(unit.dimension(), value)
   exact = ratio(given.value).div(model.worth(unit.text()))
@@ -166,6 +176,13 @@ test "a Duration is neither cut short nor clamped" {
   expect Quantity.of(1500, :duration(:nanosecond)).to_duration() fails :not_whole
   expect Quantity.of(1500, :duration(:nanosecond)).to_duration(:ceiling) == 2us
   expect Quantity.of((1 << 60) + 1, :duration(:microsecond)).to_duration() fails :overflow
+}
+
+test "a Duration goes to 2^60 microseconds in each direction" {
+  sign = each(-1, 1)
+  expect Quantity.of(sign * (1 << 60), :duration(:microsecond)).to_duration().micros()
+    == sign * (1 << 60)
+  expect Quantity.of(sign * ((1 << 60) + 1), :duration(:microsecond)).to_duration() fails :overflow
 }
 
 fn reprint(text: Str) -> Text { parse(text).text() }
