@@ -7,7 +7,9 @@ pub module
 must only panic explicitly
 
 import ./src/errors
-import ./src/number { Number }
+import ./src/factored
+import ./src/fractions { Fraction, fraction }
+import ./src/number { Number, is_out_of_range }
 import ./src/printing
 import ./src/reading
 import ./src/units { scale_of }
@@ -32,14 +34,30 @@ pub fn parse(text: Str) -> Quantity fails Error {
 
 // Returns so many of a unit, as in `Quantity.of(4, :size(:kibibyte))`.
 pub fn Quantity.of(count: i128, unit: Unit) -> Quantity fails Error {
-  claim if succeeds { result.dimension == unit.dimension() }
+  spec exact = amount(count, unit)
+
+  claim if succeeds {
+    result.dimension == unit.dimension() and result.exact() == exact
+  }
+
+  claim if fails { fails :overflow and is_out_of_range(exact) }
 
   Quantity { dimension: unit.dimension(), value: Number.of(count, scale_of(unit)) }
 }
 
-pub fn Quantity.is_zero(self) -> Bool { @value.is_zero() }
+pub fn Quantity.is_zero(self) -> Bool {
+  claim result == (@exact() == fraction(0, 1))
 
-pub fn Quantity.is_negative(self) -> Bool { @value.core < 0 }
+  proof factored.sign_is_in_core(@value.factored())
+  @value.is_zero()
+}
+
+pub fn Quantity.is_negative(self) -> Bool {
+  claim result == (@exact().top < 0)
+
+  proof factored.sign_is_in_core(@value.factored())
+  @value.core < 0
+}
 
 pub fn Quantity.neg(self) -> Quantity { Quantity { ..self, value: @value.neg() } }
 
@@ -179,6 +197,9 @@ pub fn Quantity.to_duration(self, rounding: Round? = none) -> Duration fails Err
 }
 
 pub fn Quantity.from_duration(duration: Duration) -> Quantity {
+  claim result.dimension == :duration
+  claim result.exact() == amount(duration.micros(), :duration(:microsecond))
+
   Quantity.of(duration.micros(), :duration(:microsecond)) catch _ {
     panic("every Duration is in range")
   }
@@ -211,7 +232,13 @@ fn Quantity.check_dimension(self, wanted: Dimension) fails Error {
   if @dimension != wanted { fail :mismatch(@dimension, wanted) }
 }
 
-// The claims on conversions are written in terms of these definitions.
+// The claims are written in terms of these definitions.
+
+// The value, in bytes and seconds.
+spec fn Quantity.exact(self) -> Fraction { @value.exact() }
+
+// What so many of a unit are worth, in bytes and seconds.
+spec fn amount(count: Int, unit: Unit) -> Fraction { scale_of(unit).with_core(count).exact() }
 
 spec fn Quantity.counts_as(self, count: Int, unit: Unit, rounding: Round?) -> Bool {
   (top, bottom) = @value.exact_count(number.one, scale_of(unit))
@@ -225,4 +252,11 @@ spec fn Quantity.has_no_count(self, unit: Unit, rounding: Round?) -> Bool {
 spec fn Quantity.needs_rounding(self, unit: Unit, rounding: Round?) -> Bool {
   (top, bottom) = @value.exact_count(number.one, scale_of(unit))
   @dimension == unit.dimension() and rounding is none and top % bottom != 0
+}
+
+// Two quantities are == exactly when their dimensions and values are.
+pub proof fn equal_by_value(a: Quantity, b: Quantity) {
+  claim (a == b) == (a.dimension == b.dimension and a.exact() == b.exact())
+
+  number.equal_by_value(a.value, b.value)
 }

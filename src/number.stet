@@ -2,9 +2,14 @@
 //
 // Each operation works in machine integers when it can, and otherwise in big ones. So it overflows
 // only when its result does, and never because of a step on the way.
+
+part proofs/number
+
 import big { Integer }
 import ./errors { Error }
-import ./powers { Powers, factor, factor_big, has_no_small_factor }
+import ./factored { Factored, has_no_small_factor, smooth }
+import ./fractions { Fraction, fraction }
+import ./powers { Powers, factor, factor_big }
 
 pub const max_exponent = 127
 
@@ -17,23 +22,46 @@ pub type Number { pub readonly core: i128, pub readonly powers: Powers }
 pub const zero = Number { core: 0, powers: Powers {} }
 pub const one = Number { core: 1, powers: Powers {} }
 
+pub spec fn Number.factored(self) -> Factored { @powers.with_core(@core) }
+
+pub spec fn Number.exact(self) -> Fraction { @factored().exact() }
+
+// No Number has this value.
+pub spec fn is_out_of_range(value: Fraction) -> Bool {
+  opaque
+  every n: Number { n.exact() != value }
+}
+
 pub fn Number.is_zero(self) -> Bool { @core == 0 }
 
 // Returns n * powers.
 pub fn Number.of(n: i128, powers: Powers) -> Number fails Error {
   require powers.are_within(1 << 57)
 
+  spec exact = powers.with_core(n).exact()
+
+  claim if succeeds { result.exact() == exact } else { fails :overflow and is_out_of_range(exact) }
+
+  proof zero_is_zero(powers.with_core(n))
   if n == 0 { return zero }
   word = Int.of(n) else return Number.of_big(Integer.from_i128(n), powers)
   (core, found) = factor(u64(i128(word).abs()))
+  proof factors_taken_out(n, if n < 0 { -core } else { core }, found, powers)
   in_range(if n < 0 { -i128(core) } else { i128(core) }, found.times(powers))
 }
 
 pub fn Number.of_big(n: Integer, powers: Powers) -> Number fails Error {
   require powers.are_within(1 << 57)
 
+  spec exact = powers.with_core(n.value()).exact()
+
+  claim if succeeds { result.exact() == exact } else { fails :overflow and is_out_of_range(exact) }
+
+  proof zero_is_zero(powers.with_core(n.value()))
   if n.is_zero() { return zero }
   (core, found) = factor_big(n)
+  proof factors_taken_out(n.value(), core.value(), found, powers)
+  proof no_other_form(found.times(powers).with_core(core.value()))
   in_range(core.to_i128() else fail :overflow, found.times(powers))
 }
 
@@ -50,13 +78,18 @@ pub fn Number.of_fraction(top: Integer, bottom: Integer, powers: Powers) -> Numb
 fn in_range(core: i128, powers: Powers) -> Number fails Error {
   proved require has_no_small_factor(core)
 
+  spec exact = powers.with_core(core).exact()
+
+  claim if succeeds { result.exact() == exact } else { fails :overflow and is_out_of_range(exact) }
+
+  proof no_other_form(powers.with_core(core))
   if not powers.are_within(max_exponent) { fail :overflow }
   Number { core, powers }
 }
 
 pub fn Number.mul(self, other: Number) -> Number fails Error {
   if @is_zero() or other.is_zero() { return zero }
-  proof powers.small_factors_of_product(@core, other.core)
+  proof factored.small_factors_of_product(@core, other.core)
   in_range(@core.checked_mul(other.core) else fail :overflow, @powers.times(other.powers))
 }
 

@@ -1,6 +1,7 @@
 // Products of powers of two, three and five. Every unit is one: a KiB is 2^10 bytes, a kB is
 // 2^3 * 5^3 bytes, and an hour is 2^4 * 3^2 * 5^2 seconds.
 import big { Integer }
+import ./factored { Factored, has_no_small_factor, smooth }
 
 // Two exponents of this size can be added.
 const max_limit = 1 << 61
@@ -17,13 +18,17 @@ pub fn Powers.of_ten(exponent: Int) -> Powers { Powers { twos: exponent, fives: 
 pub spec fn Powers.top(self) -> Int {
   claim result >= 1
 
-  2.power(@twos) * 3.power(@threes) * 5.power(@fives)
+  smooth(@twos, @threes, @fives)
 }
 
 pub spec fn Powers.bottom(self) -> Int {
   claim result >= 1
 
-  2.power(-@twos) * 3.power(-@threes) * 5.power(-@fives)
+  smooth(-@twos, -@threes, -@fives)
+}
+
+pub spec fn Powers.with_core(self, core: Int) -> Factored {
+  Factored { core, twos: @twos, threes: @threes, fives: @fives }
 }
 
 pub fn Powers.are_within(self, limit: Limit) -> Bool {
@@ -95,32 +100,31 @@ proof fn same_power(base: Int, n: Int) {
   if n > 0 { same_power(base, n - 1) }
 }
 
-pub spec fn has_no_small_factor(n: Int) -> Bool { n % 2 != 0 and n % 3 != 0 and n % 5 != 0 }
-
-pub proof fn small_factors_of_product(a: Int, b: Int) {
-  claim has_no_small_factor(a * b) == (has_no_small_factor(a) and has_no_small_factor(b))
-
-  prove (a * b % 3 == 0) == (a % 3 == 0 or b % 3 == 0)
-  prove (a * b % 5 == 0) == (a % 5 == 0 or b % 5 == 0)
-}
-
 // Splits n into the part that has no factor of 2, 3 or 5, and the powers that make up the rest.
 pub fn factor(n: u64) -> (u64, Powers) {
   require n > 0
 
-  claim result.1.are_within(1 << 56)
+  claim result.1.are_within(1 << 56), result.1.are_whole()
   claim has_no_small_factor(result.0)
+  claim n == result.0 * result.1.top()
 
   twos = n.trailing_zeros()
   var rest = n >> twos, threes: Size = 0, fives: Size = 0
+  proof shift_is_power(twos)
+  spec odd = rest
+  prove n == odd * (1 << twos)
   while rest % 3 == 0 {
+    invariant odd == rest * 3.power(threes)
     decreases rest
 
     rest /= 3
     threes += 1
   }
 
+  spec without_threes = rest
   while rest % 5 == 0 {
+    invariant without_threes == rest * 5.power(fives)
+
     rest /= 5
     fives += 1
   }
@@ -131,8 +135,9 @@ pub fn factor(n: u64) -> (u64, Powers) {
 pub fn factor_big(n: Integer) -> (Integer, Powers) {
   require not n.is_zero()
 
-  claim result.1.are_within(1 << 56)
+  claim result.1.are_within(1 << 56), result.1.are_whole()
   claim has_no_small_factor(result.0.value())
+  claim n.value() == result.0.value() * result.1.top()
 
   var rest = copy n
   twos = divide_out(edit rest, 2)
@@ -145,6 +150,7 @@ pub fn factor_big(n: Integer) -> (Integer, Powers) {
 fn divide_out(edit n: Integer, prime: Int) -> Size {
   require prime is 2 | 3 | 5, not n.is_zero()
 
+  claim (old n).value() == n.value() * prime.power(result)
   claim n.value() != 0
   claim n.value() % prime != 0
   claim if (old n).value() % 2 != 0 { n.value() % 2 != 0 }
@@ -154,6 +160,7 @@ fn divide_out(edit n: Integer, prime: Int) -> Size {
   var count: Size = 0
   while n.div_rem_truncated(divisor) is some(division) and division.remainder.is_zero() {
     invariant n.value() != 0
+    invariant (old n).value() == n.value() * prime.power(count)
     decreases n.magnitude.value()
 
     n = division.quotient

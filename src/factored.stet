@@ -1,0 +1,31 @@
+// An integer times powers of two, three and five, with no limit on any part. The claims use it, and
+// nothing here is built.
+
+part proofs/factored
+
+import ./fractions { Fraction, fraction }
+
+pub spec data Factored { core: Int, twos: Int = 0, threes: Int = 0, fives: Int = 0 }
+
+// `power` gives 1 for an exponent that's negative.
+pub spec fn smooth(twos: Int, threes: Int, fives: Int) -> Int {
+  claim result >= 1
+
+  2.power(twos) * 3.power(threes) * 5.power(fives)
+}
+
+pub spec fn Factored.exact(self) -> Fraction {
+  opaque
+  fraction(@core * smooth(@twos, @threes, @fives), smooth(-@twos, -@threes, -@fives))
+}
+
+pub spec fn Factored.times(self, other: Factored) -> Factored {
+  Factored {
+    core: @core * other.core,
+    twos: @twos + other.twos,
+    threes: @threes + other.threes,
+    fives: @fives + other.fives,
+  }
+}
+
+pub spec fn has_no_small_factor(n: Int) -> Bool { n % 2 != 0 and n % 3 != 0 and n % 5 != 0 }

@@ -1,0 +1,42 @@
+// Exact fractions, which the claims use to say what a value is. Nothing here is built.
+
+part proofs/fractions
+
+// Each one comes from `fraction`, so it's in lowest terms, and == compares values.
+pub spec type Fraction { pub readonly top: Int, pub readonly bottom: Int } where bottom > 0
+
+pub spec fn fraction(top: Int, bottom: Int) -> Fraction {
+  opaque
+
+  require bottom > 0
+
+  claim result.top * bottom == top * result.bottom
+
+  least = least_bottom(top, bottom, 1)
+  Fraction { top: top * least / bottom, bottom: least }
+}
+
+// The first denominator, counting up from `from`, over which top / bottom can be written.
+spec fn least_bottom(top: Int, bottom: Int, from: Int) -> Int {
+  require 1 <= from <= bottom
+  decreases bottom - from
+
+  claim from <= result <= bottom and top * result % bottom == 0
+  claim every less in from..result { top * less % bottom != 0 }
+
+  if from == bottom or top * from % bottom == 0 {
+    from
+  } else {
+    least_bottom(top, bottom, from + 1)
+  }
+}
+
+pub spec fn Fraction.times(self, other: Fraction) -> Fraction {
+  opaque
+  fraction(@top * other.top, @bottom * other.bottom)
+}
+
+pub spec fn Fraction.plus(self, other: Fraction) -> Fraction {
+  opaque
+  fraction(@top * other.bottom + other.top * @bottom, @bottom * other.bottom)
+}

@@ -1,0 +1,92 @@
+// The school rules for fractions hold whether or not their terms are the lowest.
+part of fractions
+
+pub proof fn cross_multiply(a: Int, b: Int, c: Int, d: Int) {
+  require b > 0, d > 0
+
+  claim (fraction(a, b) == fraction(c, d)) == (a * d == c * b)
+
+  x = fraction(a, b)
+  y = fraction(c, d)
+  if a * d == c * b {
+    same_bottoms(a, b, c, d, least_bottom(a, b, 1))
+    same_bottoms(c, d, a, b, least_bottom(c, d, 1))
+    prove x.bottom == y.bottom by {
+      unfold fraction(a, b)
+      unfold fraction(c, d)
+    }
+
+    chain(x.top, x.bottom, a, b, c, d)
+    chain(x.top, x.bottom, c, d, y.top, y.bottom)
+    cancel(x.top, y.top, x.bottom)
+  } else if x == y {
+    chain(a, b, x.top, x.bottom, c, d)
+  }
+}
+
+pub proof fn expand(top: Int, bottom: Int, factor: Int) {
+  require bottom > 0, factor > 0
+
+  claim fraction(top, bottom) == fraction(top * factor, bottom * factor)
+
+  cross_multiply(top, bottom, top * factor, bottom * factor)
+}
+
+pub proof fn cancel(a: Int, b: Int, factor: Int) {
+  require factor != 0, a * factor == b * factor
+
+  claim a == b
+}
+
+// If a / b equals c / d, and c / d equals e / f, then a / b equals e / f.
+proof fn chain(a: Int, b: Int, c: Int, d: Int, e: Int, f: Int) {
+  require d != 0, a * d == c * b, c * f == e * d
+
+  claim a * f == e * b
+
+  multiply_both_sides(a * d, c * b, f)
+  multiply_both_sides(c * f, e * d, b)
+  cancel(a * f, e * b, d)
+}
+
+proof fn same_bottoms(a: Int, b: Int, c: Int, d: Int, bottom: Int) {
+  require b > 0, d > 0, a * d == c * b, a * bottom % b == 0
+
+  claim c * bottom % d == 0
+
+  top = a * bottom / b
+  chain(top, bottom, a, b, c, d)
+  multiple_leaves_nothing(top, d)
+}
+
+pub proof fn multiple_leaves_nothing(n: Int, divisor: Int) {
+  require divisor != 0
+
+  claim n * divisor % divisor == 0 and n * divisor / divisor == n
+}
+
+pub proof fn product_rule(a: Int, b: Int, c: Int, d: Int) {
+  require b > 0, d > 0
+
+  claim fraction(a, b).times(fraction(c, d)) == fraction(a * c, b * d)
+
+  x = fraction(a, b)
+  y = fraction(c, d)
+  unfold x.times(y)
+  multiply_both_sides(x.top * b, a * x.bottom, y.top * d)
+  multiply_both_sides(y.top * d, c * y.bottom, a * x.bottom)
+  cross_multiply(x.top * y.top, x.bottom * y.bottom, a * c, b * d)
+}
+
+pub proof fn sum_rule(a: Int, b: Int, c: Int, d: Int) {
+  require b > 0, d > 0
+
+  claim fraction(a, b).plus(fraction(c, d)) == fraction(a * d + c * b, b * d)
+
+  x = fraction(a, b)
+  y = fraction(c, d)
+  unfold x.plus(y)
+  multiply_both_sides(x.top * b, a * x.bottom, y.bottom * d)
+  multiply_both_sides(y.top * d, c * y.bottom, x.bottom * b)
+  cross_multiply(x.top * y.bottom + y.top * x.bottom, x.bottom * y.bottom, a * d + c * b, b * d)
+}

@@ -1,0 +1,47 @@
+// Lemmas about the values that Numbers stand for.
+part of number
+
+pub proof fn zero_is_zero(n: Factored) {
+  claim (n.exact() == zero.exact()) == (n.core == 0)
+
+  factored.sign_is_in_core(n)
+  factored.sign_is_in_core(zero.factored())
+}
+
+proof fn factors_taken_out(n: Int, core: Int, found: Powers, powers: Powers) {
+  require found.are_whole(), n == core * found.top()
+
+  claim powers.with_core(n).exact() == found.with_core(core).times(powers.with_core(1)).exact()
+
+  factored.move_into_core(found.with_core(core).times(powers.with_core(1)), powers.with_core(n))
+}
+
+// If a value's reduced form doesn't fit in a Number, then no other form of it does.
+pub proof fn no_other_form(form: Factored) {
+  require has_no_small_factor(form.core)
+
+  spec fits = -i128.max_value() <= form.core <= i128.max_value()
+    and -max_exponent <= form.twos <= max_exponent
+    and -max_exponent <= form.threes <= max_exponent
+    and -max_exponent <= form.fives <= max_exponent
+
+  claim fits or is_out_of_range(form.exact())
+
+  prove every n: Number {
+    if n.exact() == form.exact() { fits }
+  } by {
+    factored.sign_is_in_core(form)
+    factored.sign_is_in_core(n.factored())
+    factored.one_form(form, n.factored())
+  }
+
+  unfold is_out_of_range(form.exact())
+}
+
+pub proof fn equal_by_value(a: Number, b: Number) {
+  claim (a == b) == (a.exact() == b.exact())
+
+  zero_is_zero(a.factored())
+  zero_is_zero(b.factored())
+  if a.core != 0 and a.exact() == b.exact() { factored.one_form(a.factored(), b.factored()) }
+}
