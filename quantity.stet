@@ -7,7 +7,7 @@ pub module
 must only panic explicitly
 
 import ./src/errors
-import ./src/factored
+import ./src/factored { is_inexact }
 import ./src/fractions { Fraction, fraction }
 import ./src/number { Number, is_out_of_range }
 import ./src/printing
@@ -86,10 +86,16 @@ pub fn Quantity.compare(self, other: Quantity) -> Int fails Error {
 
 // Multiplies, as when a rate times a duration gives a size.
 pub fn Quantity.mul(self, other: Quantity) -> Quantity fails Error {
+  spec exact = @exact().times(other.exact())
+
   claim (fails :mismatch(_, _)) == (units.product(@dimension, other.dimension) is none)
   claim if succeeds {
     units.product(@dimension, other.dimension) == result.dimension
   }
+
+  claim if succeeds { result.exact() == exact }
+  claim if fails :overflow { is_out_of_range(exact) }
+  claim succeeds or fails :mismatch(_, _) or fails :overflow
 
   dimension =
     units.product(@dimension, other.dimension) else fail :mismatch(@dimension, other.dimension)
@@ -100,9 +106,21 @@ pub fn Quantity.mul(self, other: Quantity) -> Quantity fails Error {
 // Divides exactly, as when a size over a rate gives a duration. A quotient such as a seventh fails
 // with `:inexact`, so use `div_round` where the divisor could be anything.
 pub fn Quantity.div(self, other: Quantity) -> Quantity fails Error {
+  spec exact = @exact().over(other.exact())
+
   claim (fails :mismatch(_, _)) == (units.quotient(@dimension, other.dimension) is none)
   claim if succeeds {
     units.quotient(@dimension, other.dimension) == result.dimension
+  }
+
+  claim if other.exact().top == 0 {
+    fails :mismatch(_, _) or fails :division_by_zero
+  } else if is_inexact(exact) {
+    fails :mismatch(_, _) or fails :inexact
+  } else if succeeds {
+    result.exact() == exact
+  } else {
+    fails :mismatch(_, _) or (fails :overflow and is_out_of_range(exact))
   }
 
   dimension =

@@ -14,9 +14,16 @@ pub spec fn smooth(twos: Int, threes: Int, fives: Int) -> Int {
   2.power(twos) * 3.power(threes) * 5.power(fives)
 }
 
+pub spec fn Factored.top(self) -> Int { @core * smooth(@twos, @threes, @fives) }
+
+pub spec fn Factored.bottom(self) -> Int { smooth(-@twos, -@threes, -@fives) }
+
 pub spec fn Factored.exact(self) -> Fraction {
   opaque
-  fraction(@core * smooth(@twos, @threes, @fives), smooth(-@twos, -@threes, -@fives))
+
+  claim (result.top == 0) == (@core == 0) by { fractions.sign_is_on_top(@top(), @bottom()) }
+
+  fraction(@top(), @bottom())
 }
 
 pub spec fn Factored.times(self, other: Factored) -> Factored {
@@ -29,3 +36,9 @@ pub spec fn Factored.times(self, other: Factored) -> Factored {
 }
 
 pub spec fn has_no_small_factor(n: Int) -> Bool { n % 2 != 0 and n % 3 != 0 and n % 5 != 0 }
+
+// The value isn't an integer times powers of two, three and five.
+pub spec fn is_inexact(value: Fraction) -> Bool {
+  opaque
+  every form: Factored { form.exact() != value }
+}

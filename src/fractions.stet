@@ -40,3 +40,15 @@ pub spec fn Fraction.plus(self, other: Fraction) -> Fraction {
   opaque
   fraction(@top * other.bottom + other.top * @bottom, @bottom * other.bottom)
 }
+
+pub spec fn Fraction.over(self, other: Fraction) -> Fraction {
+  opaque
+
+  require other.top != 0
+
+  if other.top > 0 {
+    fraction(@top * other.bottom, @bottom * other.top)
+  } else {
+    fraction(-@top * other.bottom, @bottom * -other.top)
+  }
+}

@@ -7,7 +7,7 @@ part proofs/number
 
 import big { Integer }
 import ./errors { Error }
-import ./factored { Factored, has_no_small_factor, smooth }
+import ./factored { Factored, has_no_small_factor, is_inexact, smooth }
 import ./fractions { Fraction, fraction }
 import ./powers { Powers, factor, factor_big }
 
@@ -88,13 +88,35 @@ fn in_range(core: i128, powers: Powers) -> Number fails Error {
 }
 
 pub fn Number.mul(self, other: Number) -> Number fails Error {
+  spec exact = @exact().times(other.exact())
+
+  claim if succeeds { result.exact() == exact } else { fails :overflow and is_out_of_range(exact) }
+
+  spec product = @factored().times(other.factored())
+  proof factored.exact_product(@factored(), other.factored())
+  proof zero_is_zero(product)
   if @is_zero() or other.is_zero() { return zero }
   proof factored.small_factors_of_product(@core, other.core)
+  proof no_other_form(product)
   in_range(@core.checked_mul(other.core) else fail :overflow, @powers.times(other.powers))
 }
 
 pub fn Number.div(self, other: Number) -> Number fails Error {
+  spec exact = @exact().over(other.exact())
+
+  claim if other.is_zero() {
+    fails :division_by_zero
+  } else if is_inexact(exact) {
+    fails :inexact
+  } else if succeeds {
+    result.exact() == exact
+  } else {
+    fails :overflow and is_out_of_range(exact)
+  }
+
   if other.is_zero() { fail :division_by_zero }
+  proof factored.exact_quotient(@factored(), other.factored())
+  proof zero_is_zero(@powers.over(other.powers).with_core(0))
   if @is_zero() { return zero }
   if @core % other.core != 0 { fail :inexact }
   in_range(@core / other.core, @powers.over(other.powers))

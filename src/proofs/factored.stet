@@ -154,3 +154,97 @@ pub proof fn one_form(x: Factored, y: Factored) {
   small_factors(y.core, y.twos - x.twos, y.threes - x.threes, y.fives - x.fives)
   prove x.twos == y.twos and x.threes == y.threes and x.fives == y.fives
 }
+
+pub proof fn exact_product(x: Factored, y: Factored) {
+  claim x.exact().times(y.exact()) == x.times(y).exact()
+
+  (a, b, c) = (max(-x.twos, 0), max(-x.threes, 0), max(-x.fives, 0))
+  (d, e, f) = (max(-y.twos, 0), max(-y.threes, 0), max(-y.fives, 0))
+  over_denominator(x, a, b, c)
+  over_denominator(y, d, e, f)
+  over_denominator(x.times(y), a + d, b + e, c + f)
+  smooth_product(a, b, c, d, e, f)
+  smooth_product(x.twos + a, x.threes + b, x.fives + c, y.twos + d, y.threes + e, y.fives + f)
+  left = x.core * smooth(x.twos + a, x.threes + b, x.fives + c)
+  right = y.core * smooth(y.twos + d, y.threes + e, y.fives + f)
+  prove left * right
+    == x.core * y.core
+      * smooth(x.twos + y.twos + a + d, x.threes + y.threes + b + e, x.fives + y.fives + c + f)
+  fractions.product_rule(left, smooth(a, b, c), right, smooth(d, e, f))
+}
+
+proof fn division_undoes_product(x: Factored, y: Factored, quotient: Factored) {
+  require y.core != 0
+
+  claim (quotient.exact() == x.exact().over(y.exact())) == (quotient.times(y).exact() == x.exact())
+
+  unfold x.exact()
+  unfold y.exact()
+  unfold quotient.exact()
+  fractions.division_undoes_product(
+    x.top(),
+    x.bottom(),
+    y.top(),
+    y.bottom(),
+    quotient.top(),
+    quotient.bottom(),
+  )
+  exact_product(quotient, y)
+}
+
+// Multiplying by a power of 2, 3 or 5 never makes n a multiple of a core that it wasn't one of.
+proof fn power_adds_no_core(n: Int, prime: Int, exponent: Int, core: Int, times: Int) {
+  require prime is 2 | 3 | 5, has_no_small_factor(core), n * prime.power(exponent) == times * core
+  decreases max(exponent, 0)
+
+  claim n % core == 0
+
+  if exponent <= 0 {
+    fractions.multiple_leaves_nothing(times, core)
+  } else {
+    small_factors_of_product(times, core)
+    small_factors_of_product(prime, n * prime.power(exponent - 1))
+    prove times % prime == 0 by { cases prime }
+    prove n * prime.power(exponent - 1) == times / prime * core by { cases prime }
+    power_adds_no_core(n, prime, exponent - 1, core, times / prime)
+  }
+}
+
+proof fn smooth_adds_no_core(n: Int, a: Int, b: Int, c: Int, core: Int, times: Int) {
+  require has_no_small_factor(core), n * smooth(a, b, c) == times * core
+
+  claim n % core == 0
+
+  power_adds_no_core(n * 2.power(a) * 3.power(b), 5, c, core, times)
+  power_adds_no_core(n * 2.power(a), 3, b, core, n * 2.power(a) * 3.power(b) / core)
+  power_adds_no_core(n, 2, a, core, n * 2.power(a) / core)
+}
+
+// A quotient can be held exactly just if the cores divide.
+pub proof fn exact_quotient(x: Factored, y: Factored) {
+  require has_no_small_factor(y.core)
+
+  spec exact = x.exact().over(y.exact())
+  spec quotient = Factored {
+    core: x.core / y.core,
+    twos: x.twos - y.twos,
+    threes: x.threes - y.threes,
+    fives: x.fives - y.fives,
+  }
+
+  claim if x.core % y.core == 0 { quotient.exact() == exact }
+  claim is_inexact(exact) == (x.core % y.core != 0)
+
+  unfold is_inexact(exact)
+  division_undoes_product(x, y, quotient)
+  prove if x.core % y.core == 0 { quotient.times(y) == x }
+  prove every form: Factored {
+    if form.exact() == exact { x.core % y.core == 0 }
+  } by {
+    division_undoes_product(x, y, form)
+    product = form.times(y)
+    align(x, product)
+    (a, b, c) = (x.twos - product.twos, x.threes - product.threes, x.fives - product.fives)
+    smooth_adds_no_core(x.core, a, b, c, y.core, form.core * smooth(-a, -b, -c))
+  }
+}

@@ -90,3 +90,44 @@ pub proof fn sum_rule(a: Int, b: Int, c: Int, d: Int) {
   multiply_both_sides(y.top * d, c * y.bottom, x.bottom * b)
   cross_multiply(x.top * y.bottom + y.top * x.bottom, x.bottom * y.bottom, a * d + c * b, b * d)
 }
+
+pub proof fn sign_is_on_top(top: Int, bottom: Int) {
+  require bottom > 0
+
+  claim (fraction(top, bottom).top < 0) == (top < 0)
+  claim (fraction(top, bottom).top == 0) == (top == 0)
+}
+
+pub proof fn quotient_rule(a: Int, b: Int, c: Int, d: Int) {
+  require b > 0, c != 0, d > 0
+
+  claim fraction(c, d).top != 0
+  claim fraction(a, b).over(fraction(c, d))
+    == if c > 0 { fraction(a * d, b * c) } else { fraction(-a * d, b * -c) }
+
+  x = fraction(a, b)
+  y = fraction(c, d)
+  sign_is_on_top(c, d)
+  unfold x.over(y)
+  multiply_both_sides(x.top * b, a * x.bottom, y.bottom * c)
+  multiply_both_sides(y.top * d, c * y.bottom, a * x.bottom)
+  if c > 0 {
+    cross_multiply(x.top * y.bottom, x.bottom * y.top, a * d, b * c)
+  } else {
+    cross_multiply(-x.top * y.bottom, x.bottom * -y.top, -a * d, b * -c)
+  }
+}
+
+// e / f is the quotient of a / b and c / d just if multiplying it by the second gives the first.
+pub proof fn division_undoes_product(a: Int, b: Int, c: Int, d: Int, e: Int, f: Int) {
+  require b > 0, c != 0, d > 0, f > 0
+
+  claim fraction(c, d).top != 0
+  claim (fraction(e, f) == fraction(a, b).over(fraction(c, d)))
+    == (fraction(e, f).times(fraction(c, d)) == fraction(a, b))
+
+  quotient_rule(a, b, c, d)
+  product_rule(e, f, c, d)
+  cross_multiply(e * c, f * d, a, b)
+  if c > 0 { cross_multiply(e, f, a * d, b * c) } else { cross_multiply(e, f, -a * d, b * -c) }
+}
