@@ -59,19 +59,31 @@ pub fn Quantity.is_negative(self) -> Bool {
   @value.core < 0
 }
 
-pub fn Quantity.neg(self) -> Quantity { Quantity { ..self, value: @value.neg() } }
+pub fn Quantity.neg(self) -> Quantity {
+  claim result.dimension == @dimension and result.exact() == @exact().negated()
+
+  Quantity { ..self, value: @value.neg() }
+}
 
 pub fn Quantity.add(self, other: Quantity) -> Quantity fails Error {
+  spec exact = @exact().plus(other.exact())
+
   claim (fails :mismatch(_, _)) == (@dimension != other.dimension)
-  claim if succeeds { result.dimension == @dimension }
+  claim if succeeds { result.dimension == @dimension and result.exact() == exact }
+  claim if fails :overflow { is_out_of_range(exact) }
+  claim succeeds or fails :mismatch(_, _) or fails :overflow
 
   @check_dimension(other.dimension)
   Quantity { ..self, value: @value.add(other.value) }
 }
 
 pub fn Quantity.sub(self, other: Quantity) -> Quantity fails Error {
+  spec exact = @exact().minus(other.exact())
+
   claim (fails :mismatch(_, _)) == (@dimension != other.dimension)
-  claim if succeeds { result.dimension == @dimension }
+  claim if succeeds { result.dimension == @dimension and result.exact() == exact }
+  claim if fails :overflow { is_out_of_range(exact) }
+  claim succeeds or fails :mismatch(_, _) or fails :overflow
 
   @add(other.neg())
 }
@@ -79,6 +91,7 @@ pub fn Quantity.sub(self, other: Quantity) -> Quantity fails Error {
 // Returns -1, 0 or 1, as this quantity is less than, equal to or greater than the other.
 pub fn Quantity.compare(self, other: Quantity) -> Int fails Error {
   claim (fails :mismatch(_, _)) == (@dimension != other.dimension)
+  claim if @dimension == other.dimension { succeeds and result == @exact().compare(other.exact()) }
 
   @check_dimension(other.dimension)
   @value.compare(other.value)

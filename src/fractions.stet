@@ -41,6 +41,23 @@ pub spec fn Fraction.plus(self, other: Fraction) -> Fraction {
   fraction(@top * other.bottom + other.top * @bottom, @bottom * other.bottom)
 }
 
+pub spec fn Fraction.negated(self) -> Fraction {
+  opaque
+  fraction(-@top, @bottom)
+}
+
+pub spec fn Fraction.minus(self, other: Fraction) -> Fraction { @plus(other.negated()) }
+
+// Returns -1, 0 or 1, as this fraction is less than, equal to or greater than the other.
+pub spec fn Fraction.compare(self, other: Fraction) -> Int {
+  opaque
+  sign(@top * other.bottom - other.top * @bottom)
+}
+
+pub spec fn sign(n: Int) -> Int {
+  if n < 0 { -1 } else if n > 0 { 1 } else { 0 }
+}
+
 pub spec fn Fraction.over(self, other: Fraction) -> Fraction {
   opaque
 

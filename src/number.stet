@@ -122,13 +122,25 @@ pub fn Number.div(self, other: Number) -> Number fails Error {
   in_range(@core / other.core, @powers.over(other.powers))
 }
 
-pub fn Number.neg(self) -> Number { Number { core: -@core, powers: @powers } }
+pub fn Number.neg(self) -> Number {
+  claim result.exact() == @exact().negated()
+
+  proof factored.exact_negation(@factored())
+  Number { core: -@core, powers: @powers }
+}
 
 pub fn Number.add(self, other: Number) -> Number fails Error {
+  spec exact = @exact().plus(other.exact())
+
+  claim if succeeds { result.exact() == exact } else { fails :overflow and is_out_of_range(exact) }
+
+  proof zero_adds_nothing(self, other)
   if @is_zero() { return other }
   if other.is_zero() { return self }
   ratio = @powers.over(other.powers)
   common = @powers.over(ratio.numerator())
+  proof factored.aligned_cores(@factored(), other.factored())
+  prove exact == common.with_core(@core * ratio.top() + other.core * ratio.bottom()).exact()
   if aligned(@core, other.core, ratio) is some((a, b)) and a.checked_add(b) is some(sum) {
     return Number.of(sum, common)
   }
@@ -139,6 +151,9 @@ pub fn Number.add(self, other: Number) -> Number fails Error {
 
 // Returns -1, 0 or 1, as this number is less than, equal to or greater than the other.
 pub fn Number.compare(self, other: Number) -> Int {
+  claim result == @exact().compare(other.exact())
+
+  proof factored.aligned_cores(@factored(), other.factored())
   ratio = @powers.over(other.powers)
   if aligned(@core, other.core, ratio) is some((a, b)) { return Int(a > b) - Int(a < b) }
   (big_a, big_b) = aligned_big(@core, other.core, ratio)

@@ -107,40 +107,49 @@ pub proof fn small_factors(core: Int, a: Int, b: Int, c: Int) {
   small_factors_of_product(core, smooth(a, b, c))
 }
 
-// Two values with the same exponents compare as their cores do.
-pub proof fn compare_cores(x: Factored, y: Factored) {
+// Two values with the same exponents add and compare as their cores do.
+pub proof fn same_exponents(x: Factored, y: Factored) {
   require y == Factored { ..x, core: y.core }
 
-  claim (x.exact() == y.exact()) == (x.core == y.core)
+  claim x.exact().plus(y.exact()) == Factored { ..x, core: x.core + y.core }.exact()
+  claim x.exact().compare(y.exact()) == fractions.sign(x.core - y.core)
 
-  (top, bottom) = (smooth(x.twos, x.threes, x.fives), smooth(-x.twos, -x.threes, -x.fives))
   unfold x.exact()
   unfold y.exact()
-  fractions.cross_multiply(x.core * top, bottom, y.core * top, bottom)
-  if x.exact() == y.exact() { fractions.cancel(x.core, y.core, top * bottom) }
+  unfold Factored { ..x, core: x.core + y.core }.exact()
+  fractions.common_denominator(x.top(), y.top(), x.bottom())
+  fractions.same_sign(x.top() - y.top(), 1, x.core - y.core, smooth(x.twos, x.threes, x.fives))
 }
 
-// Equal values have equal cores, once they've been given the same exponents.
-pub proof fn align(x: Factored, y: Factored) {
-  require x.exact() == y.exact()
-
-  claim x.core * smooth(x.twos - y.twos, x.threes - y.threes, x.fives - y.fives)
-    == y.core * smooth(y.twos - x.twos, y.threes - x.threes, y.fives - x.fives)
-
-  (a, b, c) = (x.twos - y.twos, x.threes - y.threes, x.fives - y.fives)
-  left = Factored {
-    core: x.core * smooth(a, b, c),
+// Values add and compare as their cores do, once they've been given the lesser of each exponent.
+pub proof fn aligned_cores(x: Factored, y: Factored) {
+  spec left = x.core * smooth(x.twos - y.twos, x.threes - y.threes, x.fives - y.fives)
+  spec right = y.core * smooth(y.twos - x.twos, y.threes - x.threes, y.fives - x.fives)
+  spec sum = Factored {
+    core: left + right,
     twos: min(x.twos, y.twos),
     threes: min(x.threes, y.threes),
     fives: min(x.fives, y.fives),
   }
 
-  right = Factored { ..left, core: y.core * smooth(-a, -b, -c) }
-  smooth_ignores_negatives(a, b, c)
-  smooth_ignores_negatives(-a, -b, -c)
-  move_into_core(x, left)
-  move_into_core(y, right)
-  compare_cores(left, right)
+  claim x.exact().plus(y.exact()) == sum.exact()
+  claim x.exact().compare(y.exact()) == fractions.sign(left - right)
+  claim if x.exact() == y.exact() { left == right }
+
+  smooth_ignores_negatives(x.twos - y.twos, x.threes - y.threes, x.fives - y.fives)
+  smooth_ignores_negatives(y.twos - x.twos, y.threes - x.threes, y.fives - x.fives)
+  move_into_core(x, Factored { ..sum, core: left })
+  move_into_core(y, Factored { ..sum, core: right })
+  same_exponents(Factored { ..sum, core: left }, Factored { ..sum, core: right })
+  same_exponents(Factored { ..sum, core: left }, Factored { ..sum, core: left })
+}
+
+pub proof fn exact_negation(x: Factored) {
+  claim x.exact().negated() == Factored { ..x, core: -x.core }.exact()
+
+  unfold x.exact()
+  unfold Factored { ..x, core: -x.core }.exact()
+  fractions.negation_rule(x.top(), x.bottom())
 }
 
 // A value has only one form whose core has no small factor.
@@ -149,7 +158,7 @@ pub proof fn one_form(x: Factored, y: Factored) {
 
   claim x == y
 
-  align(x, y)
+  aligned_cores(x, y)
   small_factors(x.core, x.twos - y.twos, x.threes - y.threes, x.fives - y.fives)
   small_factors(y.core, y.twos - x.twos, y.threes - x.threes, y.fives - x.fives)
   prove x.twos == y.twos and x.threes == y.threes and x.fives == y.fives
@@ -243,7 +252,7 @@ pub proof fn exact_quotient(x: Factored, y: Factored) {
   } by {
     division_undoes_product(x, y, form)
     product = form.times(y)
-    align(x, product)
+    aligned_cores(x, product)
     (a, b, c) = (x.twos - product.twos, x.threes - product.threes, x.fives - product.fives)
     smooth_adds_no_core(x.core, a, b, c, y.core, form.core * smooth(-a, -b, -c))
   }

@@ -131,3 +131,36 @@ pub proof fn division_undoes_product(a: Int, b: Int, c: Int, d: Int, e: Int, f: 
   cross_multiply(e * c, f * d, a, b)
   if c > 0 { cross_multiply(e, f, a * d, b * c) } else { cross_multiply(e, f, -a * d, b * -c) }
 }
+
+pub proof fn negation_rule(top: Int, bottom: Int) {
+  require bottom > 0
+
+  claim fraction(top, bottom).negated() == fraction(-top, bottom)
+
+  x = fraction(top, bottom)
+  unfold x.negated()
+  cross_multiply(-x.top, x.bottom, -top, bottom)
+}
+
+pub proof fn same_sign(a: Int, b: Int, c: Int, d: Int) {
+  require b > 0, d > 0, a * b == c * d
+
+  claim sign(a) == sign(c)
+}
+
+// Two fractions over one denominator add and compare as their numerators do.
+pub proof fn common_denominator(a: Int, c: Int, bottom: Int) {
+  require bottom > 0
+
+  claim fraction(a, bottom).plus(fraction(c, bottom)) == fraction(a + c, bottom)
+  claim fraction(a, bottom).compare(fraction(c, bottom)) == sign(a - c)
+
+  sum_rule(a, bottom, c, bottom)
+  expand(a + c, bottom, bottom)
+  x = fraction(a, bottom)
+  y = fraction(c, bottom)
+  unfold x.compare(y)
+  multiply_both_sides(x.top * bottom, a * x.bottom, y.bottom)
+  multiply_both_sides(y.top * bottom, c * y.bottom, x.bottom)
+  same_sign(x.top * y.bottom - y.top * x.bottom, bottom, a - c, x.bottom * y.bottom)
+}

@@ -45,3 +45,15 @@ pub proof fn equal_by_value(a: Number, b: Number) {
   zero_is_zero(b.factored())
   if a.core != 0 and a.exact() == b.exact() { factored.one_form(a.factored(), b.factored()) }
 }
+
+proof fn zero_adds_nothing(a: Number, b: Number) {
+  claim if a.core == 0 { a.exact().plus(b.exact()) == b.exact() }
+  claim if b.core == 0 { a.exact().plus(b.exact()) == a.exact() }
+
+  zero_is_zero(a.factored())
+  zero_is_zero(b.factored())
+  zero_is_zero(a.powers.with_core(0))
+  zero_is_zero(b.powers.with_core(0))
+  factored.same_exponents(b.powers.with_core(0), b.factored())
+  factored.same_exponents(a.factored(), a.powers.with_core(0))
+}
