@@ -145,11 +145,28 @@ pub fn Quantity.div(self, other: Quantity) -> Quantity fails Error {
 // Divides, and rounds the quotient to a whole number of `unit`, or by default of its base unit.
 pub fn Quantity.div_round(self, other: Quantity, rounding: Round, unit: Unit? = none) -> Quantity
     fails Error {
+  spec whole = unit else (units.quotient(@dimension, other.dimension) else :number).base_unit()
+  spec steps = @exact().over(other.exact()).over(amount(1, whole))
+
   claim (fails :mismatch(_, _))
     == not (units.quotient(@dimension, other.dimension) is some(found)
       and (unit is none or (unit is some(asked) and asked.dimension() == found)))
   claim if succeeds {
     units.quotient(@dimension, other.dimension) == result.dimension
+  }
+
+  claim if other.exact().top == 0 {
+    fails :mismatch(_, _) or fails :division_by_zero
+  } else if succeeds {
+    any count: i128 {
+      steps.rounds_to(count, rounding) and result.exact() == amount(count, whole)
+    }
+  } else if fails :overflow {
+    every count: i128 {
+      if steps.rounds_to(count, rounding) { is_out_of_range(amount(count, whole)) }
+    }
+  } else {
+    fails :mismatch(_, _)
   }
 
   dimension =
@@ -174,6 +191,7 @@ pub fn Quantity.count_in(self, unit: Unit, rounding: Round? = none) -> Int fails
   }
 
   @check_dimension(unit.dimension())
+  proof factored.over_powers(@value.factored(), number.one.factored())
   Int.of(@value.count(number.one, scale_of(unit), rounding)) else fail :overflow
 }
 
@@ -272,8 +290,7 @@ spec fn Quantity.exact(self) -> Fraction { @value.exact() }
 spec fn amount(count: Int, unit: Unit) -> Fraction { scale_of(unit).with_core(count).exact() }
 
 spec fn Quantity.counts_as(self, count: Int, unit: Unit, rounding: Round?) -> Bool {
-  (top, bottom) = @value.exact_count(number.one, scale_of(unit))
-  number.is_count(count, top, bottom, rounding)
+  @exact().over(amount(1, unit)).rounds_to(count, rounding)
 }
 
 spec fn Quantity.has_no_count(self, unit: Unit, rounding: Round?) -> Bool {
@@ -281,8 +298,9 @@ spec fn Quantity.has_no_count(self, unit: Unit, rounding: Round?) -> Bool {
 }
 
 spec fn Quantity.needs_rounding(self, unit: Unit, rounding: Round?) -> Bool {
-  (top, bottom) = @value.exact_count(number.one, scale_of(unit))
-  @dimension == unit.dimension() and rounding is none and top % bottom != 0
+  @dimension == unit.dimension()
+    and rounding is none
+    and not @exact().over(amount(1, unit)).is_whole()
 }
 
 // Two quantities are == exactly when their dimensions and values are.

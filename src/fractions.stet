@@ -2,6 +2,8 @@
 
 part proofs/fractions
 
+import big
+
 // Each one comes from `fraction`, so it's in lowest terms, and == compares values.
 pub spec type Fraction { pub readonly top: Int, pub readonly bottom: Int } where bottom > 0
 
@@ -67,5 +69,21 @@ pub spec fn Fraction.over(self, other: Fraction) -> Fraction {
     fraction(@top * other.bottom, @bottom * other.top)
   } else {
     fraction(-@top * other.bottom, @bottom * -other.top)
+  }
+}
+
+pub spec fn Fraction.is_whole(self) -> Bool { @top % @bottom == 0 }
+
+pub spec fn Fraction.rounds_to(self, n: Int, rounding: Round?) -> Bool {
+  is_count(n, @top, @bottom, rounding)
+}
+
+// Whether n is the right answer for top / bottom: the exact one, or else the one that the rounding
+// asks for.
+pub spec fn is_count(n: Int, top: Int, bottom: Int, rounding: Round?) -> Bool {
+  if rounding is some(mode) {
+    big.is_rounded_quotient(n, top, bottom, mode)
+  } else {
+    n * bottom == top
   }
 }

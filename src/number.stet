@@ -8,7 +8,7 @@ part proofs/number
 import big { Integer }
 import ./errors { Error }
 import ./factored { Factored, has_no_small_factor, is_inexact, smooth }
-import ./fractions { Fraction, fraction }
+import ./fractions { Fraction, fraction, is_count }
 import ./powers { Powers, factor, factor_big }
 
 pub const max_exponent = 127
@@ -160,54 +160,31 @@ pub fn Number.compare(self, other: Number) -> Int {
   big_a.compare(big_b)
 }
 
-// Whether n is the right answer for top / bottom: the exact one, or else the one that the rounding
-// asks for.
-pub spec fn is_count(n: Int, top: Int, bottom: Int, rounding: Round?) -> Bool {
-  if rounding is some(mode) {
-    big.is_rounded_quotient(n, top, bottom, mode)
-  } else {
-    n * bottom == top
-  }
-}
-
-// The exact value of self / divisor in a unit, as a numerator and a positive denominator.
-pub spec fn Number.exact_count(self, divisor: Number, unit: Powers) -> (Int, Int) {
-  twos = @powers.twos - divisor.powers.twos - unit.twos
-  threes = @powers.threes - divisor.powers.threes - unit.threes
-  fives = @powers.fives - divisor.powers.fives - unit.fives
-  (sign, size) = if divisor.core < 0 { (-1, -divisor.core) } else { (1, divisor.core) }
-  (
-    sign * @core * (2.power(twos) * 3.power(threes) * 5.power(fives)),
-    size * (2.power(-twos) * 3.power(-threes) * 5.power(-fives)),
-  )
-}
-
 // Returns self / divisor as a whole number of units. With no rounding, nothing may be left over.
 // The unit is applied in the same step, so that the answer is rounded only once.
 pub fn Number.count(self, divisor: Number, unit: Powers, rounding: Round?) -> i128 fails Error {
   require unit.are_within(max_exponent)
 
-  spec exact = @exact_count(divisor, unit)
+  spec exact = @exact().over(divisor.exact()).over(unit.with_core(1).exact())
 
-  claim if succeeds { is_count(result, exact.0, exact.1, rounding) }
-  claim if exact.1 > 0 {
-    (fails :not_whole) == (rounding is none and exact.0 % exact.1 != 0)
-  }
-
-  claim if fails :overflow {
-    every n: i128 { not is_count(n, exact.0, exact.1, rounding) }
-  }
-
-  claim if succeeds {
-    every n: i128 {
-      if is_count(n, exact.0, exact.1, rounding) { n == result }
+  claim if divisor.is_zero() {
+    fails :division_by_zero
+  } else if rounding is none and not exact.is_whole() {
+    fails :not_whole
+  } else if succeeds {
+    exact.rounds_to(result, rounding) and every n: i128 {
+      if exact.rounds_to(n, rounding) { n == result }
     }
+  } else {
+    fails :overflow and every n: i128 { not exact.rounds_to(n, rounding) }
   }
 
   if divisor.is_zero() { fail :division_by_zero }
   (top, bottom) = if divisor.core < 0 { (-@core, -divisor.core) } else { (@core, divisor.core) }
   ratio = @powers.over(divisor.powers).over(unit)
-  prove exact.0 == top * ratio.top() and exact.1 == bottom * ratio.bottom()
+  proof factored.quotient_in_unit(@factored(), divisor.factored(), unit.with_core(1))
+  prove exact == fraction(top * ratio.top(), bottom * ratio.bottom())
+  proof fractions.rounding_rule(top * ratio.top(), bottom * ratio.bottom(), rounding)
   if aligned(top, bottom, ratio) is some((a, b)) { return whole_quotient(a, b, rounding) }
   (big_a, big_b) = aligned_big(top, bottom, ratio)
   whole_quotient_big(big_a, big_b, rounding)
@@ -217,6 +194,12 @@ fn whole_quotient(a: i128, b: i128, rounding: Round?) -> i128 fails Error {
   require b > 0
 
   claim if succeeds { is_count(result, a, b, rounding) }
+  claim if succeeds {
+    every n: i128 {
+      if is_count(n, a, b, rounding) { n == result }
+    }
+  }
+
   claim if rounding is none and a % b != 0 { fails :not_whole } else { succeeds }
 
   if b == 1 { return a }
@@ -228,6 +211,13 @@ fn whole_quotient_big(a: Integer, b: Integer, rounding: Round?) -> i128 fails Er
   proved require b.value() > 0
 
   claim if succeeds { is_count(result, a.value(), b.value(), rounding) }
+  claim if succeeds {
+    every n: i128 {
+      if is_count(n, a.value(), b.value(), rounding) { n == result }
+    }
+  }
+
+  claim succeeds or fails :not_whole or fails :overflow
   claim (fails :not_whole) == (rounding is none and a.value() % b.value() != 0)
   claim if fails :overflow {
     every n: i128 { not is_count(n, a.value(), b.value(), rounding) }
@@ -237,10 +227,7 @@ fn whole_quotient_big(a: Integer, b: Integer, rounding: Round?) -> i128 fails Er
   if rounding is none and quotient.mul(b).compare(a) != 0 { fail :not_whole }
 
   // A rounding leaves no choice, so if this answer doesn't fit, no other would do.
-  prove every n: i128 {
-    if is_count(n, a.value(), b.value(), rounding) { n == quotient.value() }
-  }
-
+  proof fractions.one_count(quotient.value(), a.value(), b.value(), rounding)
   quotient.to_i128() else fail :overflow
 }
 

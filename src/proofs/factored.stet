@@ -257,3 +257,73 @@ pub proof fn exact_quotient(x: Factored, y: Factored) {
     smooth_adds_no_core(x.core, a, b, c, y.core, form.core * smooth(-a, -b, -c))
   }
 }
+
+// Dividing by powers alone subtracts their exponents.
+pub proof fn over_powers(x: Factored, y: Factored) {
+  require y.core == 1
+
+  claim x.exact().over(y.exact())
+    == Factored {
+      core: x.core,
+      twos: x.twos - y.twos,
+      threes: x.threes - y.threes,
+      fives: x.fives - y.fives,
+    }.exact()
+
+  exact_quotient(x, y)
+}
+
+// The quotient x / y / unit, where the unit is just powers, as one fraction.
+pub proof fn quotient_in_unit(x: Factored, y: Factored, unit: Factored) {
+  require y.core != 0, unit.core == 1
+
+  spec ratio = Factored {
+    core: x.core,
+    twos: x.twos - y.twos - unit.twos,
+    threes: x.threes - y.threes - unit.threes,
+    fives: x.fives - y.fives - unit.fives,
+  }
+
+  claim x.exact().over(y.exact()).over(unit.exact())
+    == if y.core > 0 {
+      fraction(ratio.top(), y.core * ratio.bottom())
+    } else {
+      fraction(-ratio.top(), -y.core * ratio.bottom())
+    }
+
+  (top, bottom) = if y.core > 0 {
+    (ratio.top(), y.core * ratio.bottom())
+  } else {
+    (-ratio.top(), -y.core * ratio.bottom())
+  }
+
+  // The quotient is right because multiplying it by the unit and then by y gives x.
+  scale = unit.times(y)
+  powers = Factored { ..scale, core: 1 }
+  exact_product(ratio, powers)
+  prove ratio.times(powers) == x
+  unfold ratio.exact()
+  unfold powers.exact()
+  unfold x.exact()
+  unfold y.exact()
+  unfold unit.exact()
+  unfold scale.exact()
+  exact_product(unit, y)
+  fractions.product_rule(ratio.top(), ratio.bottom(), powers.top(), powers.bottom())
+  fractions.product_rule(top, bottom, scale.top(), scale.bottom())
+  size = max(y.core, -y.core)
+  fractions.expand(ratio.top() * powers.top(), ratio.bottom() * powers.bottom(), size)
+  prove top * scale.top() == ratio.top() * powers.top() * size
+  prove bottom * scale.bottom() == ratio.bottom() * powers.bottom() * size
+  prove fraction(top, bottom).times(scale.exact()) == x.exact()
+  fractions.divide_twice(
+    x.top(),
+    x.bottom(),
+    y.top(),
+    y.bottom(),
+    unit.top(),
+    unit.bottom(),
+    top,
+    bottom,
+  )
+}

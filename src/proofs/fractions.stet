@@ -164,3 +164,65 @@ pub proof fn common_denominator(a: Int, c: Int, bottom: Int) {
   multiply_both_sides(y.top * bottom, c * y.bottom, x.bottom)
   same_sign(x.top * y.bottom - y.top * x.bottom, bottom, a - c, x.bottom * y.bottom)
 }
+
+// A fraction rounds the same way whether or not its terms are the lowest.
+pub proof fn rounding_rule(top: Int, bottom: Int, rounding: Round?) {
+  require bottom > 0
+
+  spec x = fraction(top, bottom)
+
+  claim x.is_whole() == (top % bottom == 0)
+  claim every n: i128 {
+    x.rounds_to(n, rounding) == is_count(n, top, bottom, rounding)
+  } by {
+    rounds_alike(n, top, bottom, x.top, x.bottom, rounding)
+  }
+
+  if x.is_whole() { same_bottoms(x.top, x.bottom, top, bottom, 1) }
+  if top % bottom == 0 { same_bottoms(top, bottom, x.top, x.bottom, 1) }
+}
+
+proof fn rounds_alike(n: Int, a: Int, b: Int, c: Int, d: Int, rounding: Round?) {
+  require b > 0, d > 0, a * d == c * b
+
+  claim is_count(n, a, b, rounding) == is_count(n, c, d, rounding)
+
+  (left, right) = (n * b - a, n * d - c)
+  same_sign(a, d, c, b)
+  same_sign(left, d, right, b)
+  same_sign(left - b, d, right - d, b)
+  same_sign(left + b, d, right + d, b)
+  same_sign(2 * left - b, d, 2 * right - d, b)
+  same_sign(2 * left + b, d, 2 * right + d, b)
+}
+
+// Dividing a / b by c / d and then by e / f undoes multiplying by both.
+pub proof fn divide_twice(a: Int, b: Int, c: Int, d: Int, e: Int, f: Int, top: Int, bottom: Int) {
+  require b > 0, c != 0, d > 0, e > 0, f > 0, bottom > 0
+  require fraction(top, bottom).times(fraction(e, f).times(fraction(c, d))) == fraction(a, b)
+
+  claim fraction(c, d).top != 0 and fraction(e, f).top != 0
+  claim fraction(a, b).over(fraction(c, d)).over(fraction(e, f)) == fraction(top, bottom)
+
+  product_rule(e, f, c, d)
+  product_rule(top, bottom, e * c, f * d)
+  product_rule(top * e, bottom * f, c, d)
+  prove top * e * c == top * (e * c) and bottom * f * d == bottom * (f * d)
+  division_undoes_product(a, b, c, d, top * e, bottom * f)
+  product_rule(top, bottom, e, f)
+  division_undoes_product(top * e, bottom * f, e, f, top, bottom)
+}
+
+// A rounding leaves no choice.
+pub proof fn one_count(count: Int, top: Int, bottom: Int, rounding: Round?) {
+  require bottom > 0, is_count(count, top, bottom, rounding)
+
+  claim every n: i128 {
+    if is_count(n, top, bottom, rounding) { n == count }
+  } by {
+    if n > count + 1 { mul_monotonic(count + 2, n, bottom) }
+    if n < count - 1 { mul_monotonic(n, count - 2, bottom) }
+    prove -1 <= n - count <= 1
+    cases n == count + 1, n == count - 1
+  }
+}
