@@ -18,4 +18,4 @@
 ## Other rules
 - Of two texts that are equally short, the one in bytes wins over bits, then a decimal prefix over a binary one, and then the smaller unit: `1500 B`, not `1.5 kB`. For a rate or a frequency, its period comes before all those, in the order s, min, h, d, ms, us, ns.
 - Zero prints as `0 B`, `0 s`, `0 B/s`, `0/s` or `0`.
-- When several things are wrong, the first of these is reported: a bad number, an unknown unit, mismatched dimensions, division by zero, a value that isn't exact or whole, overflow.
+- When several things are wrong, the first of these is reported: a bad number, an unknown unit, mismatched dimensions, division by zero, a value that isn't exact or whole, overflow. But a fraction with more than 1000 significant digits in a term isn't divided out, so it's an overflow even if it's inexact too.

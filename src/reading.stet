@@ -105,7 +105,7 @@ fn fraction_value(top: Str, bottom: Str, unit: Powers) -> Number fails Error {
   if denominator.is_zero() { fail :division_by_zero }
   (numerator, top_zeros) = long_integer(top)
   if numerator.is_zero() { return number.zero }
-  Number.of_fraction(numerator, denominator, power_of_ten(top_zeros - bottom_zeros).times(unit))
+  Number.of_fraction(numerator, denominator, Powers.of_ten(top_zeros - bottom_zeros).times(unit))
 }
 
 // Returns the number that the digits spell without their trailing zeros, and how many those were.

@@ -64,6 +64,12 @@ test "a fraction has to be one that can be held" {
   expect read(each("1/0 s", "0/000 s")) fails :division_by_zero
 }
 
+test "a fraction that's both inexact and out of range is reported as inexact" {
+  zeros = "0".repeat(each(200, 20_000))
+  expect read(each("1{zeros}/7", "1/7{zeros}")) fails :inexact
+  expect read(each("7{zeros}/7", "7/7{zeros}")) fails :overflow
+}
+
 test "zero is zero at any scale" {
   text = each("0", "-0 B", "0.000 s", "0/7 s", "0e999999 s", "0e-99999999999999999999999 s")
   expect value(text) == number.zero
