@@ -12,7 +12,7 @@ import ./src/fractions { Fraction, fraction }
 import ./src/number { Number, is_out_of_range }
 import ./src/printing
 import ./src/reading
-import ./src/units { scale_of }
+import ./src/units { scale_of, worth }
 
 pub type Error = errors.Error
 pub type Dimension = units.Dimension
@@ -146,7 +146,7 @@ pub fn Quantity.div(self, other: Quantity) -> Quantity fails Error {
 pub fn Quantity.div_round(self, other: Quantity, rounding: Round, unit: Unit? = none) -> Quantity
     fails Error {
   spec whole = unit else (units.quotient(@dimension, other.dimension) else :number).base_unit()
-  spec steps = @exact().over(other.exact()).over(amount(1, whole))
+  spec steps = @exact().over(other.exact()).over(worth(whole))
 
   claim (fails :mismatch(_, _))
     == not (units.quotient(@dimension, other.dimension) is some(found)
@@ -290,7 +290,7 @@ spec fn Quantity.exact(self) -> Fraction { @value.exact() }
 spec fn amount(count: Int, unit: Unit) -> Fraction { scale_of(unit).with_core(count).exact() }
 
 spec fn Quantity.counts_as(self, count: Int, unit: Unit, rounding: Round?) -> Bool {
-  @exact().over(amount(1, unit)).rounds_to(count, rounding)
+  @exact().over(worth(unit)).rounds_to(count, rounding)
 }
 
 spec fn Quantity.has_no_count(self, unit: Unit, rounding: Round?) -> Bool {
@@ -298,9 +298,7 @@ spec fn Quantity.has_no_count(self, unit: Unit, rounding: Round?) -> Bool {
 }
 
 spec fn Quantity.needs_rounding(self, unit: Unit, rounding: Round?) -> Bool {
-  @dimension == unit.dimension()
-    and rounding is none
-    and not @exact().over(amount(1, unit)).is_whole()
+  @dimension == unit.dimension() and rounding is none and not @exact().over(worth(unit)).is_whole()
 }
 
 // Two quantities are == exactly when their dimensions and values are.

@@ -1,6 +1,7 @@
 // Reads a number and its unit from text.
 import big { Integer }
 import ./errors { Error }
+import ./grammar { are_digits }
 import ./number { Number }
 import ./powers { Powers }
 import ./units { Unit, scale_of }
@@ -43,6 +44,14 @@ pub fn read(text: Str) -> (Number, Unit) fails Error {
 }
 
 fn cut_numeral(text: Str) -> (Numeral, Str)? {
+  spec expected = grammar.split_numeral(text)
+
+  claim (result is none) == (expected is none)
+  claim if result is some((numeral, rest)) and expected is some((written, after)) {
+    numeral.matches(written) and rest == after
+  }
+
+  proof unfold grammar.split_numeral(text)
   (whole, after_whole) = cut_digits(text)
 
   // A slash with no digits after it belongs to the unit, as in "100/s".
@@ -59,6 +68,9 @@ fn cut_numeral(text: Str) -> (Numeral, Str)? {
 
 // An E with no digits after it belongs to the unit, as in "2EiB".
 fn cut_exponent(text: Str) -> (Int?, Str) {
+  claim is_exponent(result.0, grammar.split_exponent(text).0)
+  claim result.1 == grammar.split_exponent(text).1
+
   signed = text.strip_prefix("e") else text.strip_prefix("E") else return (0, text)
   (is_negative, unsigned) = cut_sign(signed)
   (digits, rest) = cut_digits(unsigned)
@@ -68,11 +80,16 @@ fn cut_exponent(text: Str) -> (Int?, Str) {
 
 // Returns whether the text starts with a minus sign, and what follows any sign.
 fn cut_sign(text: Str) -> (Bool, Str) {
+  claim result.0 == text.starts_with("-") and result.1 == grammar.without_sign(text)
+
   if text.strip_prefix("-") is some(rest) { return (true, rest) }
   (false, text.trim_prefix("+"))
 }
 
 fn cut_digits(text: Str) -> (Str, Str) {
+  claim result.0 == grammar.split_digits(text).0 and result.1 == grammar.split_digits(text).1
+  claim are_digits(result.0)
+
   end = text.skip(0, digit)
   (text[..end], text[end..])
 }
@@ -118,4 +135,24 @@ fn long_integer(digits: Str) -> (Integer, Size) fails Error {
 fn power_of_ten(shift: i128) -> Powers fails Error {
   if not (-max_shift <= shift <= max_shift) { fail :overflow }
   Powers.of_ten(Int(shift))
+}
+
+spec fn Numeral.matches(self, written: grammar.Numeral) -> Bool {
+  match self {
+    :decimal(whole, fraction, exponent) => written is :decimal(before, after, shift)
+      and whole == before
+      and fraction == after
+      and are_digits(whole)
+      and are_digits(fraction)
+      and is_exponent(exponent, shift)
+    :fraction(top, bottom) => written is :fraction(above, below)
+      and top == above
+      and bottom == below
+      and are_digits(top)
+      and are_digits(bottom)
+  }
+}
+
+spec fn is_exponent(held: Int?, written: Int) -> Bool {
+  if held is some(n) { n == written } else { not (-Int.max_value() <= written <= Int.max_value()) }
 }

@@ -1,4 +1,5 @@
 // Dimensions, the units that measure them, and how units are spelled.
+import ./fractions { Fraction }
 import ./powers { Powers }
 
 // A rate is bytes in a time, and a frequency is events in a time.
@@ -129,6 +130,8 @@ pub fn scale_of(unit: Unit) -> Powers {
     :frequency(time) => Powers {}.over(in_seconds(time))
   }
 }
+
+pub spec fn worth(unit: Unit) -> Fraction { scale_of(unit).with_core(1).exact() }
 
 fn in_bytes(size: SizeUnit) -> Powers { Powers { twos: size.twos, fives: size.fives } }
 
