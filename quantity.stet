@@ -9,6 +9,7 @@ must only panic explicitly
 import ./src/errors
 import ./src/factored { is_inexact }
 import ./src/fractions { Fraction, fraction }
+import ./src/grammar { meaning }
 import ./src/number { Number, is_out_of_range }
 import ./src/printing
 import ./src/reading
@@ -28,6 +29,21 @@ pub Quantity is Equal
 // Reads text such as "1.5 GiB", "250us", "1e6 B/s", "100/min" or "1/3 s". A number with no unit has
 // the dimension `:number`.
 pub fn parse(text: Str) -> Quantity fails Error {
+  claim match meaning(text) {
+    :bad_number => fails :bad_number
+    :unknown_unit(symbol) => fails :unknown_unit(named) and named == symbol
+    :division_by_zero => fails :division_by_zero
+    :quantity(value, unit, is_too_long) => if is_too_long {
+      fails :overflow
+    } else if is_inexact(value) {
+      fails :inexact
+    } else if succeeds {
+      result.exact() == value and result.dimension == unit.dimension()
+    } else {
+      fails :overflow and is_out_of_range(value)
+    }
+  }
+
   (value, unit) = reading.read(text)
   Quantity { dimension: unit.dimension(), value }
 }

@@ -1,5 +1,8 @@
 // What a text means, however long it is. The claims on reading and on printing both use this, and
 // nothing here is built.
+
+part proofs/grammar
+
 import ./factored { Factored }
 import ./fractions { Fraction, fraction }
 import ./units { Unit }

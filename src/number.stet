@@ -68,9 +68,28 @@ pub fn Number.of_big(n: Integer, powers: Powers) -> Number fails Error {
 // Returns top / bottom * powers.
 pub fn Number.of_fraction(top: Integer, bottom: Integer, powers: Powers) -> Number fails Error {
   require not bottom.is_zero(), powers.are_within(1 << 56)
+  proved require bottom.value() > 0
+
+  spec exact = fraction(top.value(), bottom.value()).times(powers.with_core(1).exact())
+
+  claim if is_inexact(exact) {
+    fails :inexact
+  } else if succeeds {
+    result.exact() == exact
+  } else {
+    fails :overflow and is_out_of_range(exact)
+  }
 
   (core, found) = factor_big(bottom)
+  proof factored.fraction_times_powers(
+    top.value(),
+    found.with_core(core.value()),
+    powers.with_core(1),
+  )
+  proof factored.exact_quotient(powers.with_core(top.value()), found.with_core(core.value()))
   division = top.div_rem_truncated(core) else fail :division_by_zero
+  prove division.quotient.value() == top.value() / core.value()
+    and division.remainder.value() == top.value() % core.value()
   if not division.remainder.is_zero() { fail :inexact }
   Number.of_big(division.quotient, powers.over(found))
 }

@@ -1,8 +1,13 @@
 // Reads a number and its unit from text.
-import big { Integer }
+
+part proofs/reading
+
+import big { Integer, Nat }
 import ./errors { Error }
-import ./grammar { are_digits }
-import ./number { Number }
+import ./factored { is_inexact }
+import ./fractions { Fraction, fraction }
+import ./grammar { are_digits, meaning, significant, times_ten_to }
+import ./number { Number, is_out_of_range }
 import ./powers { Powers }
 import ./units { Unit, scale_of }
 
@@ -27,12 +32,37 @@ const number_part = ascii_set("0123456789.,_+-")
 type Numeral = decimal(whole: Str, fraction: Str, exponent: Int?) | fraction(top: Str, bottom: Str)
 
 pub fn read(text: Str) -> (Number, Unit) fails Error {
+  claim match meaning(text) {
+    :bad_number => fails :bad_number
+    :unknown_unit(symbol) => fails :unknown_unit(named) and named == symbol
+    :division_by_zero => fails :division_by_zero
+    :quantity(value, unit, is_too_long) => if is_too_long {
+      fails :overflow
+    } else if is_inexact(value) {
+      fails :inexact
+    } else if succeeds {
+      result.0.exact() == value and result.1 == unit
+    } else {
+      fails :overflow and is_out_of_range(value)
+    }
+  }
+
+  proof unfold meaning(text)
   (is_negative, unsigned) = cut_sign(text.trim())
   (numeral, rest) = cut_numeral(unsigned) else fail :bad_number
   symbol = rest.trim_start()
   unit = Unit.from_symbol(symbol) else {
     if symbol.skip(0, number_part) > 0 { fail :bad_number }
     fail :unknown_unit(symbol)
+  }
+
+  proof if grammar.split_numeral(unsigned) is some((written, _))
+      and written.value() is some(count) {
+    signed_in_unit(count, units.worth(unit))
+    if written is :decimal(whole, fraction, exponent) {
+      long_decimal(whole + fraction, exponent - fraction.size, scale_of(unit))
+      long_decimal(whole + fraction, -fraction.size, scale_of(unit))
+    }
   }
 
   magnitude = match numeral {
@@ -96,14 +126,31 @@ fn cut_digits(text: Str) -> (Str, Str) {
 
 fn decimal_value(whole: Str, fraction: Str, exponent: Int?, unit: Powers) -> Number fails Error {
   require unit.are_within(number.max_exponent)
+  proved require are_digits(whole), are_digits(fraction)
+
+  spec digits = whole.bytes + fraction.bytes
+  spec exact = decimal_worth(digits, (exponent else 0) - fraction.size, unit)
+
+  claim if exponent is none and value_of_digits(digits, 10) != 0 {
+    fails :overflow
+  } else if succeeds {
+    result.exact() == exact
+  } else {
+    fails :overflow and is_out_of_range(exact)
+  }
 
   if whole.size + fraction.size <= word_digits
       and exponent is some(shift)
       and -max_shift <= shift <= max_shift {
     n = i128(word_of(whole)) * powers_of_ten[fraction.size] + word_of(fraction)
+    proof grammar.digits_join(whole, fraction)
+    prove powers_of_ten[fraction.size] == 10.power(fraction.size)
+    prove n == value_of_digits(digits, 10)
+    proof scaled_decimal(n, 0, shift - fraction.size, unit)
     return Number.of(n, Powers.of_ten(shift - fraction.size).times(unit))
   }
 
+  proof long_decimal(digits, (exponent else 0) - fraction.size, unit)
   (significand, zeros) = long_integer(whole + fraction)
   if significand.is_zero() { return number.zero }
   shift = i128(exponent else fail :overflow) + zeros - fraction.size
@@ -111,25 +158,67 @@ fn decimal_value(whole: Str, fraction: Str, exponent: Int?, unit: Powers) -> Num
 }
 
 fn word_of(digits: Str) -> Int {
+  proved require are_digits(digits), digits.size <= word_digits
+
+  claim result == value_of_digits(digits, 10)
+
   if digits.is_empty() { return 0 }
-  digits.parse_digits(10) else panic("18 digits fit in an Int")
+  proof grammar.digits_bounds(digits)
+  proof power_grows_with_exponent(10, digits.size, word_digits)
+  digits.parse_digits(10) else never
 }
 
 fn fraction_value(top: Str, bottom: Str, unit: Powers) -> Number fails Error {
   require unit.are_within(number.max_exponent)
 
+  proved require are_digits(top), are_digits(bottom)
+
+  spec numeral = grammar.Numeral.fraction(top, bottom)
+
+  claim if numeral.value() is some(count) {
+    exact = count.times(unit.with_core(1).exact())
+    if numeral.is_too_long() {
+      fails :overflow
+    } else if is_inexact(exact) {
+      fails :inexact
+    } else if succeeds {
+      result.exact() == exact
+    } else {
+      fails :overflow and is_out_of_range(exact)
+    }
+  } else {
+    fails :division_by_zero
+  }
+
+  proof grammar.significant_value(top)
+  proof grammar.significant_value(bottom)
   (denominator, bottom_zeros) = long_integer(bottom)
   if denominator.is_zero() { fail :division_by_zero }
   (numerator, top_zeros) = long_integer(top)
+  proof zero_in_unit(value_of_digits(bottom, 10), unit)
   if numerator.is_zero() { return number.zero }
+  proof scaled_fraction(numerator.value(), top_zeros, denominator.value(), bottom_zeros, unit)
   Number.of_fraction(numerator, denominator, Powers.of_ten(top_zeros - bottom_zeros).times(unit))
 }
 
 // Returns the number that the digits spell without their trailing zeros, and how many those were.
 fn long_integer(digits: Str) -> (Integer, Size) fails Error {
-  last = digits.bytes.find_last_where(byte => byte != '0') else return (Integer.from_int(0), 0)
-  significant = digits[..last + 1].trim_chars("0")
-  (Integer.parse_decimal(significant, max_digits) else fail :overflow, digits.size - last - 1)
+  proved require are_digits(digits)
+
+  claim if significant(digits).size > max_digits {
+    fails :overflow
+  } else {
+    succeeds
+      and result.0.value() == value_of_digits(significant(digits), 10)
+      and result.1 == grammar.final_zeros(digits)
+  }
+
+  proof grammar.significant_value(digits)
+  front = digits.trim_end_chars("0")
+  zeros = digits.size - front.size
+  if front.is_empty() { return (Integer.from_int(0), zeros) }
+  n = Nat.parse_decimal(front.trim_start_chars("0"), max_digits) else fail :overflow
+  (n.to_integer(), zeros)
 }
 
 fn power_of_ten(shift: i128) -> Powers fails Error {
@@ -155,4 +244,9 @@ spec fn Numeral.matches(self, written: grammar.Numeral) -> Bool {
 
 spec fn is_exponent(held: Int?, written: Int) -> Bool {
   if held is some(n) { n == written } else { not (-Int.max_value() <= written <= Int.max_value()) }
+}
+
+// What some digits times a power of ten are worth in a unit.
+spec fn decimal_worth(digits: [u8], shift: Int, unit: Powers) -> Fraction {
+  times_ten_to(value_of_digits(digits, 10), shift).exact().times(unit.with_core(1).exact())
 }

@@ -16,7 +16,7 @@ pub proof fn smooth_ignores_negatives(a: Int, b: Int, c: Int) {
 }
 
 // A value can be written over any denominator that's large enough.
-proof fn over_denominator(n: Factored, a: Int, b: Int, c: Int) {
+pub proof fn over_denominator(n: Factored, a: Int, b: Int, c: Int) {
   require a >= max(-n.twos, 0), b >= max(-n.threes, 0), c >= max(-n.fives, 0)
 
   claim n.exact()
@@ -326,4 +326,61 @@ pub proof fn quotient_in_unit(x: Factored, y: Factored, unit: Factored) {
     top,
     bottom,
   )
+}
+
+pub proof fn fraction_times_powers(top: Int, bottom: Factored, powers: Factored) {
+  require bottom.twos >= 0,
+    bottom.threes >= 0,
+    bottom.fives >= 0,
+    bottom.top() > 0,
+    powers.core == 1
+
+  spec dividend = Factored { ..powers, core: top }
+
+  claim fraction(top, bottom.top()).times(powers.exact()) == dividend.exact().over(bottom.exact())
+
+  unfold powers.exact()
+  unfold dividend.exact()
+  unfold bottom.exact()
+  prove bottom.bottom() == 1
+  fractions.product_rule(top, bottom.top(), powers.top(), powers.bottom())
+  fractions.quotient_rule(dividend.top(), dividend.bottom(), bottom.top(), 1)
+}
+
+pub proof fn is_exact(form: Factored) {
+  claim not is_inexact(form.exact())
+
+  unfold is_inexact(form.exact())
+}
+
+pub proof fn smooth_tens(n: Int) {
+  claim smooth(n, 0, n) == 10.power(n)
+
+  power_of_product(2, 5, n)
+}
+
+// A bound on a product of powers, which is loose but is a power of ten.
+pub proof fn smooth_at_most(core: Int, a: Int, b: Int, c: Int, tens: Int, threes: Int) {
+  require 0 <= core <= i128.max_value(), max(a, c) <= tens, b <= threes, tens >= 0, threes >= 0
+
+  claim core * smooth(a, b, c) < 10.power(39 + tens + threes)
+
+  smooth_ignores_negatives(a, b, c)
+  power_grows_with_exponent(2, max(a, 0), tens)
+  power_grows_with_exponent(3, max(b, 0), threes)
+  power_grows_with_exponent(5, max(c, 0), tens)
+  power_grows_with_base(3, 10, threes)
+  power_of_product(2, 5, tens)
+  power_of_sum(10, tens, threes)
+  power_of_sum(10, 39, tens + threes)
+  product_grows(2.power(max(a, 0)), 5.power(max(c, 0)), 2.power(tens), 5.power(tens))
+  product_grows(
+    2.power(max(a, 0)) * 5.power(max(c, 0)),
+    3.power(max(b, 0)),
+    10.power(tens),
+    10.power(threes),
+  )
+  prove smooth(a, b, c) <= 10.power(tens + threes)
+  prove i128.max_value() < 10.power(39) by { unfold 10.power(39) 40 }
+  product_grows(core, smooth(a, b, c), 10.power(39) - 1, 10.power(tens + threes))
 }

@@ -57,3 +57,38 @@ proof fn zero_adds_nothing(a: Number, b: Number) {
   factored.same_exponents(b.powers.with_core(0), b.factored())
   factored.same_exponents(a.factored(), a.powers.with_core(0))
 }
+
+// The sign makes no difference to whether a value can be held.
+pub proof fn sign_is_free(top: Int, bottom: Int) {
+  require bottom > 0
+
+  spec x = fraction(top, bottom)
+
+  claim if is_out_of_range(x) { is_out_of_range(x.negated()) }
+  claim is_inexact(x) == is_inexact(x.negated())
+
+  fractions.negation_rule(top, bottom)
+  fractions.negation_rule(-top, bottom)
+  unfold is_out_of_range(x)
+  unfold is_out_of_range(x.negated())
+  unfold is_inexact(x)
+  unfold is_inexact(x.negated())
+  prove every n: Number {
+    if n.exact() == x.negated() { not is_out_of_range(x) }
+  } by {
+    factored.exact_negation(n.factored())
+    prove Number { core: -n.core, powers: n.powers }.exact() == x
+  }
+
+  prove every form: Factored {
+    if form.exact() == x.negated() { not is_inexact(x) }
+  } by {
+    factored.exact_negation(form)
+  }
+
+  prove every form: Factored {
+    if form.exact() == x { not is_inexact(x.negated()) }
+  } by {
+    factored.exact_negation(form)
+  }
+}
