@@ -31,13 +31,13 @@ pub spec fn meaning(text: [u8]) -> Meaning {
     return if goes_on { :bad_number } else { :unknown_unit(symbol) }
   }
 
+  in_unit(trimmed.starts_with("-"), numeral, unit)
+}
+
+pub spec fn in_unit(is_negative: Bool, numeral: Numeral, unit: Unit) -> Meaning {
   count = numeral.value() else return :division_by_zero
   size = count.times(units.worth(unit))
-  :quantity(
-    if trimmed.starts_with("-") { size.negated() } else { size },
-    unit,
-    numeral.is_too_long(),
-  )
+  :quantity(if is_negative { size.negated() } else { size }, unit, numeral.is_too_long())
 }
 
 pub spec fn unit_named(symbol: [u8]) -> Unit? {

@@ -56,20 +56,16 @@ pub fn read(text: Str) -> (Number, Unit) fails Error {
     fail :unknown_unit(symbol)
   }
 
-  proof if grammar.split_numeral(unsigned) is some((written, _))
-      and written.value() is some(count) {
-    signed_in_unit(count, units.worth(unit))
-    if written is :decimal(whole, fraction, exponent) {
-      long_decimal(whole + fraction, exponent - fraction.size, scale_of(unit))
-      long_decimal(whole + fraction, -fraction.size, scale_of(unit))
-    }
-  }
-
+  spec written = (grammar.split_numeral(unsigned) else never).0
+  prove numeral.matches(written)
+  prove meaning(text) == grammar.in_unit(is_negative, written, unit)
+  proof numeral_in_unit(written, unit)
   magnitude = match numeral {
     :decimal(whole, fraction, exponent) => decimal_value(whole, fraction, exponent, scale_of(unit))
     :fraction(top, bottom) => fraction_value(top, bottom, scale_of(unit))
   }
 
+  prove written.value() is some(count) and magnitude.exact() == count.times(units.worth(unit))
   (if is_negative { magnitude.neg() } else { magnitude }, unit)
 }
 

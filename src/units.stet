@@ -140,9 +140,50 @@ fn in_seconds(time: TimeUnit) -> Powers {
 }
 
 // Returns the unit that a symbol such as "MiB" or "kbit/s" stands for. Case matters.
-pub fn Unit.from_symbol(symbol: Str) -> Unit? { try units_by_symbol.get(symbol) }
+pub fn Unit.from_symbol(symbol: Str) -> Unit? { try spellings.units.get(symbol) }
 
-const units_by_symbol: Map<Text, Unit> = all_spellings()
+// The build tests this `where` as it works out the constant, and proofs can then rely on it.
+type Spellings { units: Map<Text, Unit> } where has_every_unit(units)
+
+const spellings = Spellings { units: all_spellings() }
+
+fn has_every_unit(units: Map<Text, Unit>) -> Bool {
+  claim if result {
+    every unit: Unit { has_unit(units, unit) }
+  }
+
+  for size in SizeUnit.all {
+    if not has_unit(units, :size(size)) or not has_rates(units, size) { return false }
+  }
+
+  for time in TimeUnit.all {
+    if not has_unit(units, :duration(time)) or not has_unit(units, :frequency(time)) {
+      return false
+    }
+  }
+
+  prove every size: SizeUnit { has_unit(units, :size(size)) and has_rates(units, size) } by {
+    prove SizeUnit.all[Int(size)] == size
+  }
+
+  prove every time: TimeUnit {
+    has_unit(units, :duration(time)) and has_unit(units, :frequency(time))
+  } by {
+    prove TimeUnit.all[Int(time)] == time
+  }
+
+  has_unit(units, :one)
+}
+
+fn has_rates(units: Map<Text, Unit>, size: SizeUnit) -> Bool {
+  claim if result {
+    every time: TimeUnit { has_unit(units, :rate(size, time)) }
+  }
+
+  TimeUnit.all.all(time => has_unit(units, :rate(size, time)))
+}
+
+fn has_unit(units: Map<Text, Unit>, unit: Unit) -> Bool { units.get(unit.text()) == unit }
 
 // "Mb" is left out on purpose. People write it for both megabits and megabytes, and a wrong guess
 // would be off by a factor of eight.
@@ -165,4 +206,20 @@ fn all_spellings() -> Map<Text, Unit> {
   }
 
   units
+}
+
+pub proof fn symbol_reads_back(unit: Unit) {
+  claim Unit.from_symbol(unit.text()) == unit
+
+  prove has_every_unit(spellings.units)
+  prove has_unit(spellings.units, unit)
+}
+
+pub spec fn is_word(text: [u8]) -> Bool {
+  text.size > 0 and text[0].is_letter() and text[text.size - 1].is_letter()
+}
+
+pub proof fn symbols_are_words(size: SizeUnit, time: TimeUnit) {
+  claim is_word(size.symbol) by { cases size }
+  claim is_word(time.symbol) by { cases time }
 }

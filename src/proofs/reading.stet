@@ -115,3 +115,34 @@ proof fn zero_in_unit(bottom: Int, unit: Powers) {
   factored.sign_is_in_core(number.zero.factored())
   factored.is_exact(number.zero.factored())
 }
+
+// An exponent that's beyond an Int leaves a zero as it is, and puts all else out of range.
+proof fn numeral_in_unit(numeral: grammar.Numeral, unit: Unit) {
+  require if numeral is :decimal(whole, fraction, _) {
+    are_digits(whole + fraction) and whole.size + fraction.size <= 1 << 57
+  }
+
+  claim if numeral.value() is some(count) {
+    x = count.times(units.worth(unit))
+    is_inexact(x) == is_inexact(x.negated())
+      and if is_out_of_range(x) { is_out_of_range(x.negated()) }
+  }
+
+  claim if numeral is :decimal(whole, fraction, exponent) {
+    x = decimal_worth(whole + fraction, exponent - fraction.size, scale_of(unit))
+    not is_inexact(x)
+      and if is_exponent(none, exponent) {
+        if value_of_digits(whole + fraction, 10) == 0 {
+          x == decimal_worth(whole + fraction, -fraction.size, scale_of(unit))
+        } else {
+          is_out_of_range(x)
+        }
+      }
+  }
+
+  if numeral.value() is some(count) { signed_in_unit(count, units.worth(unit)) }
+  if numeral is :decimal(whole, fraction, exponent) {
+    long_decimal(whole + fraction, exponent - fraction.size, scale_of(unit))
+    long_decimal(whole + fraction, -fraction.size, scale_of(unit))
+  }
+}
