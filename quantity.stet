@@ -44,7 +44,23 @@ pub fn parse(text: Str) -> Quantity fails Error {
     }
   }
 
+  claim every given: Quantity {
+    if given.is_written_as(text) { succeeds and result == given }
+  }
+
+  prove every given: Quantity {
+    not is_out_of_range(given.exact()) and not is_inexact(given.exact())
+  } by {
+    number.is_held(given.value)
+  }
+
   (value, unit) = reading.read(text)
+  prove every given: Quantity {
+    if given.exact() == value.exact() { given.value == value }
+  } by {
+    number.equal_by_value(given.value, value)
+  }
+
   Quantity { dimension: unit.dimension(), value }
 }
 
@@ -273,6 +289,11 @@ pub fn Quantity.from_duration(duration: Duration) -> Quantity {
 // Returns the exact value in a unit of the caller's choice, as a fraction if it has to be.
 pub fn Quantity.text_in(self, unit: Unit) -> Text fails Error {
   claim fails == (@dimension != unit.dimension())
+  claim if fails {
+    fails :mismatch(_, _)
+  } else {
+    meaning(result) == :quantity(@exact(), unit, false)
+  }
 
   @check_dimension(unit.dimension())
   printing.text_in(@value, unit)
@@ -289,6 +310,8 @@ pub Quantity is Shown, FromText {
   // Returns the exact value, in the unit that gives the shortest text. It's a fraction, such as
   // "1/3 s", only if no unit gives a decimal that ends.
   fn text(self) -> Text {
+    claim @is_written_as(result)
+
     printing.text_in(@value, printing.shortest_unit(@value, @dimension))
   }
 }
@@ -301,6 +324,12 @@ fn Quantity.check_dimension(self, wanted: Dimension) fails Error {
 
 // The value, in bytes and seconds.
 spec fn Quantity.exact(self) -> Fraction { @value.exact() }
+
+spec fn Quantity.is_written_as(self, text: [u8]) -> Bool {
+  meaning(text) is :quantity(value, unit, false)
+    and value == @exact()
+    and unit.dimension() == @dimension
+}
 
 // What so many of a unit are worth, in bytes and seconds.
 spec fn amount(count: Int, unit: Unit) -> Fraction { scale_of(unit).with_core(count).exact() }

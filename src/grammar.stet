@@ -19,13 +19,14 @@ pub spec type Numeral =
   | fraction(top: [u8], bottom: [u8])
 
 pub const digit = ascii_set("0123456789")
+pub const space = ascii_set(" \t\n\r\u{c}")
 
 pub spec fn meaning(text: [u8]) -> Meaning {
   opaque
 
   trimmed = text.trim()
   (numeral, rest) = split_numeral(without_sign(trimmed)) else return :bad_number
-  symbol = rest.trim_start_chars(ascii_set(" \t\n\r\u{c}"))
+  symbol = rest.trim_start_chars(space)
   unit = unit_named(symbol) else {
     goes_on = symbol.size > 0 and symbol[0] is '0'..='9' | '.' | ',' | '_' | '+' | '-'
     return if goes_on { :bad_number } else { :unknown_unit(symbol) }

@@ -1,4 +1,10 @@
 // Writes a number in a unit, and finds the unit that makes that text shortest.
+
+part proofs/printing
+
+import ./factored { Factored }
+import ./fractions { Fraction }
+import ./grammar { are_digits, meaning }
 import ./number { Number, max_exponent }
 import ./powers { Powers }
 import ./units { Dimension, SizeUnit, TimeUnit, Unit, scale_of }
@@ -8,19 +14,32 @@ const max_in_unit = 2 * max_exponent
 
 // Writes the value as a decimal if that would end, and otherwise as a fraction in lowest terms.
 pub fn text_in(value: Number, unit: Unit) -> Text {
+  claim meaning(result) == :quantity(value.exact(), unit, false)
+
   var text = if value.core < 0 { "-" } else { "" }
+  spec sign = text
   core = value.core.abs()
   powers = value.powers.over(scale_of(unit))
   if value.is_zero() {
     text.push('0')
+    proof zero_reads_back(powers, unit)
+    prove text[sign.size..] == "0"
   } else if powers.threes >= 0 {
     add_decimal(edit text, core, powers)
+    proof decimal_reads_back(core, powers, unit)
+    prove text[sign.size..] == decimal_text(core, powers)
   } else {
     add_integer(edit text, core, powers.numerator())
     text.push('/')
     add_integer(edit text, 1, powers.denominator())
+    proof fraction_reads_back(core, powers, unit)
+    prove text[sign.size..] == decimal(core * powers.top()) + ['/'] + decimal(powers.bottom())
   }
 
+  spec body = text[sign.size..]
+  prove text == sign + body
+  proof text_reads_back(value.core < 0, body, count_in(value, unit).exact(), unit)
+  proof count_times_unit(value, unit)
   add_suffix(edit text, unit)
   text
 }
@@ -28,17 +47,25 @@ pub fn text_in(value: Number, unit: Unit) -> Text {
 fn add_decimal(edit text: Text, core: i128, powers: Powers) {
   require powers.threes >= 0, powers.are_within(max_in_unit)
 
+  proved require core >= 0
+
+  claim text == old text + decimal_text(core, powers)
+
   places = decimal_places(powers)
   start = text.size
   add_integer(edit text, core, powers.times(Powers.of_ten(places)))
   if places == 0 { return }
   missing = places - (text.size - start)
+  spec digits = repeated_byte('0', missing + 1) + text[start..].bytes
   if missing >= 0 { text.insert(start, "0".repeat(missing + 1)) }
+  prove text == old text + digits
   text.insert(text.size - places, ".")
 }
 
 fn add_integer(edit text: Text, core: i128, powers: Powers) {
   require powers.are_whole(), powers.are_within(2 * max_in_unit)
+
+  claim text == old text + signed_decimal(core * powers.top())
 
   if in_word(core, powers) is some(n) {
     text.add_int(n)
@@ -48,6 +75,8 @@ fn add_integer(edit text: Text, core: i128, powers: Powers) {
 }
 
 fn add_suffix(edit text: Text, unit: Unit) {
+  claim text == old text + suffix_of(unit)
+
   if unit is not (:one | :frequency(_)) { text.push(' ') }
   text.add(unit.text())
 }
@@ -66,8 +95,14 @@ fn in_word(core: i128, powers: Powers) -> Int? {
 
 type Candidate { unit: Unit, scale: Powers, suffix_size: Size } where scale.are_within(max_exponent)
 
+// The build tests this `where` as it works out the constant, and proofs can then rely on it.
+type Candidates = List<List<Candidate>>
+  where it.size == Dimension.all.size and every at, choices in it {
+    choices.size > 0 and choices.all(choice => Int(choice.unit.dimension()) == at)
+  }
+
 // The units of each dimension. Of two that tie, the earlier one wins.
-const candidates: List<List<Candidate>> = Dimension.all.map(dimension => {
+const candidates: Candidates = Dimension.all.map(dimension => {
   units_of(dimension).map(unit => {
     var suffix = ""
     add_suffix(edit suffix, unit)
@@ -88,6 +123,8 @@ fn units_of(dimension: Dimension) -> List<Unit> {
 
 // Returns the unit that gives the shortest decimal, or if none gives one, the shortest fraction.
 pub fn shortest_unit(value: Number, dimension: Dimension) -> Unit {
+  claim result.dimension() == dimension
+
   choices = candidates[Int(dimension)]
   best = if value.is_zero() {
     choices.min_by(choice => choice.suffix_size)?.unit
@@ -102,6 +139,8 @@ pub fn shortest_unit(value: Number, dimension: Dimension) -> Unit {
 // A rate has 238 units, so most are ruled out by an estimate before their digits are counted.
 fn shortest_decimal(value: Number, choices: [Candidate]) -> Unit? {
   require not value.is_zero()
+
+  claim if result is some(unit) { choices.any(choice => choice.unit == unit) }
 
   core = value.core.abs()
   core_log = log_at_least(core)

@@ -92,3 +92,10 @@ pub proof fn sign_is_free(top: Int, bottom: Int) {
     factored.exact_negation(form)
   }
 }
+
+pub proof fn is_held(n: Number) {
+  claim not is_out_of_range(n.exact()) and not is_inexact(n.exact())
+
+  unfold is_out_of_range(n.exact())
+  factored.is_exact(n.factored())
+}

@@ -1,0 +1,24 @@
+// The round trips, which take two calls each. This file has no "pub module" line, so the package's
+// users can't import it.
+import ./quantity { Quantity, Unit }
+
+// Printing a quantity and parsing it back gives exactly the same one.
+pub fn text_parses_back(given: Quantity) -> Bool {
+  claim succeeds and result
+
+  quantity.parse(given.text()) == given
+}
+
+// So does printing it in any unit of its dimension.
+pub fn text_in_parses_back(given: Quantity, unit: Unit) -> Bool {
+  claim if unit.dimension() == given.dimension { succeeds and result }
+
+  quantity.parse(given.text_in(unit)) == given
+}
+
+// So does the reader that JSON and TOML use.
+pub fn text_reads_back(given: Quantity) -> Bool {
+  claim result
+
+  Quantity.read(given.text()) == given
+}
