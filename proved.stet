@@ -5,6 +5,7 @@ import ./quantity { Quantity, Unit }
 // Printing a quantity and parsing it back gives exactly the same one.
 pub fn text_parses_back(given: Quantity) -> Bool {
   claim succeeds and result
+  claim terminates
 
   quantity.parse(given.text()) == given
 }
@@ -12,6 +13,7 @@ pub fn text_parses_back(given: Quantity) -> Bool {
 // So does printing it in any unit of its dimension.
 pub fn text_in_parses_back(given: Quantity, unit: Unit) -> Bool {
   claim if unit.dimension() == given.dimension { succeeds and result }
+  claim terminates
 
   quantity.parse(given.text_in(unit)) == given
 }
@@ -19,6 +21,7 @@ pub fn text_in_parses_back(given: Quantity, unit: Unit) -> Bool {
 // So does the reader that JSON and TOML use.
 pub fn text_reads_back(given: Quantity) -> Bool {
   claim result
+  claim terminates
 
   Quantity.read(given.text()) == given
 }

@@ -4,7 +4,7 @@
 
 pub module
 
-must only panic explicitly
+must not panic
 
 import ./src/errors
 import ./src/factored { is_inexact }
@@ -281,9 +281,7 @@ pub fn Quantity.from_duration(duration: Duration) -> Quantity {
   claim result.dimension == :duration
   claim result.exact() == amount(duration.micros(), :duration(:microsecond))
 
-  Quantity.of(duration.micros(), :duration(:microsecond)) catch _ {
-    panic("every Duration is in range")
-  }
+  Quantity.of(duration.micros(), :duration(:microsecond)) catch _ { never }
 }
 
 // Returns the exact value in a unit of the caller's choice, as a fraction if it has to be.

@@ -41,6 +41,7 @@ pub fn Number.of(n: i128, powers: Powers) -> Number fails Error {
   spec exact = powers.with_core(n).exact()
 
   claim if succeeds { result.exact() == exact } else { fails :overflow and is_out_of_range(exact) }
+  claim if Int.of(n) is not none and powers.are_within(max_exponent - 64) { succeeds }
 
   proof zero_is_zero(powers.with_core(n))
   if n == 0 { return zero }

@@ -104,7 +104,7 @@ proof fn same_power(base: Int, n: Int) {
 pub fn factor(n: u64) -> (u64, Powers) {
   require n > 0
 
-  claim result.1.are_within(1 << 56), result.1.are_whole()
+  claim result.1.are_within(64), result.1.are_whole()
   claim has_no_small_factor(result.0)
   claim n == result.0 * result.1.top()
 
@@ -113,10 +113,13 @@ pub fn factor(n: u64) -> (u64, Powers) {
   proof shift_is_power(twos)
   spec odd = rest
   prove n == odd * (1 << twos)
+  proof big.bit_size_at_most(rest, 64)
   while rest % 3 == 0 {
     invariant odd == rest * 3.power(threes)
+    invariant rest > 0 and threes + big.bit_size(rest) <= 64
     decreases rest
 
+    proof division_drops_a_bit(rest, 3)
     rest /= 3
     threes += 1
   }
@@ -124,7 +127,9 @@ pub fn factor(n: u64) -> (u64, Powers) {
   spec without_threes = rest
   while rest % 5 == 0 {
     invariant without_threes == rest * 5.power(fives)
+    invariant rest > 0 and fives + big.bit_size(rest) <= 64
 
+    proof division_drops_a_bit(rest, 5)
     rest /= 5
     fives += 1
   }
@@ -158,14 +163,26 @@ fn divide_out(edit n: Integer, prime: Int) -> Size {
 
   divisor = Integer.from_int(prime)
   var count: Size = 0
+  spec bits = n.magnitude.bit_length()
   while n.div_rem_truncated(divisor) is some(division) and division.remainder.is_zero() {
     invariant n.value() != 0
     invariant (old n).value() == n.value() * prime.power(count)
+    invariant count + big.bit_size(n.magnitude.value()) <= bits
     decreases n.magnitude.value()
 
+    proof division_drops_a_bit(n.magnitude.value(), prime)
     n = division.quotient
     count += 1
   }
 
   count
+}
+
+// So a number has no more factors than bits, and counting them can't overflow.
+proof fn division_drops_a_bit(n: Int, prime: Int) {
+  require n > 0, prime is 2 | 3 | 5
+
+  claim big.bit_size(n / prime) < big.bit_size(n)
+
+  big.bit_size_is_monotonic(n / prime, n / 2)
 }

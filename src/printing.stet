@@ -133,7 +133,7 @@ pub fn shortest_unit(value: Number, dimension: Dimension) -> Unit {
       else choices.min_by(choice => fraction_size(value, choice.scale) + choice.suffix_size)?.unit
   }
 
-  best else panic("every dimension has a unit")
+  best else never
 }
 
 // A rate has 238 units, so most are ruled out by an estimate before their digits are counted.
