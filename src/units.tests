@@ -17,6 +17,22 @@ test "other common spellings are understood" {
   expect Unit.from_symbol(each("kbps", "Kbps", "Kbit/s")) == :rate(:kilobit, :second)
 }
 
+// The proofs take what a symbol stands for from this table, so every entry is checked.
+test "there are no spellings but those in the README" {
+  for symbol, unit in spellings.units {
+    usual = symbol
+      .replace("bps", "bit/s")
+      .replace("KB", "kB")
+      .replace("Kbit", "kbit")
+      .replace("µ", "u")
+      .replace("μ", "u")
+    expect unit.text() == if usual == "m" or usual.ends_with("/m") { "{usual}in" } else { usual }
+  }
+
+  (bytes, bits, times) = (18, 18, 10)
+  expect spellings.units.size == 1 + (bytes + bits) * (1 + times) + bits + 2 * times
+}
+
 test "a symbol that would need a guess isn't a unit" {
   symbol = each("Mb", "mb", "mB", "b", "M", "Gi", "kiB", "S", "Mb/s", "s/B", "B/", "/", "B/s/s")
   expect Unit.from_symbol(symbol) is none
@@ -40,4 +56,9 @@ test "dimensions combine as their exponents do" {
   }
 
   expect a.base_unit().dimension() == a
+}
+
+test "the base units are those in NOTES.md" {
+  expect Dimension.all.map(dimension => dimension.base_unit().text())
+    == ["", "B", "ns", "B/s", "/s"]
 }
