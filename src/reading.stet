@@ -210,11 +210,11 @@ fn long_integer(digits: Str) -> (Integer, Size) fails Error {
   }
 
   proof grammar.significant_value(digits)
-  front = digits.trim_end_chars("0")
-  zeros = digits.size - front.size
-  if front.is_empty() { return (Integer.from_int(0), zeros) }
-  n = Nat.parse_decimal(front.trim_start_chars("0"), max_digits) else fail :overflow
-  (n.to_integer(), zeros)
+  end = (digits.bytes.find_last_where(byte => byte != '0') else -1) + 1
+  prove end == digits.bytes.skip_back("0")
+  if end == 0 { return (Integer.from_int(0), digits.size) }
+  n = Nat.parse_decimal(digits[..end].trim_start_chars("0"), max_digits) else fail :overflow
+  (n.to_integer(), digits.size - end)
 }
 
 fn power_of_ten(shift: i128) -> Powers fails Error {
