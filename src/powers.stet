@@ -104,6 +104,8 @@ proof fn same_power(base: Int, n: Int) {
 pub fn factor(n: u64) -> (u64, Powers) {
   require n > 0
 
+  // The loose bound is quick to prove, so a build uses it to leave out a guard in `Number.of`.
+  claim result.1.are_within(1 << 56)
   claim result.1.are_within(64), result.1.are_whole()
   claim has_no_small_factor(result.0)
   claim n == result.0 * result.1.top()
