@@ -48,12 +48,6 @@ pub fn parse(text: Str) -> Quantity fails Error {
     if given.is_written_as(text) { succeeds and result == given }
   }
 
-  prove every given: Quantity {
-    not is_out_of_range(given.exact()) and not is_inexact(given.exact())
-  } by {
-    number.is_held(given.value)
-  }
-
   (value, unit) = reading.read(text)
   prove every given: Quantity {
     if given.exact() == value.exact() { given.value == value }
@@ -80,14 +74,12 @@ pub fn Quantity.of(count: i128, unit: Unit) -> Quantity fails Error {
 pub fn Quantity.is_zero(self) -> Bool {
   claim result == (@exact() == fraction(0, 1))
 
-  proof factored.sign_is_in_core(@value.factored())
   @value.is_zero()
 }
 
 pub fn Quantity.is_negative(self) -> Bool {
   claim result == (@exact().top < 0)
 
-  proof factored.sign_is_in_core(@value.factored())
   @value.core < 0
 }
 

@@ -114,7 +114,8 @@ pub fn factor(n: u64) -> (u64, Powers) {
   var rest = n >> twos, threes: Size = 0, fives: Size = 0
   proof shift_is_power(twos)
   spec odd = rest
-  prove n == odd * (1 << twos)
+
+  // Each division drops at least one of the 64 bits, which bounds both counts.
   proof big.bit_size_at_most(rest, 64)
   while rest % 3 == 0 {
     invariant odd == rest * 3.power(threes)

@@ -23,21 +23,17 @@ pub fn text_in(value: Number, unit: Unit) -> Text {
   if value.is_zero() {
     text.push('0')
     proof zero_reads_back(powers, unit)
-    prove text[sign.size..] == "0"
   } else if powers.threes >= 0 {
     add_decimal(edit text, core, powers)
     proof decimal_reads_back(core, powers, unit)
-    prove text[sign.size..] == decimal_text(core, powers)
   } else {
     add_integer(edit text, core, powers.numerator())
     text.push('/')
     add_integer(edit text, 1, powers.denominator())
     proof fraction_reads_back(core, powers, unit)
-    prove text[sign.size..] == decimal(core * powers.top()) + ['/'] + decimal(powers.bottom())
   }
 
   spec body = text[sign.size..]
-  prove text == sign + body
   proof text_reads_back(value.core < 0, body, count_in(value, unit).exact(), unit)
   proof count_times_unit(value, unit)
   add_suffix(edit text, unit)
@@ -56,9 +52,7 @@ fn add_decimal(edit text: Text, core: i128, powers: Powers) {
   add_integer(edit text, core, powers.times(Powers.of_ten(places)))
   if places == 0 { return }
   missing = places - (text.size - start)
-  spec digits = repeated_byte('0', missing + 1) + text[start..].bytes
   if missing >= 0 { text.insert(start, "0".repeat(missing + 1)) }
-  prove text == old text + digits
   text.insert(text.size - places, ".")
 }
 

@@ -47,7 +47,6 @@ pub fn read(text: Str) -> (Number, Unit) fails Error {
     }
   }
 
-  proof unfold meaning(text)
   (is_negative, unsigned) = cut_sign(text.trim())
   (numeral, rest) = cut_numeral(unsigned) else fail :bad_number
   symbol = rest.trim_start()
@@ -77,7 +76,6 @@ fn cut_numeral(text: Str) -> (Numeral, Str)? {
     numeral.matches(written) and rest == after
   }
 
-  proof unfold grammar.split_numeral(text)
   (whole, after_whole) = cut_digits(text)
 
   // A slash with no digits after it belongs to the unit, as in "100/s".
@@ -140,7 +138,6 @@ fn decimal_value(whole: Str, fraction: Str, exponent: Int?, unit: Powers) -> Num
       and -max_shift <= shift <= max_shift {
     n = i128(word_of(whole)) * powers_of_ten[fraction.size] + word_of(fraction)
     proof grammar.digits_join(whole, fraction)
-    prove powers_of_ten[fraction.size] == 10.power(fraction.size)
     prove n == value_of_digits(digits, 10)
     proof scaled_decimal(n, 0, shift - fraction.size, unit)
     return Number.of(n, Powers.of_ten(shift - fraction.size).times(unit))
@@ -159,8 +156,6 @@ fn word_of(digits: Str) -> Int {
   claim result == value_of_digits(digits, 10)
 
   if digits.is_empty() { return 0 }
-  proof grammar.digits_bounds(digits)
-  proof power_grows_with_exponent(10, digits.size, word_digits)
   digits.parse_digits(10) else never
 }
 
@@ -209,7 +204,6 @@ fn long_integer(digits: Str) -> (Integer, Size) fails Error {
       and result.1 == grammar.final_zeros(digits)
   }
 
-  proof grammar.significant_value(digits)
   end = (digits.bytes.find_last_where(byte => byte != '0') else -1) + 1
   prove end == digits.bytes.skip_back("0")
   if end == 0 { return (Integer.from_int(0), digits.size) }

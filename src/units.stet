@@ -162,14 +162,10 @@ fn has_every_unit(units: Map<Text, Unit>) -> Bool {
     }
   }
 
-  prove every size: SizeUnit { has_unit(units, :size(size)) and has_rates(units, size) } by {
-    prove SizeUnit.all[Int(size)] == size
-  }
+  prove every size: SizeUnit { has_unit(units, :size(size)) and has_rates(units, size) }
 
   prove every time: TimeUnit {
     has_unit(units, :duration(time)) and has_unit(units, :frequency(time))
-  } by {
-    prove TimeUnit.all[Int(time)] == time
   }
 
   has_unit(units, :one)
@@ -208,18 +204,13 @@ fn all_spellings() -> Map<Text, Unit> {
   units
 }
 
-pub proof fn symbol_reads_back(unit: Unit) {
-  claim Unit.from_symbol(unit.text()) == unit
-
-  prove has_every_unit(spellings.units)
-  prove has_unit(spellings.units, unit)
-}
+pub proof fn symbol_reads_back(unit: Unit) { claim Unit.from_symbol(unit.text()) == unit }
 
 pub spec fn is_word(text: [u8]) -> Bool {
   text.size > 0 and text[0].is_letter() and text[text.size - 1].is_letter()
 }
 
 pub proof fn symbols_are_words(size: SizeUnit, time: TimeUnit) {
-  claim is_word(size.symbol) by { cases size }
-  claim is_word(time.symbol) by { cases time }
+  claim is_word(size.symbol)
+  claim is_word(time.symbol)
 }

@@ -31,11 +31,9 @@ pub proof fn over_denominator(n: Factored, a: Int, b: Int, c: Int) {
   }
 
   prove smooth(a, b, c) == bottom * smooth(x, y, z) by {
-    smooth_ignores_negatives(-n.twos, -n.threes, -n.fives)
     smooth_product(max(-n.twos, 0), max(-n.threes, 0), max(-n.fives, 0), x, y, z)
   }
 
-  unfold n.exact()
   fractions.expand(n.core * top, bottom, smooth(x, y, z))
 }
 
@@ -58,21 +56,11 @@ pub proof fn move_into_core(from: Factored, to: Factored) {
     to.threes + b,
     to.fives + c,
   )
-  prove from.core * smooth(from.twos + a, from.threes + b, from.fives + c)
-    == to.core * smooth(to.twos + a, to.threes + b, to.fives + c)
 }
 
 pub proof fn sign_is_in_core(n: Factored) {
   claim (n.exact() == fraction(0, 1)) == (n.core == 0)
   claim (n.exact().top < 0) == (n.core < 0)
-
-  unfold n.exact()
-  fractions.cross_multiply(
-    n.core * smooth(n.twos, n.threes, n.fives),
-    smooth(-n.twos, -n.threes, -n.fives),
-    0,
-    1,
-  )
 }
 
 pub proof fn small_factors_of_product(a: Int, b: Int) {
@@ -88,10 +76,7 @@ proof fn small_factors_of_power(prime: Int, n: Int) {
   claim (prime.power(n) % 3 == 0) == (prime == 3 and n > 0)
   claim (prime.power(n) % 5 == 0) == (prime == 5 and n > 0)
 
-  if n > 0 {
-    small_factors_of_power(prime, n - 1)
-    small_factors_of_product(prime, prime.power(n - 1))
-  }
+  if n > 0 { small_factors_of_power(prime, n - 1) }
 }
 
 pub proof fn small_factors(core: Int, a: Int, b: Int, c: Int) {
@@ -114,9 +99,6 @@ pub proof fn same_exponents(x: Factored, y: Factored) {
   claim x.exact().plus(y.exact()) == Factored { ..x, core: x.core + y.core }.exact()
   claim x.exact().compare(y.exact()) == fractions.sign(x.core - y.core)
 
-  unfold x.exact()
-  unfold y.exact()
-  unfold Factored { ..x, core: x.core + y.core }.exact()
   fractions.common_denominator(x.top(), y.top(), x.bottom())
   fractions.same_sign(x.top() - y.top(), 1, x.core - y.core, smooth(x.twos, x.threes, x.fives))
 }
@@ -136,8 +118,6 @@ pub proof fn aligned_cores(x: Factored, y: Factored) {
   claim x.exact().compare(y.exact()) == fractions.sign(left - right)
   claim if x.exact() == y.exact() { left == right }
 
-  smooth_ignores_negatives(x.twos - y.twos, x.threes - y.threes, x.fives - y.fives)
-  smooth_ignores_negatives(y.twos - x.twos, y.threes - x.threes, y.fives - x.fives)
   move_into_core(x, Factored { ..sum, core: left })
   move_into_core(y, Factored { ..sum, core: right })
   same_exponents(Factored { ..sum, core: left }, Factored { ..sum, core: right })
@@ -147,8 +127,6 @@ pub proof fn aligned_cores(x: Factored, y: Factored) {
 pub proof fn exact_negation(x: Factored) {
   claim x.exact().negated() == Factored { ..x, core: -x.core }.exact()
 
-  unfold x.exact()
-  unfold Factored { ..x, core: -x.core }.exact()
   fractions.negation_rule(x.top(), x.bottom())
 }
 
@@ -187,9 +165,6 @@ proof fn division_undoes_product(x: Factored, y: Factored, quotient: Factored) {
 
   claim (quotient.exact() == x.exact().over(y.exact())) == (quotient.times(y).exact() == x.exact())
 
-  unfold x.exact()
-  unfold y.exact()
-  unfold quotient.exact()
   fractions.division_undoes_product(
     x.top(),
     x.bottom(),
@@ -208,13 +183,9 @@ proof fn power_adds_no_core(n: Int, prime: Int, exponent: Int, core: Int, times:
 
   claim n % core == 0
 
-  if exponent <= 0 {
-    fractions.multiple_leaves_nothing(times, core)
-  } else {
+  if exponent > 0 {
     small_factors_of_product(times, core)
-    small_factors_of_product(prime, n * prime.power(exponent - 1))
-    prove times % prime == 0 by { cases prime }
-    prove n * prime.power(exponent - 1) == times / prime * core by { cases prime }
+    prove times % prime == 0
     power_adds_no_core(n, prime, exponent - 1, core, times / prime)
   }
 }
@@ -244,9 +215,7 @@ pub proof fn exact_quotient(x: Factored, y: Factored) {
   claim if x.core % y.core == 0 { quotient.exact() == exact }
   claim is_inexact(exact) == (x.core % y.core != 0)
 
-  unfold is_inexact(exact)
   division_undoes_product(x, y, quotient)
-  prove if x.core % y.core == 0 { quotient.times(y) == x }
   prove every form: Factored {
     if form.exact() == exact { x.core % y.core == 0 }
   } by {
@@ -302,12 +271,6 @@ pub proof fn quotient_in_unit(x: Factored, y: Factored, unit: Factored) {
   powers = Factored { ..scale, core: 1 }
   exact_product(ratio, powers)
   prove ratio.times(powers) == x
-  unfold ratio.exact()
-  unfold powers.exact()
-  unfold x.exact()
-  unfold y.exact()
-  unfold unit.exact()
-  unfold scale.exact()
   exact_product(unit, y)
   fractions.product_rule(ratio.top(), ratio.bottom(), powers.top(), powers.bottom())
   fractions.product_rule(top, bottom, scale.top(), scale.bottom())
@@ -315,7 +278,6 @@ pub proof fn quotient_in_unit(x: Factored, y: Factored, unit: Factored) {
   fractions.expand(ratio.top() * powers.top(), ratio.bottom() * powers.bottom(), size)
   prove top * scale.top() == ratio.top() * powers.top() * size
   prove bottom * scale.bottom() == ratio.bottom() * powers.bottom() * size
-  prove fraction(top, bottom).times(scale.exact()) == x.exact()
   fractions.divide_twice(
     x.top(),
     x.bottom(),
@@ -339,25 +301,12 @@ pub proof fn fraction_times_powers(top: Int, bottom: Factored, powers: Factored)
 
   claim fraction(top, bottom.top()).times(powers.exact()) == dividend.exact().over(bottom.exact())
 
-  unfold powers.exact()
-  unfold dividend.exact()
-  unfold bottom.exact()
   prove bottom.bottom() == 1
   fractions.product_rule(top, bottom.top(), powers.top(), powers.bottom())
   fractions.quotient_rule(dividend.top(), dividend.bottom(), bottom.top(), 1)
 }
 
-pub proof fn is_exact(form: Factored) {
-  claim not is_inexact(form.exact())
-
-  unfold is_inexact(form.exact())
-}
-
-pub proof fn smooth_tens(n: Int) {
-  claim smooth(n, 0, n) == 10.power(n)
-
-  power_of_product(2, 5, n)
-}
+pub proof fn smooth_tens(n: Int) { claim smooth(n, 0, n) == 10.power(n) }
 
 // A bound on a product of powers, which is loose but is a power of ten.
 pub proof fn smooth_at_most(core: Int, a: Int, b: Int, c: Int, tens: Int, threes: Int) {
@@ -373,14 +322,5 @@ pub proof fn smooth_at_most(core: Int, a: Int, b: Int, c: Int, tens: Int, threes
   power_of_product(2, 5, tens)
   power_of_sum(10, tens, threes)
   power_of_sum(10, 39, tens + threes)
-  product_grows(2.power(max(a, 0)), 5.power(max(c, 0)), 2.power(tens), 5.power(tens))
-  product_grows(
-    2.power(max(a, 0)) * 5.power(max(c, 0)),
-    3.power(max(b, 0)),
-    10.power(tens),
-    10.power(threes),
-  )
-  prove smooth(a, b, c) <= 10.power(tens + threes)
-  prove i128.max_value() < 10.power(39) by { unfold 10.power(39) 40 }
   product_grows(core, smooth(a, b, c), 10.power(39) - 1, 10.power(tens + threes))
 }

@@ -15,12 +15,6 @@ pub proof fn cross_multiply(a: Int, b: Int, c: Int, d: Int) {
       unfold fraction(a, b)
       unfold fraction(c, d)
     }
-
-    chain(x.top, x.bottom, a, b, c, d)
-    chain(x.top, x.bottom, c, d, y.top, y.bottom)
-    cancel(x.top, y.top, x.bottom)
-  } else if x == y {
-    chain(a, b, x.top, x.bottom, c, d)
   }
 }
 
@@ -32,21 +26,11 @@ pub proof fn expand(top: Int, bottom: Int, factor: Int) {
   cross_multiply(top, bottom, top * factor, bottom * factor)
 }
 
-pub proof fn cancel(a: Int, b: Int, factor: Int) {
-  require factor != 0, a * factor == b * factor
-
-  claim a == b
-}
-
 // If a / b equals c / d, and c / d equals e / f, then a / b equals e / f.
 proof fn chain(a: Int, b: Int, c: Int, d: Int, e: Int, f: Int) {
   require d != 0, a * d == c * b, c * f == e * d
 
   claim a * f == e * b
-
-  multiply_both_sides(a * d, c * b, f)
-  multiply_both_sides(c * f, e * d, b)
-  cancel(a * f, e * b, d)
 }
 
 proof fn same_bottoms(a: Int, b: Int, c: Int, d: Int, bottom: Int) {
@@ -56,13 +40,6 @@ proof fn same_bottoms(a: Int, b: Int, c: Int, d: Int, bottom: Int) {
 
   top = a * bottom / b
   chain(top, bottom, a, b, c, d)
-  multiple_leaves_nothing(top, d)
-}
-
-pub proof fn multiple_leaves_nothing(n: Int, divisor: Int) {
-  require divisor != 0
-
-  claim n * divisor % divisor == 0 and n * divisor / divisor == n
 }
 
 pub proof fn product_rule(a: Int, b: Int, c: Int, d: Int) {
@@ -72,9 +49,6 @@ pub proof fn product_rule(a: Int, b: Int, c: Int, d: Int) {
 
   x = fraction(a, b)
   y = fraction(c, d)
-  unfold x.times(y)
-  multiply_both_sides(x.top * b, a * x.bottom, y.top * d)
-  multiply_both_sides(y.top * d, c * y.bottom, a * x.bottom)
   cross_multiply(x.top * y.top, x.bottom * y.bottom, a * c, b * d)
 }
 
@@ -85,9 +59,6 @@ pub proof fn sum_rule(a: Int, b: Int, c: Int, d: Int) {
 
   x = fraction(a, b)
   y = fraction(c, d)
-  unfold x.plus(y)
-  multiply_both_sides(x.top * b, a * x.bottom, y.bottom * d)
-  multiply_both_sides(y.top * d, c * y.bottom, x.bottom * b)
   cross_multiply(x.top * y.bottom + y.top * x.bottom, x.bottom * y.bottom, a * d + c * b, b * d)
 }
 
@@ -109,8 +80,6 @@ pub proof fn quotient_rule(a: Int, b: Int, c: Int, d: Int) {
   y = fraction(c, d)
   sign_is_on_top(c, d)
   unfold x.over(y)
-  multiply_both_sides(x.top * b, a * x.bottom, y.bottom * c)
-  multiply_both_sides(y.top * d, c * y.bottom, a * x.bottom)
   if c > 0 {
     cross_multiply(x.top * y.bottom, x.bottom * y.top, a * d, b * c)
   } else {
@@ -138,7 +107,6 @@ pub proof fn negation_rule(top: Int, bottom: Int) {
   claim fraction(top, bottom).negated() == fraction(-top, bottom)
 
   x = fraction(top, bottom)
-  unfold x.negated()
   cross_multiply(-x.top, x.bottom, -top, bottom)
 }
 
@@ -159,9 +127,6 @@ pub proof fn common_denominator(a: Int, c: Int, bottom: Int) {
   expand(a + c, bottom, bottom)
   x = fraction(a, bottom)
   y = fraction(c, bottom)
-  unfold x.compare(y)
-  multiply_both_sides(x.top * bottom, a * x.bottom, y.bottom)
-  multiply_both_sides(y.top * bottom, c * y.bottom, x.bottom)
   same_sign(x.top * y.bottom - y.top * x.bottom, bottom, a - c, x.bottom * y.bottom)
 }
 
@@ -179,7 +144,6 @@ pub proof fn rounding_rule(top: Int, bottom: Int, rounding: Round?) {
   }
 
   if x.is_whole() { same_bottoms(x.top, x.bottom, top, bottom, 1) }
-  if top % bottom == 0 { same_bottoms(top, bottom, x.top, x.bottom, 1) }
 }
 
 proof fn rounds_alike(n: Int, a: Int, b: Int, c: Int, d: Int, rounding: Round?) {
@@ -188,11 +152,9 @@ proof fn rounds_alike(n: Int, a: Int, b: Int, c: Int, d: Int, rounding: Round?) 
   claim is_count(n, a, b, rounding) == is_count(n, c, d, rounding)
 
   (left, right) = (n * b - a, n * d - c)
-  same_sign(a, d, c, b)
   same_sign(left, d, right, b)
   same_sign(left - b, d, right - d, b)
   same_sign(left + b, d, right + d, b)
-  same_sign(2 * left - b, d, 2 * right - d, b)
   same_sign(2 * left + b, d, 2 * right + d, b)
 }
 
@@ -207,7 +169,6 @@ pub proof fn divide_twice(a: Int, b: Int, c: Int, d: Int, e: Int, f: Int, top: I
   product_rule(e, f, c, d)
   product_rule(top, bottom, e * c, f * d)
   product_rule(top * e, bottom * f, c, d)
-  prove top * e * c == top * (e * c) and bottom * f * d == bottom * (f * d)
   division_undoes_product(a, b, c, d, top * e, bottom * f)
   product_rule(top, bottom, e, f)
   division_undoes_product(top * e, bottom * f, e, f, top, bottom)
@@ -219,10 +180,5 @@ pub proof fn one_count(count: Int, top: Int, bottom: Int, rounding: Round?) {
 
   claim every n: i128 {
     if is_count(n, top, bottom, rounding) { n == count }
-  } by {
-    if n > count + 1 { mul_monotonic(count + 2, n, bottom) }
-    if n < count - 1 { mul_monotonic(n, count - 2, bottom) }
-    prove -1 <= n - count <= 1
-    cases n == count + 1, n == count - 1
   }
 }

@@ -5,12 +5,7 @@ pub proof fn digits_join(a: [u8], b: [u8]) {
   claim value_of_digits(a + b, 10)
     == value_of_digits(a, 10) * 10.power(b.size) + value_of_digits(b, 10)
 
-  if b.size > 0 {
-    digits_join(a, b[..b.size - 1])
-    prove (a + b)[..a.size + b.size - 1] == a + b[..b.size - 1]
-  } else {
-    prove a + b == a
-  }
+  if b.size > 0 { digits_join(a, b[..b.size - 1]) }
 }
 
 pub proof fn zeros_are_zero(digits: [u8]) {

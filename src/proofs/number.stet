@@ -1,12 +1,7 @@
 // Lemmas about the values that Numbers stand for.
 part of number
 
-pub proof fn zero_is_zero(n: Factored) {
-  claim (n.exact() == zero.exact()) == (n.core == 0)
-
-  factored.sign_is_in_core(n)
-  factored.sign_is_in_core(zero.factored())
-}
+pub proof fn zero_is_zero(n: Factored) { claim (n.exact() == zero.exact()) == (n.core == 0) }
 
 proof fn factors_taken_out(n: Int, core: Int, found: Powers, powers: Powers) {
   require found.are_whole(), n == core * found.top()
@@ -30,19 +25,13 @@ pub proof fn no_other_form(form: Factored) {
   prove every n: Number {
     if n.exact() == form.exact() { fits }
   } by {
-    factored.sign_is_in_core(form)
-    factored.sign_is_in_core(n.factored())
     factored.one_form(form, n.factored())
   }
-
-  unfold is_out_of_range(form.exact())
 }
 
 pub proof fn equal_by_value(a: Number, b: Number) {
   claim (a == b) == (a.exact() == b.exact())
 
-  zero_is_zero(a.factored())
-  zero_is_zero(b.factored())
   if a.core != 0 and a.exact() == b.exact() { factored.one_form(a.factored(), b.factored()) }
 }
 
@@ -51,9 +40,6 @@ proof fn zero_adds_nothing(a: Number, b: Number) {
   claim if b.core == 0 { a.exact().plus(b.exact()) == a.exact() }
 
   zero_is_zero(a.factored())
-  zero_is_zero(b.factored())
-  zero_is_zero(a.powers.with_core(0))
-  zero_is_zero(b.powers.with_core(0))
   factored.same_exponents(b.powers.with_core(0), b.factored())
   factored.same_exponents(a.factored(), a.powers.with_core(0))
 }
@@ -68,34 +54,10 @@ pub proof fn sign_is_free(top: Int, bottom: Int) {
   claim is_inexact(x) == is_inexact(x.negated())
 
   fractions.negation_rule(top, bottom)
-  fractions.negation_rule(-top, bottom)
-  unfold is_out_of_range(x)
-  unfold is_out_of_range(x.negated())
-  unfold is_inexact(x)
-  unfold is_inexact(x.negated())
   prove every n: Number {
     if n.exact() == x.negated() { not is_out_of_range(x) }
   } by {
     factored.exact_negation(n.factored())
     prove Number { core: -n.core, powers: n.powers }.exact() == x
   }
-
-  prove every form: Factored {
-    if form.exact() == x.negated() { not is_inexact(x) }
-  } by {
-    factored.exact_negation(form)
-  }
-
-  prove every form: Factored {
-    if form.exact() == x { not is_inexact(x.negated()) }
-  } by {
-    factored.exact_negation(form)
-  }
-}
-
-pub proof fn is_held(n: Number) {
-  claim not is_out_of_range(n.exact()) and not is_inexact(n.exact())
-
-  unfold is_out_of_range(n.exact())
-  factored.is_exact(n.factored())
 }

@@ -30,21 +30,16 @@ proof fn suffix_reads_back(unit: Unit) {
 
   units.symbol_reads_back(unit)
   if unit is :size(size) { units.symbols_are_words(size, :second) }
-  if unit is :duration(time) | :frequency(time) { units.symbols_are_words(:byte, time) }
   if unit is :rate(size, time) { units.symbols_are_words(size, time) }
-  skip_is(suffix, 0, grammar.space, suffix.size - unit.text().size)
-  prove suffix.trim_start_chars(grammar.space) == unit.text()
 }
 
 proof fn digits_split(digits: [u8], rest: [u8]) {
   require are_digits(digits), rest.size == 0 or not rest[0].is_digit()
 
   claim grammar.split_digits(digits + rest) == (digits, rest)
-
-  skip_is(digits + rest, 0, grammar.digit, digits.size)
 }
 
-// Followed by any unit, the text is read as a number with this value.
+// Followed by the unit's symbol, the text is read as a number with this value.
 spec fn spells(text: [u8], value: Fraction, unit: Unit) -> Bool {
   text.size > 0
     and text[0].is_digit()
@@ -64,11 +59,8 @@ proof fn pointed_reads_back(n: Int, places: Int, unit: Unit) {
   digits = zeros + decimal(n)
   (whole, fraction) = (digits[..digits.size - places], digits[digits.size - places..])
   suffix = suffix_of(unit)
-  suffix_reads_back(unit)
-  decimal_back(n)
   grammar.zeros_are_zero(zeros)
   grammar.digits_join(zeros, decimal(n))
-  prove whole + fraction == digits
   decimal_splits(whole, fraction, suffix)
   prove pointed(n, places) == if places == 0 { whole } else { whole + ['.'] + fraction }
 }
@@ -81,12 +73,8 @@ proof fn decimal_splits(whole: [u8], fraction: [u8], suffix: [u8]) {
   claim grammar.split_numeral(text + suffix)
     == (grammar.Numeral.decimal(whole, fraction, 0), suffix)
 
-  unfold grammar.split_numeral(text + suffix)
-  if fraction.size == 0 {
-    digits_split(whole, suffix)
-  } else {
+  if fraction.size > 0 {
     rest = ['.'] + fraction + suffix
-    prove text + suffix == whole + rest and rest[1..] == fraction + suffix
     digits_split(whole, rest)
     digits_split(fraction, suffix)
   }
@@ -102,17 +90,12 @@ proof fn fraction_reads_back(core: Int, powers: Powers, unit: Unit) {
   (top, bottom) = (decimal(core * powers.top()), decimal(powers.bottom()))
   suffix = suffix_of(unit)
   rest = ['/'] + bottom + suffix
-  suffix_reads_back(unit)
   prove text + suffix == top + rest and rest[1..] == bottom + suffix
   digits_split(top, rest)
-  digits_split(bottom, suffix)
-  prove grammar.split_numeral(text + suffix) == (grammar.Numeral.fraction(top, bottom), suffix) by {
-    unfold grammar.split_numeral(text + suffix)
-  }
+  prove grammar.split_numeral(text + suffix) == (grammar.Numeral.fraction(top, bottom), suffix)
 
   term_reads_back(core, powers.twos, powers.threes, powers.fives)
   term_reads_back(1, -powers.twos, -powers.threes, -powers.fives)
-  unfold powers.with_core(core).exact()
 }
 
 // No term of a fraction that's printed is too long to be read.
@@ -123,7 +106,6 @@ proof fn term_reads_back(core: Int, twos: Int, threes: Int, fives: Int) {
 
   claim value_of_digits(decimal(n), 10) == n and grammar.significant(decimal(n)).size <= 1000
 
-  decimal_back(n)
   grammar.digits_bounds(decimal(n))
   factored.smooth_at_most(core, twos, threes, fives, max_in_unit, max_in_unit)
   power_grows_with_exponent(10, 39 + 2 * max_in_unit, decimal(n).size - 1)
@@ -142,8 +124,6 @@ proof fn text_reads_back(is_negative: Bool, body: [u8], count: Fraction, unit: U
   suffix_reads_back(unit)
   prove text.trim() == text
   prove grammar.without_sign(text) == body + suffix_of(unit)
-  prove text.starts_with("-") == is_negative
-  unfold meaning(text)
 }
 
 // How many of a unit a value is, without its sign.
@@ -164,7 +144,6 @@ proof fn zero_reads_back(powers: Powers, unit: Unit) {
   claim spells("0", powers.with_core(0).exact(), unit)
 
   pointed_reads_back(0, 0, unit)
-  prove pointed(0, 0) == "0"
   factored.sign_is_in_core(powers.with_core(0))
   factored.sign_is_in_core(grammar.times_ten_to(0, 0))
 }

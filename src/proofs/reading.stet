@@ -12,7 +12,6 @@ proof fn scaled_decimal(n: Int, zeros: Int, shift: Int, unit: Powers) {
   factored.smooth_tens(zeros)
   factored.move_into_core(times_ten_to(n, shift + zeros), times_ten_to(n * 10.power(zeros), shift))
   factored.exact_product(times_ten_to(n, shift + zeros), unit.with_core(1))
-  factored.is_exact(times_ten_to(n, shift + zeros).times(unit.with_core(1)))
 }
 
 // The limits on digits and on powers of ten refuse no decimal that's in range.
@@ -85,7 +84,6 @@ proof fn scaled_fraction(top: Int, top_zeros: Int, bottom: Int, bottom_zeros: In
   factored.smooth_tens(bottom_zeros)
   factored.over_denominator(tens, bottom_zeros, 0, bottom_zeros)
   factored.exact_product(tens, worth)
-  unfold worth.exact()
   fractions.product_rule(above, below, worth.top(), worth.bottom())
   fractions.product_rule(top, bottom, above * worth.top(), below * worth.bottom())
   fractions.product_rule(top * above, bottom * below, worth.top(), worth.bottom())
@@ -98,7 +96,6 @@ proof fn signed_in_unit(count: Fraction, worth: Fraction) {
   claim if is_out_of_range(x) { is_out_of_range(x.negated()) }
   claim is_inexact(x) == is_inexact(x.negated())
 
-  unfold count.times(worth)
   number.sign_is_free(count.top * worth.top, count.bottom * worth.bottom)
 }
 
@@ -109,11 +106,8 @@ proof fn zero_in_unit(bottom: Int, unit: Powers) {
   claim not is_inexact(number.zero.exact())
 
   worth = unit.with_core(1)
-  unfold worth.exact()
   fractions.product_rule(0, bottom, worth.top(), worth.bottom())
-  fractions.cross_multiply(0, bottom * worth.bottom(), 0, 1)
   factored.sign_is_in_core(number.zero.factored())
-  factored.is_exact(number.zero.factored())
 }
 
 // An exponent that's beyond an Int leaves a zero as it is, and puts all else out of range.
@@ -143,6 +137,5 @@ proof fn numeral_in_unit(numeral: grammar.Numeral, unit: Unit) {
   if numeral.value() is some(count) { signed_in_unit(count, units.worth(unit)) }
   if numeral is :decimal(whole, fraction, exponent) {
     long_decimal(whole + fraction, exponent - fraction.size, scale_of(unit))
-    long_decimal(whole + fraction, -fraction.size, scale_of(unit))
   }
 }
