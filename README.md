@@ -61,13 +61,24 @@ In bytes and seconds, a value is n × 2^a × 3^b × 5^c, where n has no factor o
 - A fraction that's written with more than 1000 significant digits in either term.
 
 ## What's proved
-- When a conversion returns a count or a Duration, it is the exact answer for the value that's held, or the one that your rounding asks for. It fails with `:not_whole` exactly when the value isn't whole and you chose no rounding. It overflows only when no Int, or no Duration, is the answer. What each unit is worth is only tested.
-- Adding, subtracting, comparing, converting and `text_in` report a mismatch exactly when the dimensions differ. `mul`, `div` and `div_round` follow the tables of dimensions in src/units.stet, and those tables are tested on every pair.
-- Every value is held in reduced form, as Range describes.
-- No index, sum or conversion in the package's own code goes out of range, apart from three counts of factors. Those counts are checked at run time, as are two assumptions: 18 digits fit in an Int, and every Duration is in range.
+These hold for every text and every value. The claims are in quantity.stet and proved.stet, and speak of values as exact fractions (src/fractions.stet).
+- **Printing a quantity and parsing it back gives the same one,** whether it's printed by `text()` or by `text_in` in any unit of its dimension.
+- **`parse` gives exactly the value that's written,** as src/grammar.stet defines it. It refuses only a bad number, an unknown unit, a division by zero, a value that can't be held or a fraction with too many digits, and says which.
+- **Arithmetic is exact.** That covers `Quantity.of`, `from_duration`, `add`, `sub`, `mul`, `div` and `neg`. `compare`, `==`, `is_zero` and `is_negative` go by the exact value. `div` fails with `:inexact` exactly when the quotient isn't an integer times powers of 2, 3 and 5.
+- **A conversion gives the exact count, or the one that your rounding asks for.** It fails with `:not_whole` exactly when the value isn't whole and you chose no rounding. `div_round` rounds the exact quotient once, as you ask.
+- **An overflow is real.** A call fails with `:overflow` only in the cases under Range, and never because of a step on the way.
+- **A mismatch is reported** by adding, subtracting, comparing, converting and `text_in` exactly when the dimensions differ. `mul`, `div` and `div_round` follow the tables of dimensions in src/units.stet.
+- **No call panics,** and parsing and printing always end. Running out of memory isn't covered.
+
+The proofs rely on the claims of Stet's own `big` and std. Two facts about constant tables are checked as the package is built: every unit is found by its symbol, and each dimension is printed only in its own units.
 
 ## What's only tested
-Parsing, arithmetic (with `div_round`) and when it overflows, and the choice of the shortest text are compared on generated inputs with a plain version that uses big fractions (src/model.tests). That printing and parsing back gives the same value is tested on generated values, and at the corners of the range.
+- **The tables that the proofs take as given:** what each unit is worth, its symbol, its other spellings and its dimension, how dimensions combine, and the base units that `div_round` uses by default. Every entry is tested. So are the limits of 127 in Range, which the proofs take from the code.
+- **That src/grammar.stet is the syntax under Text.** That's tested by examples, and on generated numbers.
+- **That the text is the shortest, and which one wins a tie.** It's compared on generated values with a plain version that tries every unit (src/model.tests). The order of preference is tested for every unit.
+- **Which dimensions a mismatch names, the wording of errors, and JSON's part in a round trip.**
+
+Parsing, arithmetic and conversions are also compared with that plain version, which uses big fractions and none of the package's code.
 
 ## Speed
 Everyday values use machine integers, and only extreme ones fall back on big integers. bench/main.stet measured about 45 ns to parse, 20 ns to convert or add, 200 ns to print a size and 1 µs to print a rate. Extreme values take some 50 µs to print, and parsing takes time in proportion to the text's size.
