@@ -48,6 +48,8 @@ pub fn parse(text: Str) -> Quantity fails Error {
     if given.is_written_as(text) { succeeds and result == given }
   }
 
+  claim terminates
+
   (value, unit) = reading.read(text)
   prove every given: Quantity {
     if given.exact() == value.exact() { given.value == value }
