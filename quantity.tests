@@ -136,6 +136,16 @@ test "a quotient that can't be held exactly can be rounded" {
   expect size.div_round(seconds(0), :ceiling) fails :division_by_zero
 }
 
+test "a rounded quotient that can be held isn't refused for how many units it is" {
+  (size, rate) = (parse("2 YB"), parse("1 B/d"))
+  expect size.div_round(rate, :floor) == parse("2e24 d")
+  expect parse("1e40").div_round(parse("1"), :floor) == parse("1e40")
+
+  // These can't be held. The first has 40 digits and no factor of 2, 3 or 5.
+  expect parse("1e41").div_round(parse("17"), :floor) fails :overflow
+  expect parse("1e127").div_round(parse("0.1"), :floor) fails :overflow
+}
+
 fn rounded_up(dividend: Str, divisor: Str) -> Text {
   parse(dividend).div_round(parse(divisor), :ceiling).text()
 }
