@@ -172,7 +172,7 @@ pub fn Quantity.div(self, other: Quantity) -> Quantity fails Error {
 pub fn Quantity.div_round(self, other: Quantity, rounding: Round, unit: Unit? = none) -> Quantity
     fails Error {
   spec whole = unit else (units.quotient(@dimension, other.dimension) else :number).base_unit()
-  spec steps = @exact().over(other.exact()).over(worth(whole))
+  spec exact = amount(@exact().over(other.exact()).over(worth(whole)).rounded(rounding), whole)
 
   claim (fails :mismatch(_, _))
     == not (units.quotient(@dimension, other.dimension) is some(found)
@@ -184,15 +184,9 @@ pub fn Quantity.div_round(self, other: Quantity, rounding: Round, unit: Unit? = 
   claim if other.exact().top == 0 {
     fails :mismatch(_, _) or fails :division_by_zero
   } else if succeeds {
-    any count: i128 {
-      steps.rounds_to(count, rounding) and result.exact() == amount(count, whole)
-    }
-  } else if fails :overflow {
-    every count: i128 {
-      if steps.rounds_to(count, rounding) { is_out_of_range(amount(count, whole)) }
-    }
+    result.exact() == exact
   } else {
-    fails :mismatch(_, _)
+    fails :mismatch(_, _) or (fails :overflow and is_out_of_range(exact))
   }
 
   dimension =

@@ -169,11 +169,8 @@ test "rounded quotients agree with the model" (
   (size, rate) = (sample(:size, first), sample(:rate, second))
   if rate.is_zero() { return }
   step = model.worth(time.symbol)
-  expected = match ratio(size.value).div(ratio(rate.value)).div(step).count(rounding) {
-    :value(count) => count.mul(step).outcome()
-    refused => refused
-  }
-
+  count = ratio(size.value).div(ratio(rate.value)).div(step).rounded(rounding)
+  expected = model.Ratio(count, model.int(1)).mul(step).outcome()
   expect outcome(() => size.div_round(rate, rounding, :duration(time)).value) == expected
 }
 

@@ -78,6 +78,15 @@ pub spec fn Fraction.rounds_to(self, n: Int, rounding: Round?) -> Bool {
   is_count(n, @top, @bottom, rounding)
 }
 
+pub spec fn Fraction.rounded(self, rounding: Round) -> Int {
+  opaque
+
+  claim @rounds_to(result, rounding)
+
+  below = @top.floor_div(@bottom)
+  if @rounds_to(below, rounding) { below } else { below + 1 }
+}
+
 // Whether n is the right answer for top / bottom: the exact one, or else the one that the rounding
 // asks for.
 pub spec fn is_count(n: Int, top: Int, bottom: Int, rounding: Round?) -> Bool {
