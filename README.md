@@ -56,7 +56,7 @@ Case matters. `Mb`, `mb` and a bare `M` are refused, since reading them would be
 
 ## Range
 In bytes and seconds, a value is n × 2^a × 3^b × 5^c, where n has no factor of 2, 3 or 5 and is less than 2^127 in magnitude, and each exponent is from -127 to 127. A result outside that range is an `:overflow`. So are these:
-- A count that doesn't fit in an Int, or for `div_round`, in an i128.
+- A conversion whose count doesn't fit in an Int.
 - For `to_duration`, more than 2^60 microseconds (about 36,000 years) in either direction. That's all that a Duration holds, though the count would fit in an Int.
 - A fraction that's written with more than 1000 significant digits in either term.
 

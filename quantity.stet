@@ -193,7 +193,7 @@ pub fn Quantity.div_round(self, other: Quantity, rounding: Round, unit: Unit? = 
     units.quotient(@dimension, other.dimension) else fail :mismatch(@dimension, other.dimension)
   step = unit else dimension.base_unit()
   if step.dimension() != dimension { fail :mismatch(dimension, step.dimension()) }
-  Quantity.of(@value.count(other.value, scale_of(step), rounding), step)
+  Quantity { dimension, value: @value.div_round(other.value, scale_of(step), rounding) }
 }
 
 // Returns how many of a unit this is. If that isn't a whole number, it fails with `:not_whole`
@@ -211,8 +211,7 @@ pub fn Quantity.count_in(self, unit: Unit, rounding: Round? = none) -> Int fails
   }
 
   @check_dimension(unit.dimension())
-  proof factored.over_powers(@value.factored(), number.one.factored())
-  Int.of(@value.count(number.one, scale_of(unit), rounding)) else fail :overflow
+  Int.of(@value.count(scale_of(unit), rounding)) else fail :overflow
 }
 
 pub fn Quantity.to_bytes(self, rounding: Round? = none) -> Int fails Error {

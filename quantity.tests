@@ -117,7 +117,7 @@ test "counts agree with the model" (value: Sample, unit: Unit, rounding: Round?)
   exact = ratio(given.value).div(model.worth(unit.text()))
   if rounding is none and not exact.is_whole() {
     expect given.count_in(unit) fails :not_whole
-  } else if exact.rounded(rounding else :down).to_int() is some(count) {
+  } else if exact.rounded(rounding else :down).top.to_int() is some(count) {
     expect given.count_in(unit, rounding) == count
   } else {
     expect given.count_in(unit, rounding) fails :overflow
@@ -169,8 +169,8 @@ test "rounded quotients agree with the model" (
   (size, rate) = (sample(:size, first), sample(:rate, second))
   if rate.is_zero() { return }
   step = model.worth(time.symbol)
-  count = ratio(size.value).div(ratio(rate.value)).div(step).rounded(rounding)
-  expected = model.Ratio(count, model.int(1)).mul(step).outcome()
+  expected =
+    ratio(size.value).div(ratio(rate.value)).div(step).rounded(rounding).mul(step).outcome()
   expect outcome(() => size.div_round(rate, rounding, :duration(time)).value) == expected
 }
 

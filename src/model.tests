@@ -45,8 +45,8 @@ pub fn Ratio.compare(self, other: Ratio) -> Int { @sub(other).top.sign() }
 
 pub fn Ratio.is_whole(self) -> Bool { @bottom == int(1) }
 
-pub fn Ratio.rounded(self, rounding: Round) -> Integer {
-  if @is_whole() { return @top }
+pub fn Ratio.rounded(self, rounding: Round) -> Ratio {
+  if @is_whole() { return self }
   toward = quotient(@top, @bottom)
   away = toward.add_int(@top.sign())
   versus_half = @top.sub(toward.mul(@bottom)).abs().mul_int(2).compare(@bottom)
@@ -60,7 +60,7 @@ pub fn Ratio.rounded(self, rounding: Round) -> Integer {
     :half_even => versus_half > 0 or (versus_half == 0 and toward.magnitude.is_odd())
   }
 
-  if goes_away { away } else { toward }
+  Ratio { top: if goes_away { away } else { toward }, bottom: int(1) }
 }
 
 // The value as a decimal, or none if that wouldn't end.
@@ -91,7 +91,7 @@ pub fn Ratio.outcome(self) -> Outcome {
 // The same, for a conversion to a whole number.
 pub fn Ratio.count(self, rounding: Round?) -> Outcome {
   if rounding is none and not @is_whole() { return :refused("not whole") }
-  n = @rounded(rounding else :down).to_i128() else return :refused("overflow")
+  n = @rounded(rounding else :down).top.to_i128() else return :refused("overflow")
   :value(whole(n))
 }
 

@@ -180,16 +180,47 @@ pub fn Number.compare(self, other: Number) -> Int {
   big_a.compare(big_b)
 }
 
-// Returns self / divisor as a whole number of units. With no rounding, nothing may be left over.
-// The unit is applied in the same step, so that the answer is rounded only once.
-pub fn Number.count(self, divisor: Number, unit: Powers, rounding: Round?) -> i128 fails Error {
+// Returns self / divisor, rounded to a whole number of units. The unit is applied in the same step,
+// so that the answer is rounded only once.
+pub fn Number.div_round(self, divisor: Number, unit: Powers, rounding: Round) -> Number
+    fails Error {
   require unit.are_within(max_exponent)
 
-  spec exact = @exact().over(divisor.exact()).over(unit.with_core(1).exact())
+  spec steps = @exact().over(divisor.exact()).over(unit.with_core(1).exact())
+  spec exact = unit.with_core(steps.rounded(rounding)).exact()
 
   claim if divisor.is_zero() {
     fails :division_by_zero
-  } else if rounding is none and not exact.is_whole() {
+  } else if succeeds {
+    result.exact() == exact
+  } else {
+    fails :overflow and is_out_of_range(exact)
+  }
+
+  if divisor.is_zero() { fail :division_by_zero }
+  (top, bottom) = if divisor.core < 0 { (-@core, -divisor.core) } else { (@core, divisor.core) }
+  ratio = @powers.over(divisor.powers).over(unit)
+  proof factored.quotient_in_unit(@factored(), divisor.factored(), unit.with_core(1))
+  prove steps == fraction(top * ratio.top(), bottom * ratio.bottom())
+  if aligned(top, bottom, ratio) is some((a, b)) {
+    count = a.div_round(b, rounding) else never
+    proof fractions.is_the_rounding(count, a, b, rounding)
+    return Number.of(count, unit)
+  }
+
+  (big_a, big_b) = aligned_big(top, bottom, ratio)
+  big_count = big_a.div_rounded(big_b, rounding) else never
+  proof fractions.is_the_rounding(big_count.value(), big_a.value(), big_b.value(), rounding)
+  Number.of_big(big_count, unit)
+}
+
+// Returns how many of a unit this is. With no rounding, nothing may be left over.
+pub fn Number.count(self, unit: Powers, rounding: Round?) -> i128 fails Error {
+  require unit.are_within(max_exponent)
+
+  spec exact = @exact().over(unit.with_core(1).exact())
+
+  claim if rounding is none and not exact.is_whole() {
     fails :not_whole
   } else if succeeds {
     exact.rounds_to(result, rounding) and every n: i128 {
@@ -199,14 +230,12 @@ pub fn Number.count(self, divisor: Number, unit: Powers, rounding: Round?) -> i1
     fails :overflow and every n: i128 { not exact.rounds_to(n, rounding) }
   }
 
-  if divisor.is_zero() { fail :division_by_zero }
-  (top, bottom) = if divisor.core < 0 { (-@core, -divisor.core) } else { (@core, divisor.core) }
-  ratio = @powers.over(divisor.powers).over(unit)
-  proof factored.quotient_in_unit(@factored(), divisor.factored(), unit.with_core(1))
-  prove exact == fraction(top * ratio.top(), bottom * ratio.bottom())
-  proof fractions.rounding_rule(top * ratio.top(), bottom * ratio.bottom(), rounding)
-  if aligned(top, bottom, ratio) is some((a, b)) { return whole_quotient(a, b, rounding) }
-  (big_a, big_b) = aligned_big(top, bottom, ratio)
+  ratio = @powers.over(unit)
+  proof factored.over_powers(@factored(), unit.with_core(1))
+  prove exact == fraction(@core * ratio.top(), ratio.bottom())
+  proof fractions.rounding_rule(@core * ratio.top(), ratio.bottom(), rounding)
+  if aligned(@core, 1, ratio) is some((a, b)) { return whole_quotient(a, b, rounding) }
+  (big_a, big_b) = aligned_big(@core, 1, ratio)
   whole_quotient_big(big_a, big_b, rounding)
 }
 

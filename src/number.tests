@@ -58,13 +58,18 @@ test "a sum that fits isn't refused because its terms are wide" {
   expect Number.of(1, Powers { twos: 127 }).add(whole(-1)) == largest
 }
 
-test "whole quotients agree with the model" (first: Sample, second: Sample, rounding: Round?) {
+test "counts agree with the model" (value: Sample, rounding: Round?) {
+  a = value.number()
+  expect outcome(() => whole(a.count(Powers {}, rounding))) == ratio(a).count(rounding)
+}
+
+test "rounded quotients agree with the model" (first: Sample, second: Sample, rounding: Round) {
   (a, b) = (first.number(), second.number())
   if b.is_zero() {
-    expect a.count(b, Powers {}, rounding) fails :division_by_zero
+    expect a.div_round(b, Powers {}, rounding) fails :division_by_zero
   } else {
-    expect outcome(() => whole(a.count(b, Powers {}, rounding)))
-      == ratio(a).div(ratio(b)).count(rounding)
+    expect outcome(() => a.div_round(b, Powers {}, rounding))
+      == ratio(a).div(ratio(b)).rounded(rounding).outcome()
   }
 }
 
@@ -74,9 +79,19 @@ test "small quotients are rounded alike in both widths" {
   rounding: Round? = each(none, :up, :down, :ceiling, :floor, :half_up, :half_down, :half_even)
   for top in -10..=10 {
     for bottom in [-4, -1, 1, 2, 3] {
-      a = whole(top).mul(scale) catch :overflow { continue }
-      expect outcome(() => whole(a.count(whole(bottom).mul(scale), Powers {}, rounding)))
-        == model.whole(top).div(model.whole(bottom)).count(rounding)
+      (a, b) = (whole(top).mul(scale) catch :overflow { continue }, whole(bottom).mul(scale))
+      expected = model.whole(top).div(model.whole(bottom)).count(rounding)
+      expect outcome(() => whole(a.div(b).count(Powers {}, rounding))) == expected
+      if rounding is some(mode) {
+        expect outcome(() => a.div_round(b, Powers {}, mode)) == expected
+      }
     }
   }
+}
+
+// 3^40 is beyond an Int, which forces them.
+test "ties are counted alike in big integers" {
+  rounding: Round? = each(none, :up, :down, :ceiling, :floor, :half_up, :half_down, :half_even)
+  a = Number.of(each(-7, -1, 1, 7), Powers { twos: each(-1, 0), threes: 40 })
+  expect outcome(() => whole(a.count(Powers {}, rounding))) == ratio(a).count(rounding)
 }

@@ -182,3 +182,14 @@ pub proof fn one_count(count: Int, top: Int, bottom: Int, rounding: Round?) {
     if is_count(n, top, bottom, rounding) { n == count }
   }
 }
+
+// So a count that fits the rounding is the one that `rounded` gives, however large it is.
+pub proof fn is_the_rounding(count: Int, top: Int, bottom: Int, rounding: Round) {
+  require bottom > 0, is_count(count, top, bottom, rounding)
+
+  spec x = fraction(top, bottom)
+
+  claim x.rounded(rounding) == count
+
+  rounds_alike(x.rounded(rounding), top, bottom, x.top, x.bottom, rounding)
+}
