@@ -132,7 +132,7 @@ pub fn factor(n: u64) -> (u64, Powers) {
     invariant without_threes == rest * 5.power(fives)
     invariant rest > 0 and fives + big.bit_size(rest) <= 64
 
-    proof division_drops_a_bit(rest, 5)
+    proof division_drops_a_bit(rest, 5)  // As for the threes.
     rest /= 5
     fives += 1
   }
@@ -187,5 +187,6 @@ proof fn division_drops_a_bit(n: Int, prime: Int) {
 
   claim big.bit_size(n / prime) < big.bit_size(n)
 
+  // The quotient is at most half of n, and halving drops a bit.
   big.bit_size_is_monotonic(n / prime, n / 2)
 }

@@ -155,7 +155,7 @@ proof fn rounds_alike(n: Int, a: Int, b: Int, c: Int, d: Int, rounding: Round?) 
   same_sign(left, d, right, b)
   same_sign(left - b, d, right - d, b)
   same_sign(left + b, d, right + d, b)
-  same_sign(2 * left + b, d, 2 * right + d, b)
+  same_sign(2 * left + b, d, 2 * right + d, b)  // Both are on the same side of a tie.
 }
 
 // Dividing a / b by c / d and then by e / f undoes multiplying by both.

@@ -145,7 +145,6 @@ proof fn zero_reads_back(powers: Powers, unit: Unit) {
 
   pointed_reads_back(0, 0, unit)
   factored.sign_is_in_core(powers.with_core(0))
-  factored.sign_is_in_core(grammar.times_ten_to(0, 0))
 }
 
 spec fn decimal_text(core: Int, powers: Powers) -> [u8] {
