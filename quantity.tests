@@ -305,6 +305,15 @@ test "a quantity is text in JSON" {
   expect json.decode<Settings>(`{"cache":"1 Gb","timeout":"1 s"}`) fails _
 }
 
+fn json_message(cache: Str) -> Text {
+  _ = json.decode<Settings>(`{"timeout":"1 s","cache":"` + cache + `"}`) catch e { return "{e}" }
+  "no error"
+}
+
+test "JSON's error for a quantity that's out of range says so" {
+  expect json_message("1e200 B").contains("in range")
+}
+
 fn message(text: Str) -> Text {
   _ = parse(text).to_bytes() catch e { return "{e}" }
   "no error"
