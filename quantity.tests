@@ -310,13 +310,9 @@ fn json_message(cache: Str) -> Text {
   "no error"
 }
 
-test "JSON's error for a quantity that's out of range says so" {
-  expect json_message("1e200 B").contains("in range")
-}
-
 // A format has just one message for a field, so it has to cover every reason for a refusal.
 test "JSON's error names the rule that the text broke" {
-  text = each("1,5 GB", "1 Gb", "1/0 B", "1/7 s", "1e-200 s", "1.{"1".repeat(50)} s", "1.5 GiB")
+  text = each("1,5 GB", "1 Gb", "1/0 B", "1/7 s", "1e200 B", "1.{"1".repeat(50)} s", "1.5 GiB")
   _ = parse(text) catch e {
     rule = match e {
       :bad_number | :unknown_unit(_) | :division_by_zero => "must be a quantity"
