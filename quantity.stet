@@ -289,6 +289,11 @@ pub Quantity is Shown, FromText {
   misfit = "must be a quantity, such as 1.5 GiB or 250 ms, that's in range and can be held exactly"
 
   fn read(text: Str) -> Quantity? {
+    claim if result is some(found) { found.is_written_as(text) }
+    claim every given: Quantity {
+      if given.is_written_as(text) { result == given }
+    }
+
     parse(text) catch _ { none }
   }
 
