@@ -11,6 +11,11 @@ fn sample(dimension: Dimension, value: Sample) -> Quantity {
   Quantity { dimension, value: value.number() }
 }
 
+fn error_of<T>(call: fn() -> T fails Error) -> Error? {
+  _ = call() catch e { return e }
+  none
+}
+
 test "text becomes an exact count" {
   expect parse("1.5 GiB").to_bytes() == 1_610_612_736
   expect parse("0.25 ms").to_nanoseconds() == 250_000
@@ -63,6 +68,25 @@ test "mismatched dimensions are reported, even for zeros" {
   expect bytes(n).compare(seconds(n)) fails :mismatch(:size, :duration)
   expect bytes(n).mul(bytes(n)) fails :mismatch(:size, :size)
   expect seconds(n).div(bytes(n)) fails :mismatch(:duration, :size)
+}
+
+test "a mismatch names the quantity's dimension, and then the other one" {
+  (first, second) = (each(Dimension.all), each(Dimension.all))
+  (a, b) = (Quantity.of(1, first.base_unit()), Quantity.of(1, second.base_unit()))
+  expected = Error.mismatch(first, second)
+  if first != second {
+    expect error_of(() => a.add(b)) == expected
+    expect error_of(() => a.sub(b)) == expected
+    expect error_of(() => a.compare(b)) == expected
+    expect error_of(() => a.count_in(second.base_unit())) == expected
+    expect error_of(() => a.text_in(second.base_unit())) == expected
+  }
+
+  if units.product(first, second) is none { expect error_of(() => a.mul(b)) == expected }
+  if units.quotient(first, second) is none {
+    expect error_of(() => a.div(b)) == expected
+    expect error_of(() => a.div_round(b, :floor)) == expected
+  }
 }
 
 test "arithmetic agrees with the model" (first: Sample, second: Sample) {
