@@ -16,3 +16,14 @@ test "the estimate never has more digits than the smallest core of each width" {
   core = i128(1) << each(0..127)
   expect digits_at_least(log_at_least(core), Powers {}) <= "{core}".size
 }
+
+// Only a product that's just under a power of ten shows an estimate that's slightly too high.
+test "the estimate never has more digits than a product of powers" {
+  for threes in 0..64 {
+    for n in 0..64 {
+      for powers in [Powers { twos: n, threes }, Powers { threes, fives: n }] {
+        expect digits_at_least(log_at_least(1), powers) <= powers.scale_big(1).decimal().size
+      }
+    }
+  }
+}
