@@ -8,3 +8,5 @@ test "bad arguments are refused" {
   expect describe_transfer("0.1KiB", "1B/s") fails :not_whole
   expect describe_transfer("1GiB", "0B/s") fails :division_by_zero
 }
+
+test "a negative size is refused" { expect describe_transfer("-1GiB", "1MB/s") fails _ }
