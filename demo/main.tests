@@ -10,3 +10,12 @@ test "bad arguments are refused" {
 }
 
 test "a negative size is refused" { expect describe_transfer("-1GiB", "1MB/s") fails _ }
+
+test "just the transfers that could happen are described" (bytes: i32, per_second: i32) {
+  (size, rate) = ("{bytes} B", "{per_second} B/s")
+  if bytes >= 0 and per_second > 0 {
+    expect describe_transfer(size, rate) succeeds
+  } else {
+    expect describe_transfer(size, rate) fails _
+  }
+}
