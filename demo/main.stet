@@ -2,9 +2,16 @@
 // `demo 1.5GiB 100Mbit/s`.
 import quantity
 
+type Negative {}
+
+Negative is Shown {
+  fn text(self) -> LogLine { "neither the size nor the rate can be negative" }
+}
+
 fn describe_transfer(size_text: Str, rate_text: Str) -> Text {
   size = quantity.parse(size_text)
   rate = quantity.parse(rate_text)
+  if size.is_negative() or rate.is_negative() { fail Negative {} }
 
   // These refuse the wrong dimension, and a size that isn't a whole number of bytes.
   bytes = size.to_bytes()

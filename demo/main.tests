@@ -7,9 +7,9 @@ test "bad arguments are refused" {
   expect describe_transfer("100Mbps", "1GiB") fails :mismatch(:rate, :size)
   expect describe_transfer("0.1KiB", "1B/s") fails :not_whole
   expect describe_transfer("1GiB", "0B/s") fails :division_by_zero
+  expect describe_transfer("-1GiB", "1MB/s") fails Negative {}
+  expect describe_transfer("1GiB", "-1MB/s") fails Negative {}
 }
-
-test "a negative size is refused" { expect describe_transfer("-1GiB", "1MB/s") fails _ }
 
 test "just the transfers that could happen are described" (bytes: i32, per_second: i32) {
   (size, rate) = ("{bytes} B", "{per_second} B/s")
