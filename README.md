@@ -33,11 +33,11 @@ demo/main.stet is a small program that uses it: `stet build demo/main.stet -o tm
 | `to_duration()` | The same, for a Duration, which counts microseconds. |
 | `add`, `sub`, `mul`, `div`, `neg` | Exact arithmetic. |
 | `div_round(other, rounding, unit)` | Divides, and rounds to whole units. Leave out `unit` for the base unit. |
-| `compare`, `==`, `is_zero`, `is_negative` | Compare values, so 1 KiB equals 1024 B. |
-| `text()`, `"{q}"` | The shortest exact text. It's a fraction only if no unit gives a decimal that ends. |
+| `compare`, `==`, `is_zero`, `is_negative` | Compare values, so 1 KiB equals 1024 B. If the dimensions differ, `compare` fails, and `==` is just false. |
+| `text()`, `"{q}"` | The exact value, in the unit that gives the shortest text. It never has an exponent, and it's a fraction only if no unit gives a decimal that ends. |
 | `text_in(unit)` | The exact text in a unit that you choose. |
 
-A unit is `:size(:mebibyte)`, `:duration(:millisecond)`, `:rate(:megabit, :second)`, `:frequency(:minute)` or `:one`, and `Unit.from_symbol("MiB/s")` looks one up. A Quantity can be a field of a record that's read from JSON, where it's a string.
+A unit is `:size(:mebibyte)`, `:duration(:millisecond)`, `:rate(:megabit, :second)`, `:frequency(:minute)` or `:one`, and `Unit.from_symbol("MiB/s")` looks one up. A Quantity can be a field of a record that's read from JSON, where it's a string. Such a field takes any dimension, and a value that isn't whole, so convert it as you load your settings.
 
 A call that's refused fails with a `quantity.Error`: `:bad_number`, `:unknown_unit(symbol)`, `:mismatch(a, b)`, `:not_whole`, `:inexact`, `:division_by_zero` or `:overflow`.
 
@@ -49,8 +49,8 @@ A quantity is one number and then one unit, with optional whitespace around each
 | Number | `12`, `-1.5`, `.5`, `2e-3`, `1/3`. It may be negative, so check `is_negative` where that makes no sense. |
 | Size | `B` or `bit`, with a decimal prefix (`k` or `K`, `M`, `G`, `T`, `P`, `E`, `Z`, `Y`) or a binary one (`Ki` to `Yi`). `KB` is 1000 bytes. |
 | Duration | `ns`, `us` or `µs`, `ms`, `s`, `min` or `m`, `h`, and `d`, which is 24 hours |
-| Rate | Any size over any duration, as in `MiB/min`, or `bps` with a prefix, as in `Mbps` |
-| Frequency | A slash and a duration, as in `100/s` |
+| Rate | Any unit of size over any unit of duration, as in `MiB/min`, or `bps` with a prefix, as in `Mbps` |
+| Frequency | A slash and a unit of duration, as in `100/s`. Take care: `100/5s` is a fraction of seconds, so it's the duration 20 s. |
 
 Case matters. `Mb`, `mb` and a bare `M` are refused, since reading them would be a guess.
 
@@ -63,11 +63,11 @@ In bytes and seconds, a value is n × 2^a × 3^b × 5^c, where n has no factor o
 ## What's proved
 These hold for every text and every value. The claims are in quantity.stet and proved.stet, and speak of values as exact fractions (src/fractions.stet).
 - **Printing a quantity and parsing it back gives the same one,** whether it's printed by `text()` or by `text_in` in any unit of its dimension.
-- **`parse` gives exactly the value that's written,** as src/grammar.stet defines it. It refuses only a bad number, an unknown unit, a division by zero, a value that can't be held or a fraction with too many digits, and says which.
-- **Arithmetic is exact.** That covers `Quantity.of`, `from_duration`, `add`, `sub`, `mul`, `div` and `neg`. `compare`, `==`, `is_zero` and `is_negative` go by the exact value. `div` fails with `:inexact` exactly when the quotient isn't an integer times powers of 2, 3 and 5.
+- **`parse` gives exactly the value that's written,** as src/grammar.stet defines it. It refuses only a bad number, an unknown unit, a division by zero, a value that can't be held or a fraction with too many digits, and says which. `Quantity.read`, which JSON uses, gives the same value or refuses the same texts, but doesn't say why.
+- **Arithmetic is exact.** That covers `Quantity.of`, `from_duration`, `add`, `sub`, `mul`, `div` and `neg`. `compare`, `is_zero` and `is_negative` go by the exact value, and `==` by that and the dimension. `div` fails with `:inexact` exactly when the quotient isn't an integer times powers of 2, 3 and 5.
 - **A conversion gives the exact count, or the one that your rounding asks for.** It fails with `:not_whole` exactly when the value isn't whole and you chose no rounding. `div_round` rounds the exact quotient once, as you ask.
 - **An overflow is real.** A call fails with `:overflow` only in the cases under Range, and never because of a step on the way.
-- **A mismatch is reported** by adding, subtracting, comparing, converting and `text_in` exactly when the dimensions differ. `mul`, `div` and `div_round` follow the tables of dimensions in src/units.stet.
+- **A mismatch is reported** by `add`, `sub`, `compare`, the conversions and `text_in` exactly when the dimensions differ. `mul`, `div` and `div_round` follow the tables of dimensions in src/units.stet.
 - **No call panics,** and parsing and printing always end. Running out of memory isn't covered.
 
 The proofs rely on the claims of Stet's own `big` and std. Two facts about constant tables are checked as the package is built: every unit is found by its symbol, and each dimension is printed only in its own units.
