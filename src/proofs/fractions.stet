@@ -153,7 +153,7 @@ proof fn rounds_alike(n: Int, a: Int, b: Int, c: Int, d: Int, rounding: Round?) 
 
   (left, right) = (n * b - a, n * d - c)
   same_sign(left, d, right, b)
-  same_sign(left - b, d, right - d, b)
+  same_sign(left - b, d, right - d, b)  // Both are within one of n, or neither is.
   same_sign(left + b, d, right + d, b)
   same_sign(2 * left + b, d, 2 * right + d, b)  // Both are on the same side of a tie.
 }
