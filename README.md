@@ -63,7 +63,7 @@ In bytes and seconds, a value is n × 2^a × 3^b × 5^c, where n has no factor o
 ## What's proved
 These hold for every text and every value. The claims are in quantity.stet and proved.stet, and speak of values as exact fractions (src/fractions.stet).
 - **Printing a quantity and parsing it back gives the same one,** whether it's printed by `text()` or by `text_in` in any unit of its dimension.
-- **`parse` gives exactly the value that's written,** as src/grammar.stet defines it. It refuses only a bad number, an unknown unit, a division by zero, a value that can't be held or a fraction with too many digits, and says which. `Quantity.read`, which JSON uses, gives the same value or refuses the same texts, but doesn't say why.
+- **`parse` gives exactly the value that's written,** as src/grammar.stet defines it. It refuses only a bad number, an unknown unit, a division by zero, a value that can't be held or a fraction with too many digits, and says which. `Quantity.read`, which JSON uses, gives the same values and refuses the same texts, but doesn't say why.
 - **Arithmetic is exact.** That covers `Quantity.of`, `from_duration`, `add`, `sub`, `mul`, `div` and `neg`. `compare`, `is_zero` and `is_negative` go by the exact value, and `==` by that and the dimension. `div` fails with `:inexact` exactly when the quotient isn't an integer times powers of 2, 3 and 5.
 - **A conversion gives the exact count, or the one that your rounding asks for.** It fails with `:not_whole` exactly when the value isn't whole and you chose no rounding. `div_round` rounds the exact quotient once, as you ask.
 - **An overflow is real.** A call fails with `:overflow` only in the cases under Range, and never because of a step on the way.
