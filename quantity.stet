@@ -6,13 +6,17 @@ pub module
 
 must not panic
 
+part src/settings
+
 import ./src/errors
 import ./src/factored { is_inexact }
+import ./src/forms { Forms }
 import ./src/fractions { Fraction, fraction }
 import ./src/grammar { meaning }
 import ./src/number { Number, is_out_of_range }
 import ./src/printing
 import ./src/reading
+import ./src/refusals
 import ./src/units { scale_of, worth }
 
 pub type Error = errors.Error
@@ -20,6 +24,11 @@ pub type Dimension = units.Dimension
 pub type Unit = units.Unit
 pub type SizeUnit = units.SizeUnit
 pub type TimeUnit = units.TimeUnit
+pub type Refusal = refusals.Refusal
+pub type Reason = refusals.Reason
+pub type BadDeclaration = refusals.BadDeclaration
+pub type Flaw = refusals.Flaw
+pub type Part = refusals.Part
 
 // A value and its dimension. It doesn't remember a unit, so 1 KiB == 1024 B.
 pub type Quantity { pub readonly dimension: Dimension, value: Number }

@@ -9,6 +9,7 @@ import ./fractions { Fraction, fraction }
 import ./grammar { are_digits, meaning, significant, times_ten_to }
 import ./number { Number, is_out_of_range }
 import ./powers { Powers }
+import ./quotient { Quotient }
 import ./units { Unit, scale_of }
 
 // No value needs even 400 significant digits in any unit, so a longer decimal is out of range.
@@ -29,7 +30,9 @@ const digit = ascii_set("0123456789")
 const number_part = ascii_set("0123456789.,_+-")
 
 // The digits of a number as it was written. The exponent is none if it's beyond an Int.
-type Numeral = decimal(whole: Str, fraction: Str, exponent: Int?) | fraction(top: Str, bottom: Str)
+pub type Numeral =
+  | decimal(whole: Str, fraction: Str, exponent: Int?)
+  | fraction(top: Str, bottom: Str)
 
 pub fn read(text: Str) -> (Number, Unit) fails Error {
   claim match meaning(text) {
@@ -49,12 +52,7 @@ pub fn read(text: Str) -> (Number, Unit) fails Error {
 
   (is_negative, unsigned) = cut_sign(text.trim())
   (numeral, rest) = cut_numeral(unsigned) else fail :bad_number
-  symbol = rest.trim_start()
-  unit = Unit.from_symbol(symbol) else {
-    if symbol.skip(0, number_part) > 0 { fail :bad_number }
-    fail :unknown_unit(symbol)
-  }
-
+  unit = unit_named(rest.trim_start())
   spec written = (grammar.split_numeral(unsigned) else never).0
   prove numeral.matches(written)
   prove meaning(text) == grammar.in_unit(is_negative, written, unit)
@@ -68,7 +66,14 @@ pub fn read(text: Str) -> (Number, Unit) fails Error {
   (if is_negative { magnitude.neg() } else { magnitude }, unit)
 }
 
-fn cut_numeral(text: Str) -> (Numeral, Str)? {
+pub fn unit_named(symbol: Str) -> Unit fails Error {
+  Unit.from_symbol(symbol) else {
+    if symbol.skip(0, number_part) > 0 { fail :bad_number }
+    fail :unknown_unit(symbol)
+  }
+}
+
+pub fn cut_numeral(text: Str) -> (Numeral, Str)? {
   spec expected = grammar.split_numeral(text)
 
   claim (result is none) == (expected is none)
@@ -103,7 +108,7 @@ fn cut_exponent(text: Str) -> (Int?, Str) {
 }
 
 // Returns whether the text starts with a minus sign, and what follows any sign.
-fn cut_sign(text: Str) -> (Bool, Str) {
+pub fn cut_sign(text: Str) -> (Bool, Str) {
   claim result.0 == text.starts_with("-") and result.1 == grammar.without_sign(text)
 
   if text.strip_prefix("-") is some(rest) { return (true, rest) }
@@ -190,6 +195,23 @@ fn fraction_value(top: Str, bottom: Str, unit: Powers) -> Number fails Error {
   if numerator.is_zero() { return number.zero }
   proof scaled_fraction(numerator.value(), top_zeros, denominator.value(), bottom_zeros, unit)
   Number.of_fraction(numerator, denominator, Powers.of_ten(top_zeros - bottom_zeros).times(unit))
+}
+
+// Returns what a numeral is worth in a unit, even if a Number can't hold that exactly.
+pub fn true_value(numeral: Numeral, unit: Powers) -> Quotient fails Error {
+  require unit.are_within(number.max_exponent)
+
+  (top, bottom, exponent, places) = match numeral {
+    :decimal(whole, fraction, exponent) => (whole + fraction, "1", exponent, fraction.size)
+    :fraction(top, bottom) => (Text(top), bottom, some(0), 0)
+  }
+
+  (denominator, bottom_zeros) = long_integer(bottom)
+  if denominator.is_zero() { fail :division_by_zero }
+  (numerator, top_zeros) = long_integer(top)
+  if numerator.is_zero() { return Quotient.of(number.zero) }
+  shift = i128(exponent else fail :overflow) - places + top_zeros - bottom_zeros
+  Quotient.of_fraction(numerator, denominator, power_of_ten(shift).times(unit))
 }
 
 // Returns the number that the digits spell without their trailing zeros, and how many those were.

@@ -1,0 +1,53 @@
+// Values as they were written, which a Number may not be able to hold, as it can't hold 22/7.
+import big { Integer }
+import ./errors { Error }
+import ./number { Number, max_exponent }
+import ./powers { Powers, factor_big }
+
+// The number top / bottom, which needn't be in lowest terms.
+pub type Quotient { pub readonly top: Integer, pub readonly bottom: Integer }
+
+pub fn Quotient.of(n: Number) -> Quotient {
+  Quotient {
+    top: n.powers.numerator().scale_big(n.core),
+    bottom: n.powers.denominator().scale_big(1),
+  }
+}
+
+// Returns top / bottom * powers, or fails with `:overflow` if that's beyond the package's range.
+pub fn Quotient.of_fraction(top: Integer, bottom: Integer, powers: Powers) -> Quotient fails Error {
+  require powers.are_within(1 << 56)
+
+  held = Number.of_fraction(top, bottom, powers) catch :inexact {
+    return inexact_quotient(top, bottom, powers)
+  }
+
+  Quotient.of(held)
+}
+
+// The range is a Number's, with a fraction for the core. Such a core can be as small as it likes,
+// so the value is also compared with the least that a Number holds.
+fn inexact_quotient(top: Integer, bottom: Integer, powers: Powers) -> Quotient fails Error {
+  require powers.are_within(1 << 56)
+
+  (top_core, above) = factor_big(top)
+  (bottom_core, below) = factor_big(bottom)
+  scale = powers.times(above).over(below)
+  if not scale.are_within(max_exponent) or top_core.abs().compare(bottom_core.shl(127)) >= 0 {
+    fail :overflow
+  }
+
+  value = Quotient {
+    top: top_core.mul(scale.numerator().scale_big(1)),
+    bottom: bottom_core.mul(scale.denominator().scale_big(1)),
+  }
+
+  finest = Powers { twos: max_exponent, threes: max_exponent, fives: max_exponent }
+  if value.top.abs().mul(finest.scale_big(1)).compare(value.bottom) < 0 { fail :overflow }
+  value
+}
+
+// Fails with `:inexact` if a Number can't hold the value.
+pub fn Quotient.number(self) -> Number fails Error { Number.of_fraction(@top, @bottom, Powers {}) }
+
+pub fn Quotient.neg(self) -> Quotient { Quotient { top: @top.neg(), bottom: @bottom } }

@@ -1,0 +1,56 @@
+// Why a setting refuses a text, and why its declaration may be refused.
+import ./units { Dimension }
+
+// `name` and `dimension` are the setting's, and `text` is what it was asked to read.
+pub data Refusal { name: Text, dimension: Dimension, text: Text, reason: Reason }
+
+pub type Reason =
+  | bad_number
+  | unknown_unit(Text)
+  // The dimension that the text has. A bare number with no unit to be in is a `:number`.
+  | mismatch(Dimension)
+  | division_by_zero
+  | overflow
+  | inexact
+
+pub Refusal is Shown {
+  fn text(self) -> LogLine {
+    kind = noun(@dimension)
+    expected: LogLine = match @reason {
+      :bad_number => "{kind}, written with a number such as 12, 1.5 or 1/3"
+      :unknown_unit(symbol) => "{kind}, and not the unknown unit {symbol}"
+      :mismatch(found) => "{kind}, and not {noun(found)}"
+      :division_by_zero => "{kind}, and not a division by zero"
+      :overflow => "{kind} that isn't too large, too small or too precise to hold"
+      :inexact => "{kind} that can be held exactly, as an integer times powers of 2, 3 and 5"
+    }
+
+    "setting {@name} can't be {@text}: expected {expected}"
+  }
+}
+
+pub data BadDeclaration { name: Text, dimension: Dimension, flaw: Flaw }
+
+pub type Part = | bare_unit
+
+pub type Flaw =
+  // The part belongs to this other dimension.
+  | mismatch(Part, Dimension)
+
+pub BadDeclaration is Shown {
+  fn text(self) -> LogLine {
+    why: LogLine = match @flaw {
+      :mismatch(part, found) => "its {part.name} suits {noun(found)}, and not {noun(@dimension)}"
+    }
+
+    "setting {@name} can't be declared: {why}"
+  }
+}
+
+table noun(dimension: Dimension) -> LogLine {
+  :number    => "a plain number"
+  :size      => "a size"
+  :duration  => "a duration"
+  :rate      => "a rate"
+  :frequency => "a frequency"
+}

@@ -1,0 +1,79 @@
+// Settings, as the package's users see them.
+import quantity { BadDeclaration, Dimension, Quantity, Reason, Refusal, Setting, Unit, parse }
+
+fn reason(setting: Setting, text: Str) -> Reason? {
+  _ = setting.read(text) catch refusal { return refusal.reason }
+  none
+}
+
+fn message(setting: Setting, text: Str) -> Text {
+  _ = setting.read(text) catch refusal { return "{refusal}" }
+  "no refusal"
+}
+
+fn why_not(declare: fn() -> Setting fails BadDeclaration) -> Text {
+  _ = declare() catch bad { return "{bad}" }
+  "no refusal"
+}
+
+test "a setting reads ordinary text of its dimension, and no other" (count: i32, unit: Unit) {
+  for dimension in Dimension.all {
+    (setting, text) = (Setting("any", dimension), "{count} {unit}")
+    if dimension == unit.dimension() {
+      expect setting.read(text) == parse(text)
+    } else {
+      expect reason(setting, text) == :mismatch(unit.dimension())
+    }
+  }
+}
+
+test "a bare number is in the setting's unit" {
+  timeout = Setting("timeout", :duration, bare_unit: :duration(:millisecond))
+  expect timeout.read(each("1500", " +1.5e3 ", "4500/3", "1.5 s")) == parse("1.5 s")
+  expect timeout.read("-1") == parse("-1 ms")
+
+  // The number alone would be out of range.
+  expect timeout.read("1e130") == parse("1e127 s")
+}
+
+test "with no unit declared, a bare number is a mismatch, except as a plain number" {
+  text = each("4096", "0")
+  expect reason(Setting("any", each(:size, :duration, :rate, :frequency)), text)
+    == :mismatch(:number)
+  expect Setting("workers", :number).read(text) == parse(text)
+}
+
+test "a wrong dimension is reported before any fault of the value" {
+  text = each("30s", "1/7 s", "1/0 s", "1e200 s", "1/{"7".repeat(1001)} s")
+  expect reason(Setting("memory", :size), text) == :mismatch(:duration)
+}
+
+test "a refusal says which setting, which text and why" {
+  expect Setting("memory", :size).read(" 1 Gb") fails Refusal {
+    name: "memory",
+    dimension: :size,
+    text: " 1 Gb",
+    reason: :unknown_unit("Gb"),
+  }
+}
+
+fn memory_message(text: Str) -> Text {
+  message(Setting("memory", :size), text).trim_prefix("setting memory can't be ")
+}
+
+test memory_message {
+  "1,5 GB"  => `"1,5 GB": expected a size, written with a number such as 12, 1.5 or 1/3`
+  ""        => `"": expected a size, written with a number such as 12, 1.5 or 1/3`
+  "512mb"   => `512mb: expected a size, and not the unknown unit mb`
+  "30s"     => `30s: expected a size, and not a duration`
+  "4096"    => `4096: expected a size, and not a plain number`
+  "1/0 B"   => `"1/0 B": expected a size, and not a division by zero`
+  "1e200 B" => `"1e200 B": expected a size that isn't too large, too small or too precise to hold`
+  "1/7B"    => `1/7B: expected a size that can be held exactly, as an integer times powers of 2, 3 and 5`
+  "1\n2"    => `"1\x0a2": expected a size, written with a number such as 12, 1.5 or 1/3`
+}
+
+test "a bare unit has to suit the dimension" {
+  expect why_not(() => Setting("memory", :size, bare_unit: :duration(:second)))
+    == "setting memory can't be declared: its bare_unit suits a duration, and not a size"
+}
