@@ -13,6 +13,7 @@ import ./src/factored { is_inexact }
 import ./src/forms { Forms }
 import ./src/fractions { Fraction, fraction }
 import ./src/grammar { meaning }
+import ./src/limits { Limit, Limits }
 import ./src/number { Number, is_out_of_range }
 import ./src/printing
 import ./src/reading

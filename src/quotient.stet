@@ -51,3 +51,9 @@ fn inexact_quotient(top: Integer, bottom: Integer, powers: Powers) -> Quotient f
 pub fn Quotient.number(self) -> Number fails Error { Number.of_fraction(@top, @bottom, Powers {}) }
 
 pub fn Quotient.neg(self) -> Quotient { Quotient { top: @top.neg(), bottom: @bottom } }
+
+// Returns -1, 0 or 1, as this value is less than, equal to or greater than the number.
+pub fn Quotient.compare(self, n: Number) -> Int {
+  other = Quotient.of(n)
+  @top.mul(other.bottom).compare(other.top.mul(@bottom))
+}

@@ -1,4 +1,5 @@
 // Why a setting refuses a text, and why its declaration may be refused.
+import ./errors { Error }
 import ./units { Dimension }
 
 // `name` and `dimension` are the setting's, and `text` is what it was asked to read.
@@ -11,7 +12,24 @@ pub type Reason =
   | mismatch(Dimension)
   | division_by_zero
   | overflow
+  // These have the bound, as it was declared.
+  | too_small(Text)
+  | too_large(Text)
   | inexact
+
+pub fn reason_for(take error: Error) -> Reason {
+  proved require error is not :not_whole
+
+  match error {
+    :bad_number => :bad_number
+    :unknown_unit(symbol) => :unknown_unit(symbol)
+    :mismatch(found, _) => :mismatch(found)
+    :division_by_zero => :division_by_zero
+    :overflow => :overflow
+    :inexact => :inexact
+    :not_whole => never
+  }
+}
 
 pub Refusal is Shown {
   fn text(self) -> LogLine {
@@ -22,6 +40,8 @@ pub Refusal is Shown {
       :mismatch(found) => "{kind}, and not {noun(found)}"
       :division_by_zero => "{kind}, and not a division by zero"
       :overflow => "{kind} that isn't too large, too small or too precise to hold"
+      :too_small(least) => "at least {least}"
+      :too_large(most) => "at most {most}"
       :inexact => "{kind} that can be held exactly, as an integer times powers of 2, 3 and 5"
     }
 
@@ -31,16 +51,21 @@ pub Refusal is Shown {
 
 pub data BadDeclaration { name: Text, dimension: Dimension, flaw: Flaw }
 
-pub type Part = | bare_unit
+pub type Part = bare_unit | least | most
 
 pub type Flaw =
   // The part belongs to this other dimension.
   | mismatch(Part, Dimension)
+  // Ordinary parsing refuses the part's text.
+  | unreadable(Part, Text, Error)
+  | least_exceeds_most(least: Text, most: Text)
 
 pub BadDeclaration is Shown {
   fn text(self) -> LogLine {
     why: LogLine = match @flaw {
       :mismatch(part, found) => "its {part.name} suits {noun(found)}, and not {noun(@dimension)}"
+      :unreadable(part, text, error) => "its {part.name} can't be {text}: {error}"
+      :least_exceeds_most(least, most) => "its least, {least}, exceeds its most, {most}"
     }
 
     "setting {@name} can't be declared: {why}"

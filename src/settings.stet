@@ -1,14 +1,22 @@
 // Settings, which read a configuration value by rules that the program declares once.
 part of quantity
 
-pub type Setting { pub readonly name: Text, forms: Forms }
+pub type Setting { pub readonly name: Text, forms: Forms, limits: Limits }
 
-// Declares a setting, as in `Setting("timeout", :duration, bare_unit: :duration(:second))`.
+// Declares a setting, as in `Setting("timeout", :duration, least: "1 s")`.
 // - `bare_unit` is the unit of a number that's written with none.
-pub fn Setting.new(name: Str, dimension: Dimension, bare_unit: Unit? = none) -> Setting
-    fails BadDeclaration {
+// - `least` and `most` are inclusive, and are read by `parse`.
+pub fn Setting.new(
+  name: Str,
+  dimension: Dimension,
+  bare_unit: Unit? = none,
+  least: Str? = none,
+  most: Str? = none,
+) -> Setting fails BadDeclaration {
   {
-    Setting { name, forms: declare_forms(dimension, bare_unit) }
+    forms = declare_forms(dimension, bare_unit)
+    limits = Limits(declare_limit(:least, least, dimension), declare_limit(:most, most, dimension))
+    Setting { name, forms, limits }
   } catch flaw {
     fail BadDeclaration { name, dimension, flaw }
   }
@@ -22,28 +30,22 @@ fn declare_forms(dimension: Dimension, bare_unit: Unit?) -> Forms fails Flaw {
   Forms { dimension, bare_unit }
 }
 
+fn declare_limit(part: Part, given: Str?, dimension: Dimension) -> Limit? fails Flaw {
+  text = try given
+  parsed = parse(text) catch error { fail :unreadable(part, text, error) }
+  if parsed.dimension != dimension { fail :mismatch(part, parsed.dimension) }
+  Limit { text, value: parsed.value }
+}
+
 pub fn Setting.dimension(self) -> Dimension { @forms.dimension }
 
 // Reads a text by this setting's rules.
 pub fn Setting.read(self, text: Str) -> Quantity fails Refusal {
-  value = @forms.read(text).number() catch error { fail @refusal(text, reason_for(error)) }
+  written = @forms.read(text) catch error { fail @refusal(text, refusals.reason_for(error)) }
+  value = @limits.admit(written) catch reason { fail @refusal(text, reason) }
   Quantity { dimension: @dimension(), value }
 }
 
 fn Setting.refusal(self, text: Str, take reason: Reason) -> Refusal {
   Refusal { name: @name, dimension: @dimension(), text, reason }
-}
-
-fn reason_for(take error: Error) -> Reason {
-  proved require error is not :not_whole
-
-  match error {
-    :bad_number => :bad_number
-    :unknown_unit(symbol) => :unknown_unit(symbol)
-    :mismatch(found, _) => :mismatch(found)
-    :division_by_zero => :division_by_zero
-    :overflow => :overflow
-    :inexact => :inexact
-    :not_whole => never
-  }
 }

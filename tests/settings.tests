@@ -77,3 +77,44 @@ test "a bare unit has to suit the dimension" {
   expect why_not(() => Setting("memory", :size, bare_unit: :duration(:second)))
     == "setting memory can't be declared: its bare_unit suits a duration, and not a size"
 }
+
+test "bounds are inclusive, and come after an overflow" {
+  buffer = Setting("buffer", :size, least: "4 KiB", most: "1 GiB")
+  expect buffer.read("4096 B") == parse("4 KiB") and buffer.read("1 GiB") == parse("1 GiB")
+  expect reason(buffer, each("32767 bit", "0 B", "-8 KiB")) == :too_small("4 KiB")
+  expect reason(buffer, "1073741824.001 B") == :too_large("1 GiB")
+  expect reason(buffer, each("1e200 B", "1e-200 B", "1{"0".repeat(200)}/7 B")) == :overflow
+}
+
+test "with no step, nothing need be whole" {
+  expect Setting("buffer", :size, most: "1 B").read("0.1 bit") == parse("0.1 bit")
+}
+
+test "bounds apply to a value that can't be held" {
+  pause = Setting("pause", :duration, least: "3 s", most: "3.15 s")
+  expect reason(pause, each("20/7 s", "-22/7 s")) == :too_small("3 s")
+  expect reason(pause, "22/7 s") == :inexact
+  expect reason(pause, "23/7 s") == :too_large("3.15 s")
+}
+
+test "a message quotes a bound as it was declared" {
+  upload = Setting("upload", :rate, least: "1000000 bps", most: "25 Mbps")
+  expect message(upload, "4 MB/s") == `setting upload can't be "4 MB/s": expected at most "25 Mbps"`
+  expect message(upload, "1 B/s")
+    == `setting upload can't be "1 B/s": expected at least "1000000 bps"`
+}
+
+test "a bound has to be ordinary text of the setting's dimension" {
+  expect why_not(() => Setting("memory", :size, most: "1 h"))
+    == "setting memory can't be declared: its most suits a duration, and not a size"
+  expect why_not(() => Setting("memory", :size, bare_unit: :size(:byte), least: "0"))
+    == "setting memory can't be declared: its least suits a plain number, and not a size"
+  expect why_not(() => Setting("wait", :duration, most: "1h30m"))
+    == "setting wait can't be declared: its most can't be 1h30m: unknown unit h30m"
+}
+
+test "the least may equal the most, but not exceed it" {
+  expect Setting("wait", :duration, least: "1 h", most: "60 min").read("3600s") == parse("1 h")
+  expect why_not(() => Setting("wait", :duration, least: "1 h", most: "59 min"))
+    == `setting wait can't be declared: its least, "1 h", exceeds its most, "59 min"`
+}
