@@ -57,3 +57,26 @@ pub fn Quotient.compare(self, n: Number) -> Int {
   other = Quotient.of(n)
   @top.mul(other.bottom).compare(other.top.mul(@bottom))
 }
+
+pub fn Quotient.is_multiple_of(self, step: Number) -> Bool {
+  require step.core > 0
+
+  steps = @over(step)
+  (steps.top.div_rem_truncated(steps.bottom) else never).remainder.is_zero()
+}
+
+// Rounds to a whole number of steps. That count needn't be in range, so long as the result is.
+pub fn Quotient.round_to(self, step: Number, rounding: Round) -> Number fails Error {
+  require step.core > 0
+
+  steps = @over(step)
+  count = steps.top.div_rounded(steps.bottom, rounding) else never
+  Number.of_big(count.mul(Integer.from_i128(step.core)), step.powers)
+}
+
+fn Quotient.over(self, step: Number) -> Quotient {
+  require step.core > 0
+
+  divisor = Quotient.of(step)
+  Quotient { top: @top.mul(divisor.bottom), bottom: @bottom.mul(divisor.top) }
+}

@@ -12,9 +12,10 @@ pub type Reason =
   | mismatch(Dimension)
   | division_by_zero
   | overflow
-  // These have the bound, as it was declared.
+  // These have the bound or the step, as it was declared.
   | too_small(Text)
   | too_large(Text)
+  | not_whole(Text)
   | inexact
 
 pub fn reason_for(take error: Error) -> Reason {
@@ -42,6 +43,7 @@ pub Refusal is Shown {
       :overflow => "{kind} that isn't too large, too small or too precise to hold"
       :too_small(least) => "at least {least}"
       :too_large(most) => "at most {most}"
+      :not_whole(step) => "a whole number of steps of {step}"
       :inexact => "{kind} that can be held exactly, as an integer times powers of 2, 3 and 5"
     }
 
@@ -51,13 +53,16 @@ pub Refusal is Shown {
 
 pub data BadDeclaration { name: Text, dimension: Dimension, flaw: Flaw }
 
-pub type Part = bare_unit | least | most
+pub type Part = bare_unit | least | most | step
 
 pub type Flaw =
   // The part belongs to this other dimension.
   | mismatch(Part, Dimension)
   // Ordinary parsing refuses the part's text.
   | unreadable(Part, Text, Error)
+  | step_not_positive(Text)
+  | not_whole(part: Part, bound: Text, step: Text)
+  | rounding_without_step
   | least_exceeds_most(least: Text, most: Text)
 
 pub BadDeclaration is Shown {
@@ -65,6 +70,10 @@ pub BadDeclaration is Shown {
     why: LogLine = match @flaw {
       :mismatch(part, found) => "its {part.name} suits {noun(found)}, and not {noun(@dimension)}"
       :unreadable(part, text, error) => "its {part.name} can't be {text}: {error}"
+      :step_not_positive(step) => "its step, {step}, isn't positive"
+      :not_whole(part, bound, step) =>
+        "its {part.name}, {bound}, isn't a whole number of steps of {step}"
+      :rounding_without_step => "it has a rounding, but no step"
       :least_exceeds_most(least, most) => "its least, {least}, exceeds its most, {most}"
     }
 

@@ -5,17 +5,25 @@ pub type Setting { pub readonly name: Text, forms: Forms, limits: Limits }
 
 // Declares a setting, as in `Setting("timeout", :duration, least: "1 s")`.
 // - `bare_unit` is the unit of a number that's written with none.
-// - `least` and `most` are inclusive, and are read by `parse`.
+// - `least` and `most` are inclusive, and are read by `parse`, as `step` is.
+// - A value has to be a whole number of steps, unless there's a `rounding` to make it one.
 pub fn Setting.new(
   name: Str,
   dimension: Dimension,
   bare_unit: Unit? = none,
   least: Str? = none,
   most: Str? = none,
+  step: Str? = none,
+  rounding: Round? = none,
 ) -> Setting fails BadDeclaration {
   {
     forms = declare_forms(dimension, bare_unit)
-    limits = Limits(declare_limit(:least, least, dimension), declare_limit(:most, most, dimension))
+    limits = Limits(
+      declare_limit(:least, least, dimension),
+      declare_limit(:most, most, dimension),
+      declare_limit(:step, step, dimension),
+      rounding,
+    )
     Setting { name, forms, limits }
   } catch flaw {
     fail BadDeclaration { name, dimension, flaw }

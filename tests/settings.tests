@@ -118,3 +118,75 @@ test "the least may equal the most, but not exceed it" {
   expect why_not(() => Setting("wait", :duration, least: "1 h", most: "59 min"))
     == `setting wait can't be declared: its least, "1 h", exceeds its most, "59 min"`
 }
+
+fn paged(rounding: Round?) -> Setting {
+  Setting("buffer", :size, least: "4 KiB", most: "1 GiB", step: "4 KiB", rounding: rounding)
+}
+
+test "a value has to be a whole number of steps, unless the setting rounds" {
+  expect reason(paged(none), "1 MB") == :not_whole("4 KiB")
+  expect message(paged(none), "1 MB")
+    == `setting buffer can't be "1 MB": expected a whole number of steps of "4 KiB"`
+  expect paged(:ceiling).read("1 MB") == parse("1003520 B")
+  expect paged(:ceiling).read("1073741823 B") == parse("1 GiB")
+}
+
+test "bounds apply before the step and its rounding" {
+  buffer = paged(each(none, :ceiling, :floor))
+  expect buffer.read("4 KiB") == parse("4 KiB") and buffer.read("1 GiB") == parse("1 GiB")
+  expect reason(buffer, "1 B") == :too_small("4 KiB")
+  expect reason(buffer, "1073741825 B") == :too_large("1 GiB")
+  expect reason(buffer, "1e200 B") == :overflow
+}
+
+test "a value is rounded from its true value, if that's in range" {
+  wait = Setting("wait", :duration, step: "1 s", rounding: :half_even)
+  expect wait.read("2.5 s") == parse("2 s") and wait.read("-3.5 s") == parse("-4 s")
+  expect wait.read("22/7 s") == parse("3 s")
+
+  // This is so little over 2.5 s that rounding it to nanoseconds first would make it a tie.
+  expect wait.read("17500000000001/7000000000000 s") == parse("3 s")
+  expect reason(wait, each("1e-200 s", "1/7{"0".repeat(200)} s")) == :overflow
+}
+
+test "with no rounding, a value that can't be held is inexact" {
+  expect reason(Setting("wait", :duration, step: "1 s"), "22/7 s") == :inexact
+}
+
+test "a step needn't be a product of twos, threes and fives" {
+  expect Setting("keep", :duration, step: "7 d").read("336 h") == parse("14 d")
+  expect reason(Setting("keep", :duration, step: "7 d"), "10 d") == :not_whole("7 d")
+  expect Setting("keep", :duration, step: "7 d", rounding: :up).read("8 d") == parse("14 d")
+}
+
+test "only the rounded value has to be in range, and not its count of steps" {
+  fine = Setting("fine", :number, most: "1e127", step: "1e-127", rounding: each(none, :floor))
+  expect fine.read("1e127") == parse("1e127")
+  expect reason(Setting("fine", :number, step: "1e-127", rounding: :floor), "1/7") == :overflow
+}
+
+test "a step has to be positive, and to divide the bounds" {
+  expect why_not(() => Setting("memory", :size, step: "0 B"))
+    == `setting memory can't be declared: its step, "0 B", isn't positive`
+  expect Setting("memory", :size, step: "-1 B") fails BadDeclaration {
+    flaw: :step_not_positive("-1 B"),
+    ..,
+  }
+
+  expect Setting("memory", :size, step: "1 s") fails BadDeclaration {
+    flaw: :mismatch(:step, :duration),
+    ..,
+  }
+
+  expect why_not(() => Setting("memory", :size, most: "1 MB", step: "4 KiB"))
+    == `setting memory can't be declared: its most, "1 MB", isn't a whole number of steps of "4 KiB"`
+  expect Setting("memory", :size, least: "1 B", step: "4 KiB") fails BadDeclaration {
+    flaw: :not_whole(:least, "1 B", "4 KiB"),
+    ..,
+  }
+}
+
+test "a rounding needs a step" {
+  expect why_not(() => Setting("wait", :duration, rounding: :floor))
+    == "setting wait can't be declared: it has a rounding, but no step"
+}
