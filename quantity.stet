@@ -10,7 +10,7 @@ part src/settings
 
 import ./src/errors
 import ./src/factored { is_inexact }
-import ./src/forms { Forms }
+import ./src/forms { Base, Forms }
 import ./src/fractions { Fraction, fraction }
 import ./src/grammar { meaning }
 import ./src/limits { Limit, Limits }

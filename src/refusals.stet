@@ -53,11 +53,12 @@ pub Refusal is Shown {
 
 pub data BadDeclaration { name: Text, dimension: Dimension, flaw: Flaw }
 
-pub type Part = bare_unit | least | most | step
+pub type Part = bare_unit | base | least | most | step
 
 pub type Flaw =
   // The part belongs to this other dimension.
   | mismatch(Part, Dimension)
+  | bad_base(Int)
   // Ordinary parsing refuses the part's text.
   | unreadable(Part, Text, Error)
   | step_not_positive(Text)
@@ -69,6 +70,7 @@ pub BadDeclaration is Shown {
   fn text(self) -> LogLine {
     why: LogLine = match @flaw {
       :mismatch(part, found) => "its {part.name} suits {noun(found)}, and not {noun(@dimension)}"
+      :bad_base(base) => "its base is {base}, and not 1000 or 1024"
       :unreadable(part, text, error) => "its {part.name} can't be {text}: {error}"
       :step_not_positive(step) => "its step, {step}, isn't positive"
       :not_whole(part, bound, step) =>

@@ -5,19 +5,21 @@ pub type Setting { pub readonly name: Text, forms: Forms, limits: Limits }
 
 // Declares a setting, as in `Setting("timeout", :duration, least: "1 s")`.
 // - `bare_unit` is the unit of a number that's written with none.
+// - `base` is 1000 or 1024, and lets a size be written with k, m, g or t.
 // - `least` and `most` are inclusive, and are read by `parse`, as `step` is.
 // - A value has to be a whole number of steps, unless there's a `rounding` to make it one.
 pub fn Setting.new(
   name: Str,
   dimension: Dimension,
   bare_unit: Unit? = none,
+  base: Int? = none,
   least: Str? = none,
   most: Str? = none,
   step: Str? = none,
   rounding: Round? = none,
 ) -> Setting fails BadDeclaration {
   {
-    forms = declare_forms(dimension, bare_unit)
+    forms = declare_forms(dimension, bare_unit, base)
     limits = Limits(
       declare_limit(:least, least, dimension),
       declare_limit(:most, most, dimension),
@@ -30,12 +32,22 @@ pub fn Setting.new(
   }
 }
 
-fn declare_forms(dimension: Dimension, bare_unit: Unit?) -> Forms fails Flaw {
+fn declare_forms(dimension: Dimension, bare_unit: Unit?, base: Int?) -> Forms fails Flaw {
   if bare_unit is some(unit) and unit.dimension() != dimension {
     fail :mismatch(:bare_unit, unit.dimension())
   }
 
-  Forms { dimension, bare_unit }
+  Forms { dimension, bare_unit, base: declare_base(base, dimension) }
+}
+
+fn declare_base(given: Int?, dimension: Dimension) -> Base? fails Flaw {
+  base = try given
+  if dimension != :size { fail :mismatch(:base, :size) }
+  match base {
+    1000 => :decimal
+    1024 => :binary
+    else => fail :bad_base(base)
+  }
 }
 
 fn declare_limit(part: Part, given: Str?, dimension: Dimension) -> Limit? fails Flaw {

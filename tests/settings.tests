@@ -190,3 +190,88 @@ test "a rounding needs a step" {
   expect why_not(() => Setting("wait", :duration, rounding: :floor))
     == "setting wait can't be declared: it has a rounding, but no step"
 }
+
+test "a size with a bare unit and base 1024" {
+  memory = Setting("memory", :size, bare_unit: :size(:byte), base: 1024)
+  expect memory.read(each("512m", "512M", "512Mi")).to_bytes() == 536_870_912
+  expect memory.read("1.5g").to_bytes() == 1_610_612_736
+  expect memory.read("4096").to_bytes() == 4096
+  expect memory.read("512MB").to_bytes() == 512_000_000
+  expect reason(memory, "512mb") == :unknown_unit("mb")
+  expect reason(memory, each("30s", "1/7 s", "512min")) == :mismatch(:duration)
+}
+
+test "a size with base 1000, or with none" {
+  (disk, plain) = (Setting("disk", :size, base: 1000), Setting("plain", :size))
+  expect disk.read("512m").to_bytes() == 512_000_000
+  expect disk.read("512Mi").to_bytes() == 536_870_912
+  expect reason(disk, each("4096", "0")) == :mismatch(:number)
+  expect plain.read("512Mi").to_bytes() == 536_870_912
+  expect reason(plain, "512m") == :mismatch(:duration)
+  expect reason(plain, "512M") == :unknown_unit("M")
+}
+
+test "each short suffix is worth what it says" {
+  base = each(1000, 1024)
+  memory = Setting("memory", :size, base: base)
+  for at, letter in ["k", "m", "g", "t"] {
+    expect memory.read("1{letter}").to_bytes() == base.pow(at + 1)
+    expect memory.read("1 {letter.upper_ascii()}").to_bytes() == base.pow(at + 1)
+  }
+
+  for prefix in ["Ki", "Mi", "Gi", "Ti", "Pi", "Ei", "Zi", "Yi"] {
+    expect memory.read("2{prefix}") == parse("2 {prefix}B")
+  }
+}
+
+test "a base is 1000 or 1024, and only for a size" {
+  expect why_not(() => Setting("wait", :duration, base: 1024))
+    == "setting wait can't be declared: its base suits a size, and not a duration"
+  expect Setting("upload", :rate, base: 1000) fails BadDeclaration {
+    flaw: :mismatch(:base, :size),
+    ..,
+  }
+
+  expect why_not(() => Setting("memory", :size, base: 2))
+    == "setting memory can't be declared: its base is 2, and not 1000 or 1024"
+}
+
+test "a unit of time may be spelled out wherever the dimension takes one" {
+  (name, symbol) = each(
+    ("nanosecond", "ns"),
+    ("microsecond", "us"),
+    ("millisecond", "ms"),
+    ("second", "s"),
+    ("minute", "min"),
+    ("hour", "h"),
+    ("day", "d"),
+  )
+  word = each(name, "{name}s")
+  expect Setting("wait", :duration).read("1e2 {word}") == parse("100 {symbol}")
+  expect Setting("upload", :rate).read("3 Mbit/{word}") == parse("3 Mbit/{symbol}")
+  expect Setting("calls", :frequency).read("100/{word}") == parse("100/{symbol}")
+}
+
+test "other spellings are unknown, and so are the forms of another dimension" {
+  (dimension, symbol): (Dimension, Str) = each(
+    (:size, "ki"),
+    (:size, "i"),
+    (:size, "P"),
+    (:size, "kk"),
+    (:size, "seconds"),
+    (:duration, "Mi"),
+    (:duration, "Seconds"),
+    (:duration, "secondss"),
+    (:duration, "mins"),
+    (:duration, "weeks"),
+    (:rate, "Mi/s"),
+    (:rate, "Mbps/second"),
+    (:rate, "MB/ second"),
+    (:rate, "/minute"),
+    (:frequency, "MB/minute"),
+    (:frequency, "minutes"),
+    (:number, "k"),
+  )
+  setting = Setting("any", dimension, base: if dimension == :size { 1024 } else { none })
+  expect reason(setting, "5 {symbol}") == :unknown_unit(symbol)
+}
