@@ -1,7 +1,7 @@
 // The forms of text that a setting reads: the ordinary ones of its dimension, and some more.
 import ./errors { Error }
 import ./quotient { Quotient }
-import ./reading { cut_numeral, cut_sign, true_value }
+import ./reading { cut_digits, cut_numeral, cut_sign, true_value }
 import ./units { Dimension, SizeUnit, TimeUnit, Unit, scale_of }
 
 // Whether a size's k, m, g and t are powers of 1000 or of 1024.
@@ -9,34 +9,54 @@ pub type Base = decimal | binary
 
 pub data Forms { dimension: Dimension, bare_unit: Unit?, base: Base? }
 
+// What follows a number. The count is the 5 of "100 MB/5min", which divides the number.
+data Suffix { unit: Unit, count: Str = "1" }
+
 // Returns the value as it was written, in bytes and seconds.
 pub fn Forms.read(self, text: Str) -> Quotient fails Error {
   (is_negative, unsigned) = cut_sign(text.trim())
   (numeral, rest) = cut_numeral(unsigned) else fail :bad_number
   symbol = rest.trim_start()
-  unit = @unit_named(symbol) else fail :mismatch(reading.unit_named(symbol).dimension(), @dimension)
-  magnitude = true_value(numeral, scale_of(unit))
+  suffix = @suffix(symbol, numeral is :fraction(_, _))
+    else fail :mismatch(reading.unit_named(symbol).dimension(), @dimension)
+  magnitude = true_value(numeral, suffix.count, scale_of(suffix.unit))
   if is_negative { magnitude.neg() } else { magnitude }
 }
 
-// Returns the unit that a symbol stands for, if it's one of this dimension's.
-fn Forms.unit_named(self, symbol: Str) -> Unit? {
-  if Unit.from_symbol(symbol) is some(unit) and unit.dimension() == @dimension { return unit }
-  if symbol.is_empty() { return @bare_unit }
+// Returns what a symbol stands for, if it's one of this dimension's.
+fn Forms.suffix(self, symbol: Str, follows_fraction: Bool) -> Suffix? {
+  if Unit.from_symbol(symbol) is some(unit) and unit.dimension() == @dimension {
+    return Suffix { unit }
+  }
+
+  if symbol.is_empty() { return Suffix { unit: try @bare_unit } }
+
+  // In "100/5s" the count has been cut off with the number, and 100/5 a second is the same value.
+  if @dimension == :frequency and follows_fraction and time_named(symbol) is some(time) {
+    return Suffix { unit: :frequency(time) }
+  }
+
   match @dimension {
     :number => none
-    :size => :size(try short_size(symbol, @base))
-    :duration => :duration(try time_named(symbol))
+    :size => Suffix { unit: :size(try short_size(symbol, @base)) }
+    :duration => Suffix { unit: :duration(try time_named(symbol)) }
     :rate | :frequency => {
       (amount, period) = symbol.cut('/')
-      time = try time_named(try period)
+      (count, time) = try split_period(try period)
       match (@dimension, try Unit.from_symbol(amount)) {
-        (:rate, :size(size)) => :rate(size, time)
-        (:frequency, :one) => :frequency(time)
+        (:rate, :size(size)) => Suffix { unit: :rate(size, time), count }
+        (:frequency, :one) => Suffix { unit: :frequency(time), count }
         else => none
       }
     }
   }
+}
+
+// Returns the count and the unit of a period such as "15 min" or "hour".
+fn split_period(period: Str) -> (Str, TimeUnit)? {
+  (count, rest) = cut_digits(period)
+  if count.is_empty() { return ("1", try time_named(rest)) }
+  (count, try time_named(rest.trim_start()))
 }
 
 fn short_size(symbol: Str, base: Base?) -> SizeUnit? {

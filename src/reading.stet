@@ -115,7 +115,7 @@ pub fn cut_sign(text: Str) -> (Bool, Str) {
   (false, text.trim_prefix("+"))
 }
 
-fn cut_digits(text: Str) -> (Str, Str) {
+pub fn cut_digits(text: Str) -> (Str, Str) {
   claim result.0 == grammar.split_digits(text).0 and result.1 == grammar.split_digits(text).1
   claim are_digits(result.0)
 
@@ -197,8 +197,8 @@ fn fraction_value(top: Str, bottom: Str, unit: Powers) -> Number fails Error {
   Number.of_fraction(numerator, denominator, Powers.of_ten(top_zeros - bottom_zeros).times(unit))
 }
 
-// Returns what a numeral is worth in a unit, even if a Number can't hold that exactly.
-pub fn true_value(numeral: Numeral, unit: Powers) -> Quotient fails Error {
+// Returns numeral / count * unit, even if a Number can't hold that exactly.
+pub fn true_value(numeral: Numeral, count: Str, unit: Powers) -> Quotient fails Error {
   require unit.are_within(number.max_exponent)
 
   (top, bottom, exponent, places) = match numeral {
@@ -206,13 +206,16 @@ pub fn true_value(numeral: Numeral, unit: Powers) -> Quotient fails Error {
     :fraction(top, bottom) => (Text(top), bottom, some(0), 0)
   }
 
-  (denominator, bottom_zeros) = long_integer(bottom)
-  if denominator.is_zero() { fail :division_by_zero }
+  if is_zero(bottom) or is_zero(count) { fail :division_by_zero }
   (numerator, top_zeros) = long_integer(top)
+  (denominator, bottom_zeros) = long_integer(bottom)
+  (periods, count_zeros) = long_integer(count)
   if numerator.is_zero() { return Quotient.of(number.zero) }
-  shift = i128(exponent else fail :overflow) - places + top_zeros - bottom_zeros
-  Quotient.of_fraction(numerator, denominator, power_of_ten(shift).times(unit))
+  shift = i128(exponent else fail :overflow) - places + top_zeros - bottom_zeros - count_zeros
+  Quotient.of_fraction(numerator, denominator.mul(periods), power_of_ten(shift).times(unit))
 }
+
+fn is_zero(digits: Str) -> Bool { digits.trim_chars("0").is_empty() }
 
 // Returns the number that the digits spell without their trailing zeros, and how many those were.
 fn long_integer(digits: Str) -> (Integer, Size) fails Error {

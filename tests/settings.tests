@@ -275,3 +275,62 @@ test "other spellings are unknown, and so are the forms of another dimension" {
   setting = Setting("any", dimension, base: if dimension == :size { 1024 } else { none })
   expect reason(setting, "5 {symbol}") == :unknown_unit(symbol)
 }
+
+test "a frequency's period may have a count" {
+  calls = Setting("calls", :frequency)
+  expect calls.read(each("100/5s", "100 /5 s", "1e2/05 seconds", "200/2/5s", "100/5/s"))
+    == parse("20/s")
+  expect calls.read("1000/15 min") == parse("4000/h")
+  expect calls.read("100/minute") == parse("6000/h")
+  expect calls.read("1.5/5s") == parse("0.3/s")
+  expect calls.read("-7/7d") == parse("-1/d")
+  expect reason(calls, each("100/0s", "0/0s", "1.5/00s", "1/0/5s", "1e200/0s")) == :division_by_zero
+  expect reason(calls, "100/7s") == :inexact
+  expect reason(calls, "20 s") == :mismatch(:duration)
+}
+
+test "elsewhere, 100/5s is still a duration" {
+  expect Setting("wait", :duration).read("100/5s") == parse("20 s")
+  expect reason(Setting("upload", :rate), "100/5s") == :mismatch(:duration)
+  expect Setting("calls", :frequency, bare_unit: :frequency(:hour)).read("100/5") == parse("20/h")
+}
+
+test "a rate's period may have a count" {
+  upload = Setting("upload", :rate, most: "25 Mbps")
+  expect upload.read("100 MB/5min") == parse("1.2 GB/h")
+  expect upload.read("25 Mbit/s") == parse("25 Mbps")
+  expect reason(upload, "1 GB/7d") == :inexact
+  expect reason(upload, "1 GB/0d") == :division_by_zero
+  expect reason(upload, each("1 GB/5min", "100 GB/7s")) == :too_large("25 Mbps")
+  expect message(upload, "1 GB/5min")
+    == `setting upload can't be "1 GB/5min": expected at most "25 Mbps"`
+}
+
+test "a rate with a count is rounded from its true value" {
+  upload = Setting("upload", :rate, most: "25 Mbps", step: "1 B/s", rounding: :floor)
+  expect upload.read("100 MB/5min") == parse("333333 B/s")
+  expect upload.read("1 GB/7d") == parse("1653 B/s")
+  expect reason(upload, "25000001 bps") == :too_large("25 Mbps")
+  expect reason(upload, each("1e200 B/7s", "1e-200 B/7s", "1e99999999999999999999 B/7s"))
+    == :overflow
+}
+
+test "a count is whole, and comes straight after the slash" {
+  symbol = each("MB/ 5min", "MB /5min", "MB/2.5s", "MB/-5s", "MB/1e1s", "MB/5", "MB/5/5s", "bps/5s")
+  expect reason(Setting("upload", :rate), "1 {symbol}") == :unknown_unit(symbol)
+  expect reason(Setting("calls", :frequency), "100/ 5s") == :unknown_unit("/ 5s")
+  expect reason(Setting("calls", :frequency), "100/2.5s") == :bad_number
+}
+
+test "only the quotient of a number and its count has to be in range" {
+  (upload, zeros) = (Setting("upload", :rate), "0".repeat(20_000))
+  expect upload.read(each("1e20000 B/1{zeros}s", "7{zeros} B/{zeros}7{zeros}s")) == parse("1 B/s")
+  expect upload.read("0e99999999999999999999 B/7s") == parse("0 B/s")
+}
+
+test "a number and its count are terms of a fraction, with up to 1000 significant digits" {
+  (upload, long, too_long) = (Setting("upload", :rate), "7".repeat(1000), "7".repeat(1001))
+  expect upload.read("{long} B/{long}s") == parse("1 B/s")
+  expect reason(upload, "{too_long} B/{too_long}s") == :overflow
+  expect reason(upload, each("1/{too_long} B/0s", "1/0 B/{too_long}s")) == :division_by_zero
+}
