@@ -1,8 +1,9 @@
 // The forms of text that a setting reads: the ordinary ones of its dimension, and some more.
+import ./durations
 import ./errors { Error }
 import ./quotient { Quotient }
 import ./reading { cut_digits, cut_numeral, cut_sign, true_value }
-import ./units { Dimension, SizeUnit, TimeUnit, Unit, scale_of }
+import ./units { Dimension, SizeUnit, TimeUnit, Unit, scale_of, time_named }
 
 // Whether a size's k, m, g and t are powers of 1000 or of 1024.
 pub type Base = decimal | binary
@@ -17,9 +18,14 @@ pub fn Forms.read(self, text: Str) -> Quotient fails Error {
   (is_negative, unsigned) = cut_sign(text.trim())
   (numeral, rest) = cut_numeral(unsigned) else fail :bad_number
   symbol = rest.trim_start()
-  suffix = @suffix(symbol, numeral is :fraction(_, _))
-    else fail :mismatch(reading.unit_named(symbol).dimension(), @dimension)
-  magnitude = true_value(numeral, suffix.count, scale_of(suffix.unit))
+  magnitude = if @suffix(symbol, numeral is :fraction(_, _)) is some(suffix) {
+    true_value(numeral, suffix.count, scale_of(suffix.unit))
+  } else if @dimension == :duration and durations.split(unsigned) is some(parts) {
+    durations.sum(parts)
+  } else {
+    fail :mismatch(reading.unit_named(symbol).dimension(), @dimension)
+  }
+
   if is_negative { magnitude.neg() } else { magnitude }
 }
 
@@ -74,10 +80,4 @@ table letter_size(letter: Str, base: Base) -> SizeUnit? {
   "g" or "G" | :binary  => :gibibyte
   "t" or "T" | :binary  => :tebibyte
   _          | _        => none
-}
-
-// A unit of time has its symbols, and its name in the singular or the plural.
-fn time_named(word: Str) -> TimeUnit? {
-  if Unit.from_symbol(word) is some(:duration(time)) { return time }
-  TimeUnit.from_name(word.trim_suffix("s"))
 }

@@ -142,6 +142,12 @@ fn in_seconds(time: TimeUnit) -> Powers {
 // Returns the unit that a symbol such as "MiB" or "kbit/s" stands for. Case matters.
 pub fn Unit.from_symbol(symbol: Str) -> Unit? { try spellings.units.get(symbol) }
 
+// In a setting, a unit of time has its symbols, and its name in the singular or the plural.
+pub fn time_named(word: Str) -> TimeUnit? {
+  if Unit.from_symbol(word) is some(:duration(time)) { return time }
+  TimeUnit.from_name(word.trim_suffix("s"))
+}
+
 // The build tests this `where` as it works out the constant, and proofs can then rely on it.
 type Spellings { units: Map<Text, Unit> } where has_every_unit(units)
 

@@ -334,3 +334,56 @@ test "a number and its count are terms of a fraction, with up to 1000 significan
   expect reason(upload, "{too_long} B/{too_long}s") == :overflow
   expect reason(upload, each("1/{too_long} B/0s", "1/0 B/{too_long}s")) == :division_by_zero
 }
+
+test "a duration's parts are summed" {
+  timeout = Setting("timeout", :duration, bare_unit: :duration(:second))
+  expect timeout.read(each("1h30m", "1 hour 30 minutes", " +1h\t30 m ")) == parse("5400 s")
+  expect timeout.read("1h 90m") == parse("9000 s")
+  expect timeout.read("168h0m0s") == parse("7 d")
+  expect timeout.read("-1m30.5s") == parse("-90.5 s")
+  expect timeout.read(each("1 min 30.5 s", "1.m30s500ms", "1.5m.5s")) == parse("90.5 s")
+  expect timeout.read("1d1h1m1s1ms1µs1ns") == parse("90061.001001001 s")
+  expect timeout.read("-0h0m") == parse("0 s")
+  expect timeout.read("90") == parse("90 s") and timeout.read("100/5s") == parse("20 s")
+}
+
+test "text that isn't such parts is refused as it is by parse" {
+  (number, symbol) = each(
+    ("30", "m1h"),
+    ("1", "h1h"),
+    ("1", "m1min"),
+    ("1", "h30"),
+    ("1", "h-30m"),
+    ("1", "h+30m"),
+    ("1", "h,30m"),
+    ("1", "h.m"),
+    ("1", "h m"),
+    ("1", "h3e1m"),
+    ("1e0", "h30m"),
+    ("1/2", "h30m"),
+    ("1", "h1/2m"),
+    ("1", "h30B"),
+  )
+  timeout = Setting("timeout", :duration, bare_unit: :duration(:second))
+  expect reason(timeout, number + symbol) == :unknown_unit(symbol)
+  expect reason(timeout, each("1 30m", "- 1h30m", "h30m")) == :bad_number
+}
+
+test "only a duration's setting reads parts" {
+  expect parse("1h30m") fails :unknown_unit("h30m")
+  expect reason(Setting("any", each(:number, :size, :rate, :frequency)), "1h30m")
+    == :unknown_unit("h30m")
+}
+
+test "the sum is rounded, and the parts aren't" {
+  wait = Setting("wait", :duration, step: "1 s", rounding: :half_even)
+  expect wait.read("1.4s 400ms") == parse("2 s")
+}
+
+test "only the sum has to be in range, however long the parts are" {
+  (wait, size) = (Setting("wait", :duration), each(50, 200, 20_000))
+  (nines, zeros) = ("9".repeat(size), "0".repeat(size))
+  expect wait.read("0.999{nines}s 0.{zeros[1..]}1ms") == parse("1 s")
+  expect wait.read("{"9".repeat(100)}s 1000ms") == parse("1e100 s")
+  expect reason(wait, each("1s 0.{zeros}1ms", "1{zeros}h 1s")) == :overflow
+}
