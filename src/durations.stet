@@ -1,18 +1,38 @@
 // Durations that are written in several parts, such as "1h30m".
+
+part proofs/durations
+
 import ./errors { Error }
+import ./factored { Factored }
+import ./fractions { Fraction, fraction }
+import ./grammar { are_digits, times_ten_to }
+import ./number { is_out_of_range }
 import ./quotient { Quotient }
 import ./reading { cut_digits, true_value }
 import ./units { TimeUnit, scale_of, time_named }
 
 // The digits before and after the point, and their unit.
-pub data Part { whole: Str, fraction: Str, unit: TimeUnit }
+pub type Part { whole: Str, fraction: Str, unit: TimeUnit }
+  claim are_digits(@whole) and are_digits(@fraction)
+
+// What the parts add up to, in seconds.
+pub spec fn total_of(parts: [Part]) -> Fraction {
+  last = parts.last() else return fraction(0, 1)
+  count =
+    times_ten_to(value_of_digits(last.whole.bytes + last.fraction.bytes, 10), -last.fraction.size)
+  total_of(parts[..parts.size - 1]).plus(count.exact().times(units.worth(:duration(last.unit))))
+}
 
 const ends_a_unit = ascii_set("0123456789. \t\n\r\u{c}")
 
 // Returns none unless the text is all parts, each in a smaller unit than the one before.
 pub fn split(text: Str) -> List<Part>? {
+  claim terminates
+
   var parts = List<Part>(), rest = text
   while not rest.is_empty() {
+    decreases rest.size
+
     (part, after) = try cut_part(rest)
     if parts.last() is some(before) and nanoseconds_in(part.unit) >= nanoseconds_in(before.unit) {
       return none
@@ -26,6 +46,8 @@ pub fn split(text: Str) -> List<Part>? {
 }
 
 fn cut_part(text: Str) -> (Part, Str)? {
+  claim if result is some((_, after)) { after.size < text.size }
+
   (whole, after_whole) = cut_digits(text)
   (fraction, after_fraction) = cut_digits(after_whole.strip_prefix(".") else after_whole)
   if whole.is_empty() and fraction.is_empty() { return none }
@@ -37,13 +59,29 @@ fn cut_part(text: Str) -> (Part, Str)? {
 // The parts are added as decimal digits. As Numbers, one could be out of range where the sum isn't,
 // and as big integers, long ones would take more than linear time.
 pub fn sum(parts: [Part]) -> Quotient fails Error {
+  spec exact = total_of(parts)
+
+  claim if succeeds {
+    result.exact() == exact and result.is_in_range()
+  } else {
+    fails :overflow and is_out_of_range(exact)
+  }
+
+  claim if fails { is_out_of_range(exact.negated()) }
+
   places = parts.map(part => part.fraction.size).max() else 0
   var total = "0"
-  for part in parts {
+  proof factored.sign_is_in_core(in_nanoseconds(0, places))
+  for at, part in parts {
+    invariant are_digits(total)
+    invariant total_of(parts[..at]) == in_nanoseconds(value_of_digits(total, 10), places).exact()
+
     digits = part.whole + part.fraction + "0".repeat(places - part.fraction.size)
+    proof one_more_part(parts[..at + 1], value_of_digits(total, 10), digits, places)
     total = add_multiple(total, digits, nanoseconds_in(part.unit))
   }
 
+  proof total_as_numeral(total, places)
   true_value(:decimal(total, "", -places), "1", scale_of(:duration(:nanosecond)))
 }
 
@@ -63,14 +101,30 @@ table nanoseconds_in(unit: TimeUnit) -> Nanoseconds {
 
 // Returns the digits of a + b * factor.
 fn add_multiple(a: Str, b: Str, factor: Nanoseconds) -> Text {
+  proved require are_digits(a), are_digits(b)
+
+  claim are_digits(result)
+  claim value_of_digits(result, 10) == value_of_digits(a, 10) + value_of_digits(b, 10) * factor
+
   var digits = List<u8>(), carry = 0
   for place in 0..max(a.size, b.size) {
+    invariant 0 <= carry <= day and digits.size == place and are_digits(digits)
+    invariant value_of_digits(a, 10) + value_of_digits(b, 10) * factor
+      == (ahead(a, place) + ahead(b, place) * factor + carry) * 10.power(place)
+        + value_of_digits(digits.reversed(), 10)
+
+    proof next_place(a, place)
+    proof next_place(b, place)
     column = digit_at(a, place) + digit_at(b, place) * factor + carry
+    proof digit_in_front(digits, '0' + u8(column % 10))
     digits.push('0' + u8(column % 10))
     carry = column / 10
   }
 
   digits.reverse()
+  proof utf8_ascii(digits)
+  proof decimal_back(carry)
+  proof grammar.digits_join(decimal(carry), digits)
   "{carry}{digits.into_text() else never}"
 }
 

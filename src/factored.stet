@@ -22,6 +22,7 @@ pub spec fn Factored.exact(self) -> Fraction {
   opaque
 
   claim (result.top == 0) == (@core == 0) by { fractions.sign_is_on_top(@top(), @bottom()) }
+  claim if @core > 0 { result.top > 0 } by { fractions.sign_is_on_top(@top(), @bottom()) }
 
   fraction(@top(), @bottom())
 }

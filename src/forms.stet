@@ -1,6 +1,9 @@
 // The forms of text that a setting reads: the ordinary ones of its dimension, and some more.
 import ./durations
 import ./errors { Error }
+import ./fractions { Fraction }
+import ./grammar { are_digits }
+import ./number { is_out_of_range }
 import ./quotient { Quotient }
 import ./reading { cut_digits, cut_numeral, cut_sign, true_value }
 import ./units { Dimension, SizeUnit, TimeUnit, Unit, scale_of, time_named }
@@ -15,10 +18,23 @@ data Suffix { unit: Unit, count: Str = "1" }
 
 // Returns the value as it was written, in bytes and seconds.
 pub fn Forms.read(self, text: Str) -> Quotient fails Error {
+  claim if @value_of(text) is some((exact, is_too_long)) {
+    if succeeds {
+      result.exact() == exact and result.is_in_range()
+    } else {
+      fails :overflow and (is_out_of_range(exact) or is_too_long)
+    }
+  } else {
+    fails :bad_number or fails :unknown_unit(_) or fails :mismatch(_, _) or fails :division_by_zero
+  }
+
   (is_negative, unsigned) = cut_sign(text.trim())
   (numeral, rest) = cut_numeral(unsigned) else fail :bad_number
   symbol = rest.trim_start()
+  spec written = (grammar.split_numeral(unsigned) else never).0
+  prove numeral.matches(written)
   magnitude = if @suffix(symbol, numeral is :fraction(_, _)) is some(suffix) {
+    proof reading.signed_per_count(written, suffix.count, units.worth(suffix.unit))
     true_value(numeral, suffix.count, scale_of(suffix.unit))
   } else if @dimension == :duration and durations.split(unsigned) is some(parts) {
     durations.sum(parts)
@@ -31,6 +47,9 @@ pub fn Forms.read(self, text: Str) -> Quotient fails Error {
 
 // Returns what a symbol stands for, if it's one of this dimension's.
 fn Forms.suffix(self, symbol: Str, follows_fraction: Bool) -> Suffix? {
+  claim if result is some(suffix) { are_digits(suffix.count) }
+  claim terminates
+
   if Unit.from_symbol(symbol) is some(unit) and unit.dimension() == @dimension {
     return Suffix { unit }
   }
@@ -66,7 +85,10 @@ fn split_period(period: Str) -> (Str, TimeUnit)? {
 }
 
 fn short_size(symbol: Str, base: Base?) -> SizeUnit? {
-  if symbol.ends_with("i") and Unit.from_symbol("{symbol}B") is some(:size(size)) { return size }
+  if symbol.size == 2 and symbol.ends_with("i") {
+    return if Unit.from_symbol("{symbol}B") is some(:size(size)) { size } else { none }
+  }
+
   letter_size(symbol, try base)
 }
 
@@ -80,4 +102,40 @@ table letter_size(letter: Str, base: Base) -> SizeUnit? {
   "g" or "G" | :binary  => :gibibyte
   "t" or "T" | :binary  => :tebibyte
   _          | _        => none
+}
+
+// The value that a text stands for, if it's in one of these forms, and whether it's a fraction with
+// too many digits. This takes `suffix` and `durations.split` as given.
+pub spec fn Forms.value_of(self, text: [u8]) -> (Fraction, Bool)? {
+  opaque
+
+  unsigned = grammar.without_sign(text.trim())
+  (numeral, rest) = try grammar.split_numeral(unsigned)
+  symbol = rest.trim_start_chars(grammar.space)
+  if not is_text(symbol) { return none }
+  (size, is_too_long) = if @suffix(symbol, numeral is :fraction(_, _)) is some(suffix) {
+    (try numeral.per(suffix.count, units.worth(suffix.unit)), numeral.is_too_long_per(suffix.count))
+  } else if @dimension == :duration and is_text(unsigned) {
+    (durations.total_of(try durations.split(unsigned)), false)
+  } else {
+    return none
+  }
+
+  (if text.trim().starts_with("-") { size.negated() } else { size }, is_too_long)
+}
+
+spec fn is_text(bytes: [u8]) -> Bool { bytes.size <= Size.max_items() and is_utf8(bytes) }
+
+// What ordinary parsing reads in the dimension has the same value here.
+pub proof fn extends_the_grammar(forms: Forms, text: [u8]) {
+  claim if grammar.meaning(text) is :quantity(value, unit, is_too_long)
+      and unit.dimension() == forms.dimension {
+    forms.value_of(text) == (value, is_too_long)
+  }
+
+  if grammar.split_numeral(grammar.without_sign(text.trim())) is some((numeral, _)) {
+    reading.once_is_as_it_is(numeral)
+  }
+
+  unfold grammar.meaning(text)
 }

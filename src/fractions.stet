@@ -87,6 +87,21 @@ pub spec fn Fraction.rounded(self, rounding: Round) -> Int {
   if @rounds_to(below, rounding) { below } else { below + 1 }
 }
 
+pub spec fn Fraction.is_multiple_of(self, step: Fraction) -> Bool {
+  require step.top > 0
+
+  @over(step).is_whole()
+}
+
+// The whole number of steps that the rounding asks for.
+pub spec fn Fraction.rounded_to(self, step: Fraction, rounding: Round) -> Fraction {
+  opaque
+
+  require step.top > 0
+
+  fraction(@over(step).rounded(rounding), 1).times(step)
+}
+
 // Whether n is the right answer for top / bottom: the exact one, or else the one that the rounding
 // asks for.
 pub spec fn is_count(n: Int, top: Int, bottom: Int, rounding: Round?) -> Bool {

@@ -108,3 +108,19 @@ pub spec fn Numeral.is_too_long(self) -> Bool {
 }
 
 pub spec fn significant(digits: [u8]) -> [u8] { digits.trim_chars("0") }
+
+// What so many of a unit come to over a period's count. This is none if it divides by zero.
+pub spec fn Numeral.per(self, count: [u8], worth: Fraction) -> Fraction? {
+  periods = value_of_digits(count, 10)
+  if periods == 0 { return none }
+  (try @value()).times(fraction(1, periods)).times(worth)
+}
+
+// With a count that isn't just 1, a decimal is a term of a fraction, and so is the count.
+pub spec fn Numeral.is_too_long_per(self, count: [u8]) -> Bool {
+  @is_too_long()
+    or significant(count).size > 1000
+    or (count != "1"
+      and self is :decimal(whole, places, _)
+      and significant(whole + places).size > 1000)
+}

@@ -4,7 +4,7 @@ part proofs/reading
 
 import big { Integer, Nat }
 import ./errors { Error }
-import ./factored { is_inexact }
+import ./factored { Factored, is_inexact }
 import ./fractions { Fraction, fraction }
 import ./grammar { are_digits, meaning, significant, times_ten_to }
 import ./number { Number, is_out_of_range }
@@ -193,17 +193,49 @@ fn fraction_value(top: Str, bottom: Str, unit: Powers) -> Number fails Error {
   (numerator, top_zeros) = long_integer(top)
   proof zero_in_unit(value_of_digits(bottom, 10), unit)
   if numerator.is_zero() { return number.zero }
-  proof scaled_fraction(numerator.value(), top_zeros, denominator.value(), bottom_zeros, unit)
+  proof scaled_fraction(
+    numerator.value(),
+    top_zeros,
+    denominator.value(),
+    bottom_zeros,
+    unit.with_core(1),
+  )
   Number.of_fraction(numerator, denominator, Powers.of_ten(top_zeros - bottom_zeros).times(unit))
 }
 
 // Returns numeral / count * unit, even if a Number can't hold that exactly.
 pub fn true_value(numeral: Numeral, count: Str, unit: Powers) -> Quotient fails Error {
   require unit.are_within(number.max_exponent)
+  proved require numeral.has_digits(), are_digits(count)
+
+  claim every written: grammar.Numeral {
+    if numeral.matches(written) {
+      if written.per(count, unit.with_core(1).exact()) is some(exact) {
+        if succeeds {
+          result.exact() == exact and result.is_in_range()
+        } else {
+          fails :overflow and (is_out_of_range(exact) or written.is_too_long_per(count))
+        }
+      } else {
+        fails :division_by_zero
+      }
+    }
+  }
+
+  claim succeeds or fails :overflow or fails :division_by_zero
 
   (top, bottom, exponent, places) = match numeral {
     :decimal(whole, fraction, exponent) => (whole + fraction, "1", exponent, fraction.size)
     :fraction(top, bottom) => (Text(top), bottom, some(0), 0)
+  }
+
+  proof grammar.significant_value(top)
+  proof grammar.significant_value(bottom)
+  proof grammar.significant_value(count)
+  prove every written: grammar.Numeral {
+    if numeral.matches(written) { comes_to(written, top, bottom, count, unit) }
+  } by {
+    numeral_per_count(written, top, bottom, count, unit)
   }
 
   if is_zero(bottom) or is_zero(count) { fail :division_by_zero }
@@ -241,7 +273,14 @@ fn power_of_ten(shift: i128) -> Powers fails Error {
   Powers.of_ten(Int(shift))
 }
 
-spec fn Numeral.matches(self, written: grammar.Numeral) -> Bool {
+pub spec fn Numeral.has_digits(self) -> Bool {
+  match self {
+    :decimal(whole, fraction, _) => are_digits(whole) and are_digits(fraction)
+    :fraction(top, bottom) => are_digits(top) and are_digits(bottom)
+  }
+}
+
+pub spec fn Numeral.matches(self, written: grammar.Numeral) -> Bool {
   match self {
     :decimal(whole, fraction, exponent) => written is :decimal(before, after, shift)
       and whole == before

@@ -18,15 +18,25 @@ pub fn Setting.new(
   step: Str? = none,
   rounding: Round? = none,
 ) -> Setting fails BadDeclaration {
+  claim if succeeds {
+    result.dimension() == dimension
+      and result.forms.bare_unit == bare_unit
+      and result.forms.base.map(held => if held == :binary { 1024 } else { 1000 }) == base
+      and is_as_declared(result.limits.least, least, dimension)
+      and is_as_declared(result.limits.most, most, dimension)
+      and is_as_declared(result.limits.step, step, dimension)
+      and result.limits.rounding == rounding
+  }
+
   {
-    forms = declare_forms(dimension, bare_unit, base)
-    limits = Limits(
+    accepted = declare_forms(dimension, bare_unit, base)
+    allowed = Limits(
       declare_limit(:least, least, dimension),
       declare_limit(:most, most, dimension),
       declare_limit(:step, step, dimension),
       rounding,
     )
-    Setting { name, forms, limits }
+    Setting { name, forms: accepted, limits: allowed }
   } catch flaw {
     fail BadDeclaration { name, dimension, flaw }
   }
@@ -51,6 +61,8 @@ fn declare_base(given: Int?, dimension: Dimension) -> Base? fails Flaw {
 }
 
 fn declare_limit(part: Part, given: Str?, dimension: Dimension) -> Limit? fails Flaw {
+  claim if succeeds { is_as_declared(result, given, dimension) }
+
   text = try given
   parsed = parse(text) catch error { fail :unreadable(part, text, error) }
   if parsed.dimension != dimension { fail :mismatch(part, parsed.dimension) }
@@ -61,11 +73,68 @@ pub fn Setting.dimension(self) -> Dimension { @forms.dimension }
 
 // Reads a text by this setting's rules.
 pub fn Setting.read(self, text: Str) -> Quantity fails Refusal {
+  claim if succeeds {
+    result.dimension == @dimension() and @limits.allow(result.exact())
+  }
+
+  claim if @forms.value_of(text) is some((value, is_too_long)) {
+    if succeeds {
+      result.exact() == @limits.rounded(value)
+    } else {
+      fails Refusal { reason, .. } and @has_fault(value, is_too_long, reason)
+    }
+  } else {
+    fails Refusal { reason: :bad_number | :unknown_unit(_) | :mismatch(_) | :division_by_zero, .. }
+  }
+
+  // Ordinary text for a value that's allowed is always accepted, and isn't changed.
+  claim every given: Quantity {
+    if given.is_written_as(text)
+        and given.dimension == @dimension()
+        and @limits.allow(given.exact()) {
+      succeeds and result == given
+    }
+  }
+
+  claim terminates
+
+  proof forms.extends_the_grammar(@forms, text)
+  prove every given: Quantity {
+    not is_inexact(given.exact()) and not is_out_of_range(given.exact())
+  } by {
+    number.as_fraction(given.value)
+  }
+
   written = @forms.read(text) catch error { fail @refusal(text, refusals.reason_for(error)) }
   value = @limits.admit(written) catch reason { fail @refusal(text, reason) }
+  prove every given: Quantity {
+    if given.exact() == value.exact() { given.value == value }
+  } by {
+    number.equal_by_value(given.value, value)
+  }
+
   Quantity { dimension: @dimension(), value }
 }
 
 fn Setting.refusal(self, text: Str, take reason: Reason) -> Refusal {
   Refusal { name: @name, dimension: @dimension(), text, reason }
+}
+
+spec fn is_as_declared(held: Limit?, given: Str?, dimension: Dimension) -> Bool {
+  text = given else return held is none
+  held is some(limit)
+    and limit.text == text
+    and Quantity { dimension, value: limit.value }.is_written_as(text)
+}
+
+// Whether a reason is true of the value that was written.
+spec fn Setting.has_fault(self, value: Fraction, is_too_long: Bool, reason: Reason) -> Bool {
+  match reason {
+    :overflow => is_too_long or is_out_of_range(value) or is_out_of_range(@limits.rounded(value))
+    :too_small(_) => @limits.is_too_small(value)
+    :too_large(_) => @limits.is_too_large(value)
+    :inexact => @limits.rounding is none and is_inexact(value)
+    :not_whole(_) => @limits.rounding is none and not @limits.is_whole(value)
+    :bad_number | :unknown_unit(_) | :mismatch(_) | :division_by_zero => false
+  }
 }

@@ -324,3 +324,43 @@ pub proof fn smooth_at_most(core: Int, a: Int, b: Int, c: Int, tens: Int, threes
   power_of_sum(10, 39, tens + threes)
   product_grows(core, smooth(a, b, c), 10.power(39) - 1, 10.power(tens + threes))
 }
+
+pub proof fn whole_multiple(count: Int, x: Factored) {
+  claim fraction(count, 1).times(x.exact()) == Factored { ..x, core: count * x.core }.exact()
+
+  fractions.product_rule(count, 1, x.top(), x.bottom())
+}
+
+// The powers in the terms of a fraction can be moved to the powers that it's multiplied by.
+pub proof fn factors_moved(above: Factored, below: Factored, powers: Factored) {
+  require above.twos >= 0, above.threes >= 0, above.fives >= 0
+  require below.twos >= 0, below.threes >= 0, below.fives >= 0, below.core > 0, powers.core == 1
+
+  spec scale = Factored {
+    core: 1,
+    twos: powers.twos + above.twos - below.twos,
+    threes: powers.threes + above.threes - below.threes,
+    fives: powers.fives + above.fives - below.fives,
+  }
+
+  claim fraction(above.top(), below.top()).times(powers.exact())
+    == fraction(above.core * scale.top(), below.core * scale.bottom())
+
+  dividend = Factored { ..powers, core: above.top() }
+  fraction_times_powers(above.top(), below, powers)
+  move_into_core(above.times(powers), dividend)
+  quotient_in_unit(above.times(powers), below, Factored { core: 1 })
+  x = above.times(powers)
+  fractions.quotient_rule(x.top(), x.bottom(), below.top(), below.bottom())
+  fractions.quotient_rule(x.top() * below.bottom(), x.bottom() * below.top(), 1, 1)
+}
+
+pub proof fn clear_denominator(n: Int, d: Int, powers: Factored, x: Factored) {
+  require d > 0, powers.core == 1, fraction(n, d).times(powers.exact()) == x.exact()
+
+  claim Factored { ..powers, core: n }.exact() == Factored { ..x, core: x.core * d }.exact()
+
+  fractions.product_rule(n, d, powers.top(), powers.bottom())
+  fractions.cross_multiply(n * powers.top(), d * powers.bottom(), x.top(), x.bottom())
+  fractions.cross_multiply(n * powers.top(), powers.bottom(), x.top() * d, x.bottom())
+}

@@ -193,3 +193,116 @@ pub proof fn is_the_rounding(count: Int, top: Int, bottom: Int, rounding: Round)
 
   rounds_alike(x.rounded(rounding), top, bottom, x.top, x.bottom, rounding)
 }
+
+pub proof fn comparison_rule(a: Int, b: Int, c: Int, d: Int) {
+  require b > 0, d > 0
+
+  claim fraction(a, b).compare(fraction(c, d)) == sign(a * d - c * b)
+
+  x = fraction(a, b)
+  y = fraction(c, d)
+  same_sign(x.top * y.bottom - y.top * x.bottom, b * d, a * d - c * b, x.bottom * y.bottom)
+}
+
+// How many steps of c / d there are in a / b.
+pub proof fn steps_rule(a: Int, b: Int, c: Int, d: Int) {
+  require b > 0, c > 0, d > 0
+
+  claim fraction(c, d).top > 0
+  claim fraction(a, b).over(fraction(c, d)) == fraction(a * d, b * c)
+  claim fraction(a, b).is_multiple_of(fraction(c, d)) == (a * d % (b * c) == 0)
+
+  sign_is_on_top(c, d)
+  quotient_rule(a, b, c, d)
+  rounding_rule(a * d, b * c, none)
+}
+
+// Returns how many steps of c / d there are in a / b, once it's rounded.
+pub spec fn step_count(a: Int, b: Int, c: Int, d: Int, rounding: Round) -> Int {
+  require b > 0, c > 0
+
+  fraction(a * d, b * c).rounded(rounding)
+}
+
+pub proof fn rounding_to_steps(a: Int, b: Int, c: Int, d: Int, rounding: Round) {
+  require b > 0, c > 0, d > 0
+
+  spec n = step_count(a, b, c, d, rounding)
+
+  claim fraction(c, d).top > 0
+  claim fraction(a, b).rounded_to(fraction(c, d), rounding) == fraction(n * c, d)
+  claim -b * c < n * (b * c) - a * d < b * c
+
+  steps_rule(a, b, c, d)
+  product_rule(n, 1, c, d)
+  x = fraction(a * d, b * c)
+  rounds_alike(n, a * d, b * c, x.top, x.bottom, rounding)
+}
+
+// Rounding gives a whole number of steps, and leaves one as it is.
+pub proof fn rounding_settles(a: Int, b: Int, c: Int, d: Int, rounding: Round) {
+  require b > 0, c > 0, d > 0
+
+  spec x = fraction(a, b)
+  spec step = fraction(c, d)
+
+  claim step.top > 0
+  claim x.rounded_to(step, rounding).is_multiple_of(step)
+  claim if x.is_multiple_of(step) { x.rounded_to(step, rounding) == x }
+
+  n = step_count(a, b, c, d, rounding)
+  rounding_to_steps(a, b, c, d, rounding)
+  steps_rule(n * c, d, c, d)
+  prove n * c * d == n * (d * c)
+  steps_rule(a, b, c, d)
+  if a * d % (b * c) == 0 {
+    stays_on_its_side(n, a * d / (b * c), a * d, b * c)
+    cross_multiply(n * c, d, a, b)
+  }
+}
+
+// Rounding top / bottom to n doesn't take it past any integer k.
+proof fn stays_on_its_side(n: Int, k: Int, top: Int, bottom: Int) {
+  require bottom > 0, -bottom < n * bottom - top < bottom
+
+  claim if top >= k * bottom { n >= k }
+  claim if top <= k * bottom { n <= k }
+}
+
+// So rounding a / b to steps of c / d doesn't take it past a bound e / f that's on a step.
+pub proof fn rounding_keeps_a_bound(
+  a: Int,
+  b: Int,
+  c: Int,
+  d: Int,
+  e: Int,
+  f: Int,
+  rounding: Round,
+) {
+  require b > 0, c > 0, d > 0, f > 0
+
+  spec x = fraction(a, b)
+  spec step = fraction(c, d)
+  spec bound = fraction(e, f)
+
+  claim step.top > 0
+  claim if bound.is_multiple_of(step) and x.compare(bound) >= 0 {
+    x.rounded_to(step, rounding).compare(bound) >= 0
+  }
+
+  claim if bound.is_multiple_of(step) and x.compare(bound) <= 0 {
+    x.rounded_to(step, rounding).compare(bound) <= 0
+  }
+
+  steps_rule(e, f, c, d)
+  if bound.is_multiple_of(step) {
+    (n, k) = (step_count(a, b, c, d, rounding), e * d / (f * c))
+    prove e * d == k * (f * c)
+    cross_multiply(e, f, k * c, d)
+    rounding_to_steps(a, b, c, d, rounding)
+    comparison_rule(a, b, k * c, d)
+    comparison_rule(n * c, d, k * c, d)
+    stays_on_its_side(n, k, a * d, b * c)
+    same_sign(n * c * d - k * c * d, 1, n - k, c * d)
+  }
+}
