@@ -123,7 +123,6 @@ fn add_multiple(a: Str, b: Str, factor: Nanoseconds) -> Text {
 
   digits.reverse()
   proof utf8_ascii(digits)
-  proof decimal_back(carry)
   proof grammar.digits_join(decimal(carry), digits)
   "{carry}{digits.into_text() else never}"
 }

@@ -136,6 +136,4 @@ pub proof fn extends_the_grammar(forms: Forms, text: [u8]) {
   if grammar.split_numeral(grammar.without_sign(text.trim())) is some((numeral, _)) {
     reading.once_is_as_it_is(numeral)
   }
-
-  unfold grammar.meaning(text)
 }

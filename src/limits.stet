@@ -134,7 +134,6 @@ proof fn rounding_is_allowed(limits: Limits, written: Quotient) {
 
   if limits.step is some(step) and limits.rounding is some(rounding) {
     (a, b, size) = (written.top.value(), written.bottom.value(), step.value.factored())
-    number.as_fraction(step.value)
     fractions.rounding_settles(a, b, size.top(), size.bottom(), rounding)
     if limits.least is some(least) { keeps_a_bound(written, step.value, least.value, rounding) }
     if limits.most is some(most) { keeps_a_bound(written, step.value, most.value, rounding) }
@@ -150,8 +149,6 @@ proof fn keeps_a_bound(written: Quotient, step: Number, bound: Number, rounding:
   claim if before >= 0 { after >= 0 }
   claim if before <= 0 { after <= 0 }
 
-  number.as_fraction(step)
-  number.as_fraction(bound)
   fractions.rounding_keeps_a_bound(
     written.top.value(),
     written.bottom.value(),

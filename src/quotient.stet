@@ -42,7 +42,6 @@ pub fn Quotient.of_fraction(top: Integer, bottom: Integer, powers: Powers) -> Qu
   }
 
   held = Number.of_fraction(top, bottom, powers) catch :inexact {
-    proof number.inexact_is_out_of_range(exact)
     return inexact_quotient(top, bottom, powers)
   }
 
@@ -91,7 +90,6 @@ pub fn Quotient.number(self) -> Number fails Error {
     fails :overflow and is_out_of_range(@exact())
   }
 
-  proof number.as_fraction(number.one)
   proof fractions.product_rule(@top.value(), @bottom.value(), 1, 1)
   Number.of_fraction(@top, @bottom, Powers {})
 }
@@ -100,10 +98,8 @@ pub fn Quotient.neg(self) -> Quotient {
   claim result.exact() == @exact().negated()
   claim if @is_in_range() { result.is_in_range() }
 
-  proof number.sign_is_free(@top.value(), @bottom.value())
   proof number.sign_is_free(-@top.value(), @bottom.value())
   proof fractions.negation_rule(-@top.value(), @bottom.value())
-  proof fractions.negation_rule(@top.value(), @bottom.value())
   Quotient { top: @top.neg(), bottom: @bottom }
 }
 
@@ -143,9 +139,6 @@ pub fn Quotient.round_to(self, step: Number, rounding: Round) -> Number fails Er
   count = steps.top.div_rounded(steps.bottom, rounding) else never
   proof fractions.is_the_rounding(count.value(), steps.top.value(), steps.bottom.value(), rounding)
   proof factored.whole_multiple(count.value(), step.factored())
-  prove exact == fraction(count.value(), 1).times(step.exact()) by {
-    unfold @exact().rounded_to(step.exact(), rounding)
-  }
 
   Number.of_big(count.mul(Integer.from_i128(step.core)), step.powers)
 }
@@ -156,7 +149,6 @@ fn Quotient.over(self, step: Number) -> Quotient {
   claim result.exact() == @exact().over(step.exact())
 
   divisor = Quotient.of(step)
-  proof number.as_fraction(step)
   proof fractions.steps_rule(
     @top.value(),
     @bottom.value(),

@@ -99,11 +99,6 @@ pub fn Setting.read(self, text: Str) -> Quantity fails Refusal {
   claim terminates
 
   proof forms.extends_the_grammar(@forms, text)
-  prove every given: Quantity {
-    not is_inexact(given.exact()) and not is_out_of_range(given.exact())
-  } by {
-    number.as_fraction(given.value)
-  }
 
   written = @forms.read(text) catch error { fail @refusal(text, refusals.reason_for(error)) }
   value = @limits.admit(written) catch reason { fail @refusal(text, reason) }

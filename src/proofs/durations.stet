@@ -8,9 +8,7 @@ proof fn nanoseconds_are_right(unit: TimeUnit) {
   spec scale = scale_of(:duration(unit))
 
   claim scale.twos >= -9 and scale.threes >= 0 and scale.fives >= -9
-  claim nanoseconds_in(unit) == factored.smooth(scale.twos + 9, scale.threes, scale.fives + 9) by {
-    cases unit
-  }
+  claim nanoseconds_in(unit) == factored.smooth(scale.twos + 9, scale.threes, scale.fives + 9)
 }
 
 proof fn one_more_part(parts: [Part], total: Int, digits: [u8], places: Int) {
@@ -51,7 +49,6 @@ proof fn total_as_numeral(total: [u8], places: Int) {
 
   reading.once_is_as_it_is(numeral)
   factored.exact_product(times_ten_to(sum.core, -places), times_ten_to(1, -9))
-  prove sum.exact() == fraction(sum.top(), sum.bottom()) by { unfold sum.exact() }
   number.sign_is_free(sum.top(), sum.bottom())
 }
 
@@ -74,6 +71,5 @@ proof fn digit_in_front(reversed: [u8], digit: u8) {
   claim value_of_digits((reversed + [digit]).reversed(), 10)
     == (digit - '0') * 10.power(reversed.size) + value_of_digits(reversed.reversed(), 10)
 
-  reversed_join(reversed, [digit])
   grammar.digits_join([digit], reversed.reversed())
 }

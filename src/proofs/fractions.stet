@@ -198,10 +198,6 @@ pub proof fn comparison_rule(a: Int, b: Int, c: Int, d: Int) {
   require b > 0, d > 0
 
   claim fraction(a, b).compare(fraction(c, d)) == sign(a * d - c * b)
-
-  x = fraction(a, b)
-  y = fraction(c, d)
-  same_sign(x.top * y.bottom - y.top * x.bottom, b * d, a * d - c * b, x.bottom * y.bottom)
 }
 
 // How many steps of c / d there are in a / b.
@@ -212,7 +208,6 @@ pub proof fn steps_rule(a: Int, b: Int, c: Int, d: Int) {
   claim fraction(a, b).over(fraction(c, d)) == fraction(a * d, b * c)
   claim fraction(a, b).is_multiple_of(fraction(c, d)) == (a * d % (b * c) == 0)
 
-  sign_is_on_top(c, d)
   quotient_rule(a, b, c, d)
   rounding_rule(a * d, b * c, none)
 }
@@ -253,7 +248,6 @@ pub proof fn rounding_settles(a: Int, b: Int, c: Int, d: Int, rounding: Round) {
   n = step_count(a, b, c, d, rounding)
   rounding_to_steps(a, b, c, d, rounding)
   steps_rule(n * c, d, c, d)
-  prove n * c * d == n * (d * c)
   steps_rule(a, b, c, d)
   if a * d % (b * c) == 0 {
     stays_on_its_side(n, a * d / (b * c), a * d, b * c)
@@ -297,12 +291,10 @@ pub proof fn rounding_keeps_a_bound(
   steps_rule(e, f, c, d)
   if bound.is_multiple_of(step) {
     (n, k) = (step_count(a, b, c, d, rounding), e * d / (f * c))
-    prove e * d == k * (f * c)
     cross_multiply(e, f, k * c, d)
     rounding_to_steps(a, b, c, d, rounding)
     comparison_rule(a, b, k * c, d)
     comparison_rule(n * c, d, k * c, d)
     stays_on_its_side(n, k, a * d, b * c)
-    same_sign(n * c * d - k * c * d, 1, n - k, c * d)
   }
 }

@@ -66,16 +66,4 @@ pub proof fn as_fraction(n: Number) {
   claim n.exact() == fraction(n.factored().top(), n.factored().bottom())
   claim (n.factored().top() > 0) == (n.core > 0) and (n.exact().top > 0) == (n.core > 0)
   claim not is_inexact(n.exact()) and not is_out_of_range(n.exact())
-
-  unfold n.factored().exact()
-  unfold is_inexact(n.exact())
-  factored.sign_is_in_core(n.factored())
-}
-
-pub proof fn inexact_is_out_of_range(value: Fraction) {
-  require is_inexact(value)
-
-  claim is_out_of_range(value)
-
-  prove every n: Number { n.exact() != value } by { as_fraction(n) }
 }

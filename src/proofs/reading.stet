@@ -203,32 +203,27 @@ proof fn numeral_per_count(
   grammar.significant_value(top)
   grammar.significant_value(bottom)
   grammar.significant_value(count)
-  prove value_of_digits("1", 10) == 1
-  prove (value_of_digits(bottom, 10) == 0) == (b == 0)
-  prove (value_of_digits(count, 10) == 0) == (c == 0)
   if b == 0 or c == 0 { return }
 
   exact = numeral.per(count, worth.exact()) else never
   prove exact == fraction(n, b * c).times(scale.exact()) by {
     as_one_fraction(numeral, top, bottom, count, worth)
     power_of_sum(10, grammar.final_zeros(bottom), grammar.final_zeros(count))
-    prove value_of_digits(bottom, 10) * value_of_digits(count, 10) == b * c * 10.power(below)
     scaled_fraction(n, above, b * c, below, times_ten_to(1, shift_of(numeral)).times(worth))
   }
 
   if n == 0 {
     fractions.product_rule(0, b * c, scale.top(), scale.bottom())
     prove exact == number.zero.exact() by {
-      unfold scale.exact()
       factored.sign_is_in_core(number.zero.factored())
       fractions.cross_multiply(0, b * c * scale.bottom(), 0, 1)
     }
   } else if max(significant(top).size, max(significant(bottom).size, significant(count).size))
       <= max_digits {
+    // All three terms are short, so they can't make up for a large power of ten.
     short_term(significant(top))
     short_term(significant(bottom))
     short_term(significant(count))
-    product_grows(b, c, 10.power(max_digits), 10.power(max_digits))
     power_of_sum(10, max_digits, max_digits)
     far_shift(n, b * c, shift_of(numeral) + above - below, unit)
   } else if not numeral.is_too_long_per(count) {
@@ -236,7 +231,6 @@ proof fn numeral_per_count(
     prove count == "1" and bottom == "1"
     long_decimal(top, shift_of(numeral), unit)
     once_is_as_it_is(numeral)
-    prove is_out_of_range(exact)
   }
 }
 
@@ -257,7 +251,6 @@ pub proof fn once_is_as_it_is(numeral: grammar.Numeral) {
   match numeral {
     :decimal(whole, places, exponent) => {
       x = times_ten_to(value_of_digits(whole + places, 10), exponent - places.size)
-      prove x.exact() == fraction(x.top(), x.bottom()) by { unfold x.exact() }
       fractions.product_rule(x.top(), x.bottom(), 1, 1)
     }
     :fraction(top, bottom) => if value_of_digits(bottom, 10) > 0 {
@@ -289,8 +282,7 @@ proof fn as_one_fraction(
     unfold times_ten_to(n, shift_of(numeral)).exact()
   }
 
-  prove worth.exact() == fraction(worth.top(), worth.bottom()) by { unfold worth.exact() }
-  prove tens.exact() == fraction(p, q) by { unfold tens.exact() }
+  prove tens.exact() == fraction(p, q)
   factored.exact_product(tens, worth)
   fractions.product_rule(p, q, worth.top(), worth.bottom())
   fractions.product_rule(n, b * c, p * worth.top(), q * worth.bottom())
@@ -315,8 +307,9 @@ proof fn far_shift(n: Int, d: Int, shift: Int, unit: Powers) {
     (a, b, c) = (scale.twos - form.twos, scale.threes - form.threes, scale.fives - form.fives)
     factored.clear_denominator(n, d, scale, form)
     factored.aligned_cores(Factored { ..scale, core: n }, Factored { ..form, core: form.core * d })
+
+    // The power of ten is all on one side of this, and the other side is too small to match it.
     prove n * factored.smooth(a, b, c) == d * (form.core * factored.smooth(-a, -b, -c))
-    prove form.core > 0
     if shift > max_shift {
       factored.smooth_at_most(form.core, -a, -b, -c, 0, 254)
       too_far_apart(n, a, b, c, d, form.core * factored.smooth(-a, -b, -c))
@@ -326,8 +319,6 @@ proof fn far_shift(n: Int, d: Int, shift: Int, unit: Powers) {
       too_far_apart(d * form.core, -a, -b, -c, n, factored.smooth(a, b, c))
     }
   }
-
-  unfold is_out_of_range(exact)
 }
 
 proof fn too_far_apart(n: Int, twos: Int, threes: Int, fives: Int, term: Int, rest: Int) {
@@ -337,13 +328,10 @@ proof fn too_far_apart(n: Int, twos: Int, threes: Int, fives: Int, term: Int, re
   claim n * factored.smooth(twos, threes, fives) > term * rest
 
   tens = 3 * max_digits
-  factored.smooth_ignores_negatives(twos, threes, fives)
   factored.smooth_product(tens, 0, tens, twos - tens, max(threes, 0), fives - tens)
   factored.smooth_tens(tens)
-  prove n * factored.smooth(twos, threes, fives) >= 10.power(tens)
   power_grows_with_exponent(10, 39 + 254, max_digits)
   power_of_sum(10, 2 * max_digits, max_digits)
-  product_grows(term, rest, 10.power(2 * max_digits), 10.power(max_digits) - 1)
 }
 
 pub proof fn signed_per_count(numeral: grammar.Numeral, count: [u8], worth: Fraction) {
