@@ -1,0 +1,32 @@
+// Reads texts of ten million digits in each of a setting's forms. That takes about a second, and
+// would take hours if the time grew with the square of the size.
+import quantity { Setting }
+
+const size = 10_000_000
+
+fn check(setting: Setting, text: Str, expected: Str) {
+  found: Text = "{setting.read(text)}" catch refusal { "{refusal.reason}".cut('(').0 }
+  if found != expected {
+    panic("{setting.name}: expected {expected}, but found {found}")
+  }
+}
+
+fn main() {
+  (zeros, nines) = ("0".repeat(size), "9".repeat(size))
+  memory = Setting("memory", :size, bare_unit: :size(:byte), base: 1024)
+  check(memory, "{zeros}512.{zeros}m", "512 MiB")
+  check(memory, nines, "overflow")
+  check(memory, "1 {"M".repeat(size)}i", "unknown_unit")
+
+  wait = Setting("wait", :duration, step: "1 s", rounding: :half_even)
+  check(wait, "0.999{nines}s 0.{zeros[1..]}1ms", "1 s")
+  check(wait, "0.{nines}d 1h 1m 1s 1ms 1us 1ns", "overflow")
+  check(wait, "1h{" ".repeat(size)}30m", "1.5 h")
+  check(wait, "1h".repeat(size), "unknown_unit")
+  check(wait, "22{zeros}/7{zeros} s", "3 s")
+
+  upload = Setting("upload", :rate, step: "1 B/s", rounding: :floor)
+  check(upload, "1{zeros} GB/7{zeros}d", "1653 B/s")
+  check(upload, "{nines} B/{nines}s", "overflow")
+  check(Setting("calls", :frequency), "100{zeros}/5{zeros}s", "20/s")
+}
