@@ -87,6 +87,13 @@ pub fn Setting.read(self, text: Str) -> Quantity fails Refusal {
     fails Refusal { reason: :bad_number | :unknown_unit(_) | :mismatch(_) | :division_by_zero, .. }
   }
 
+  // Rounding never lets in a value that's out of bounds or out of range.
+  claim if succeeds and @forms.value_of(text) is some((value, _)) {
+    not @limits.is_too_small(value)
+      and not @limits.is_too_large(value)
+      and (is_inexact(value) or not is_out_of_range(value))
+  }
+
   // Ordinary text for a value that's allowed is always accepted, and isn't changed.
   claim every given: Quantity {
     if given.is_written_as(text)
