@@ -25,7 +25,6 @@
 - Of two texts that are equally short, the one in bytes wins over bits, then a decimal prefix over a binary one, and then the smaller unit: `1500 B`, not `1.5 kB`. For a rate or a frequency, its period comes before all those, in the order s, min, h, d, ms, us, ns.
 - Zero prints as `0 B`, `0 s`, `0 B/s`, `0/s` or `0`.
 - Outside a setting, when several things are wrong, the first of these is reported: a bad number, an unknown unit, mismatched dimensions, division by zero, a value that isn't exact or whole, overflow. But a fraction with more than 1000 significant digits in a term isn't divided out, so it's an overflow even if it's inexact too.
-- A setting reports the first of these: a bad number, an unknown unit, a mismatch, division by zero, overflow, too small or too large, inexact, not whole. Last comes an overflow of the rounded value, if that can't be held.
 - Only the sum of a duration's parts has to be in range, and only the quotient of a number and its period's count.
 - A declaration is also refused if its base isn't 1000 or 1024, or if `parse` refuses a bound or the step. Its bare unit and its base don't apply to those.
 - A refusal's message is one line for a log, so it escapes control characters, and shows only the first 1000 bytes of a text. Its `text` field has all of it.

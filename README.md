@@ -37,12 +37,12 @@ demo/main.stet is a small program that uses it: `stet build demo/main.stet -o tm
 | `text()`, `"{q}"` | The exact value, in the unit that gives the shortest text. It never has an exponent, and it's a fraction only if no unit gives a decimal that ends. |
 | `text_in(unit)` | The exact text in a unit that you choose. |
 
-A unit is `:size(:mebibyte)`, `:duration(:millisecond)`, `:rate(:megabit, :second)`, `:frequency(:minute)` or `:one`, and `Unit.from_symbol("MiB/s")` looks one up. A Quantity can be a field of a record that's read from JSON, where it's a string. Such a field takes any dimension, and a value that isn't whole, so convert it as you load your settings.
+A unit is `:size(:mebibyte)`, `:duration(:millisecond)`, `:rate(:megabit, :second)`, `:frequency(:minute)` or `:one`, and `Unit.from_symbol("MiB/s")` looks one up. A Quantity can be a field of a record that's read from JSON, where it's a string. Such a field takes any dimension, and a value that isn't whole, so to check it, make the field a Text and read that by a [setting](#settings).
 
 A call that's refused fails with a `quantity.Error`: `:bad_number`, `:unknown_unit(symbol)`, `:mismatch(a, b)`, `:not_whole`, `:inexact`, `:division_by_zero` or `:overflow`.
 
 ## Text
-A quantity is one number and then one unit, with optional whitespace around each. So write `90 min`, and not `1h30m`.
+A quantity is one number and then one unit, with optional whitespace around each. So write `90 min`, and not `1h30m`, which only a [setting](#settings) reads.
 
 | Part | Forms |
 |-|-|
@@ -50,25 +50,79 @@ A quantity is one number and then one unit, with optional whitespace around each
 | Size | `B` or `bit`, with a decimal prefix (`k` or `K`, `M`, `G`, `T`, `P`, `E`, `Z`, `Y`) or a binary one (`Ki` to `Yi`). `KB` is 1000 bytes. |
 | Duration | `ns`, `us` or `µs`, `ms`, `s`, `min` or `m`, `h`, and `d`, which is 24 hours |
 | Rate | Any unit of size over any unit of duration, as in `MiB/min`, or `bps` with a prefix, as in `Mbps` |
-| Frequency | A slash and a unit of duration, as in `100/s`. Take care: `100/5s` is a fraction of seconds, so it's the duration 20 s. |
+| Frequency | A slash and a unit of duration, as in `100/s`. Take care: `100/5s` is a fraction of seconds, so it's the duration 20 s, except in a setting for a frequency. |
 
 Case matters. `Mb`, `mb` and a bare `M` are refused, since reading them would be a guess.
+
+## Settings
+Declare what a configuration value should be, and then read any text by it:
+
+```stet
+import local/quantity { Setting }
+
+fn main() {
+  memory = Setting("memory", :size, bare_unit: :size(:byte), base: 1024, step: "4 KiB")
+  timeout = Setting("timeout", :duration, bare_unit: :duration(:second), least: "0 s")
+  calls = Setting("calls", :frequency)
+  upload = Setting("upload", :rate, most: "25 Mbps", step: "1 B/s", rounding: :floor)
+
+  Console.print("{memory.read("512m").to_bytes()}")  // 536870912
+  Console.print("{timeout.read("1h30m")}")  // 1.5 h
+  Console.print("{calls.read("100/5s")}")  // 20/s
+  Console.print("{upload.read("1 GB/7d").to_bytes_per_second()}")  // 1653
+
+  _ = upload.read("1 GB/5min") catch refusal {
+    Console.print("{refusal}")  // setting upload can't be "1 GB/5min": expected at most "25 Mbps"
+  }
+}
+```
+
+A setting has a name and a dimension. The rest is optional:
+
+| Part | What it says |
+|-|-|
+| `bare_unit` | The unit of a bare number. With none, even `0` is a mismatch, except in a setting for a `:number`. |
+| `base` | For a size, 1000 or 1024. Then `k`, `m`, `g` and `t`, in either case, are bytes times its first to fourth power. It never changes `MB` or `Mi`. |
+| `least`, `most` | Inclusive bounds, as text that `parse` reads. |
+| `step` | What a value has to be a whole number of, also as text. With none, nothing need be whole. |
+| `rounding` | A `Round`, to take a value to a step and not refuse it. |
+
+A declaration fails with a `quantity.BadDeclaration`, whose `flaw` says why, if a part doesn't suit the dimension, the step isn't positive, a bound isn't a whole number of steps, the least exceeds the most, or a rounding has no step.
+
+`read` takes all that `parse` reads in the setting's dimension, with the same value, and these too:
+
+| In | Forms |
+|-|-|
+| A size | `Ki` to `Yi`, for `KiB` to `YiB` |
+| A duration | Several parts, which are summed, as in `1h30m` or `-1 min 30.5 s`. Each is a decimal with no exponent, in a smaller unit than the one before. One sign covers the whole. |
+| A rate or a frequency | A whole count straight after the slash, as in `100 MB/5min`, `100/5s` or `1000/15 min` |
+| Any of those but a size | A unit of time that's spelled out in lower case, singular or plural, from `nanosecond` to `days` |
+
+It fails with a `quantity.Refusal`, which has the setting's `name` and `dimension`, the `text`, and a `reason`. The first of these that applies is reported:
+1. `:bad_number`, `:unknown_unit(symbol)` or `:mismatch(dimension)`.
+2. `:division_by_zero`, or `:overflow` for a value that's out of range, even if the setting rounds.
+3. `:too_small(least)` or `:too_large(most)`, which go by the value as it's written, before any rounding.
+4. `:inexact` for a value that can't be held exactly, such as `22/7 s`, or else `:not_whole(step)`. A setting that rounds gives neither, and rounds the true value once. That's an `:overflow` if the result is out of range.
 
 ## Range
 In bytes and seconds, a value is n × 2^a × 3^b × 5^c, where n has no factor of 2, 3 or 5 and is less than 2^127 in magnitude, and each exponent is from -127 to 127. A result outside that range is an `:overflow`. So are these:
 - A conversion whose count doesn't fit in an Int.
 - For `to_duration`, more than 2^60 microseconds (about 36,000 years) in either direction. That's all that a Duration holds, though the count would fit in an Int.
-- A fraction that's written with more than 1000 significant digits in either term.
+- A fraction that's written with more than 1000 significant digits in either term. In a setting, a period's count and the number before it are such terms.
 
 ## What's proved
-These hold for every text and every value. The claims are in quantity.stet and proved.stet, and speak of values as exact fractions (src/fractions.stet).
+These hold for every text and every value. The claims are in quantity.stet, src/settings.stet and proved.stet, and speak of values as exact fractions (src/fractions.stet).
 - **Printing a quantity and parsing it back gives the same one,** whether it's printed by `text()` or by `text_in` in any unit of its dimension.
 - **`parse` gives exactly the value that's written,** as src/grammar.stet defines it. It refuses only a bad number, an unknown unit, a division by zero, a value that can't be held or a fraction with too many digits, and says which. `Quantity.read`, which JSON uses, gives the same values and refuses the same texts, but doesn't say why.
 - **Arithmetic is exact.** That covers `Quantity.of`, `from_duration`, `add`, `sub`, `mul`, `div` and `neg`. `compare`, `is_zero` and `is_negative` go by the exact value, and `==` by that and the dimension. `div` fails with `:inexact` exactly when the quotient isn't an integer times powers of 2, 3 and 5.
 - **A conversion gives the exact count, or the one that your rounding asks for.** It fails with `:not_whole` exactly when the value isn't whole and you chose no rounding. `div_round` rounds the exact quotient once, as you ask.
-- **An overflow is real.** A call fails with `:overflow` only in the cases under Range, and never because of a step on the way.
+- **An overflow is real.** Each of those calls fails with `:overflow` only in the cases under Range, and never because of a step on the way.
 - **A mismatch is reported** by `add`, `sub`, `compare`, the conversions and `text_in` exactly when the dimensions differ. `mul`, `div` and `div_round` follow the tables of dimensions in src/units.stet.
-- **No call panics,** and parsing and printing always end. Running out of memory isn't covered.
+- **What a setting gives has its dimension, is within its bounds and is a whole number of its steps,** as those were declared.
+- **It's exactly the value that's written, or that value rounded once** if the setting rounds. That covers the sum of a duration's parts and the division by a count. The value was within the bounds before it was rounded. Finding the units, counts and parts in the forms that only a setting reads is only tested.
+- **If you print it, the same setting reads it back as the same value.** A setting accepts any text that `parse` reads as a value that it allows, and doesn't change the value.
+- **A setting's `:too_small`, `:too_large`, `:not_whole` and `:inexact` are true of the value.** Its `:overflow` means that the value or its rounding can't be held, or that a term has too many digits.
+- **No call panics,** and parsing, printing and reading by a setting always end. Running out of memory isn't covered.
 
 The proofs rely on the claims of Stet's own `big` and std. Two facts about constant tables are checked as the package is built: every unit is found by its symbol, and each dimension is printed only in its own units.
 
@@ -76,9 +130,12 @@ The proofs rely on the claims of Stet's own `big` and std. Two facts about const
 - **The tables that the proofs take as given:** what each unit is worth, its symbol, its other spellings and its dimension, how dimensions combine, and the base units that `div_round` uses by default. Every entry is tested. So are the limits of 127 in Range, which the proofs take from the code.
 - **That src/grammar.stet is the syntax under Text.** That's tested by examples, and on generated numbers.
 - **That the text is the shortest, and which one wins a tie.** It's compared on generated values with a plain version that tries every unit (src/model.tests). The order of preference is tested for every unit.
+- **A setting's own forms:** which unit a suffix or a name stands for, where a count or a part begins and ends, and how any other text is refused. They're tested by examples, and on generated texts against a plain version (tests/settings_model.tests).
+- **Which declarations a setting refuses, which reason it gives when several apply,** and where the range ends for a value that can't be held exactly.
+- **That reading by a setting takes linear time.** test/long_settings.stet reads texts of ten million digits.
 - **Which dimensions a mismatch names, the wording of errors, and JSON's part in a round trip.**
 
 Parsing, arithmetic and conversions are also compared with that plain version, which uses big fractions and none of the package's code.
 
 ## Speed
-Everyday values use machine integers, and only extreme ones fall back on big integers. bench/main.stet measured about 45 ns to parse, 20 ns to convert or add, 200 ns to print a size and 1 µs to print a rate. Extreme values take some 50 µs to print, and parsing takes time in proportion to the text's size.
+Everyday values use machine integers, and only extreme ones fall back on big integers. bench/main.stet measured about 45 ns to parse, 20 ns to convert or add, 200 ns to print a size and 1 µs to print a rate. Extreme values take some 50 µs to print, and parsing takes time in proportion to the text's size. So does reading by a setting, which always uses big integers, and takes about 1 µs for an everyday value.

@@ -1,5 +1,5 @@
 // Times each kind of call on everyday values, on the most extreme ones, and on very long text.
-import quantity { Quantity }
+import quantity { Quantity, Setting }
 import extra/timing
 
 const sizes: List<Text> = [
@@ -20,6 +20,7 @@ fn main() {
   ]
   megabyte = "1.{"0".repeat(1_000_000)} s"
   (file, hour) = (quantity.parse("1.5 GiB"), quantity.parse("1 h"))
+  memory = Setting("memory", :size, least: "0 B", most: "1 TiB", step: "4 KiB", rounding: :ceiling)
 
   report = timing.run((edit bench) => {
     bench.time("parse a size", timing.inputs(sizes), text => quantity.parse(text))
@@ -31,6 +32,7 @@ fn main() {
     bench.time("div_round", parsed(rates), rate => file.div_round(rate, :ceiling))
     bench.time("print a size", parsed(sizes), size => size.text())
     bench.time("print a rate", parsed(rates), rate => rate.text())
+    bench.time("read a setting", timing.inputs(sizes), text => memory.read(text))
     bench.time("parse an extreme", timing.inputs(extremes), text => quantity.parse(text))
     bench.time("print an extreme", parsed(extremes), rate => rate.text())
     bench.time("parse a megabyte", timing.inputs([megabyte]), text => quantity.parse(text))
