@@ -80,7 +80,7 @@ pub fn Quantity.of(count: i128, unit: Unit) -> Quantity fails Error {
 
   claim if fails { fails :overflow and is_out_of_range(exact) }
 
-  Quantity { dimension: unit.dimension(), value: Number.of(count, scale_of(unit)) }
+  Quantity { dimension: unit.dimension(), value: Number.of_units(count, scale_of(unit)) }
 }
 
 pub fn Quantity.is_zero(self) -> Bool {
@@ -332,7 +332,7 @@ spec fn Quantity.is_written_as(self, text: [u8]) -> Bool {
 }
 
 // What so many of a unit are worth, in bytes and seconds.
-spec fn amount(count: Int, unit: Unit) -> Fraction { scale_of(unit).with_core(count).exact() }
+spec fn amount(count: Int, unit: Unit) -> Fraction { scale_of(unit).amount(count) }
 
 spec fn Quantity.counts_as(self, count: Int, unit: Unit, rounding: Round?) -> Bool {
   @exact().over(worth(unit)).rounds_to(count, rounding)

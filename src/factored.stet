@@ -27,6 +27,14 @@ pub spec fn Factored.exact(self) -> Fraction {
   fraction(@top(), @bottom())
 }
 
+pub spec fn Factored.divided_by(self, divisor: Int) -> Fraction {
+  opaque
+
+  require divisor > 0
+
+  fraction(@top(), divisor * @bottom())
+}
+
 pub spec fn Factored.times(self, other: Factored) -> Factored {
   Factored {
     core: @core * other.core,

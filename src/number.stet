@@ -10,6 +10,7 @@ import ./errors { Error }
 import ./factored { Factored, has_no_small_factor, is_inexact, smooth }
 import ./fractions { Fraction, fraction, is_count }
 import ./powers { Powers, factor, factor_big }
+import ./scale { Scale }
 
 pub const max_exponent = 127
 
@@ -64,6 +65,44 @@ pub fn Number.of_big(n: Integer, powers: Powers) -> Number fails Error {
   proof factors_taken_out(n.value(), core.value(), found, powers)
   proof no_other_form(found.times(powers).with_core(core.value()))
   in_range(core.to_i128() else fail :overflow, found.times(powers))
+}
+
+// Returns so many of a unit. That's inexact if the unit divides by seven, and the count has no
+// seven to cancel it.
+pub fn Number.of_units(count: i128, unit: Scale) -> Number fails Error {
+  require unit.powers.are_within(1 << 56)
+
+  spec exact = unit.amount(count)
+
+  claim if is_inexact(exact) {
+    fails :inexact
+  } else if succeeds {
+    result.exact() == exact
+  } else {
+    fails :overflow and is_out_of_range(exact)
+  }
+
+  if unit.is_just_powers() { return Number.of(count, unit.powers) }
+  n = count.checked_mul(unit.top) else return Number.of_big_units(Integer.from_i128(count), unit)
+  if n % unit.bottom != 0 { fail :inexact }
+  Number.of(n / unit.bottom, unit.powers)
+}
+
+pub fn Number.of_big_units(count: Integer, unit: Scale) -> Number fails Error {
+  require unit.powers.are_within(1 << 56)
+
+  spec exact = unit.amount(count.value())
+
+  claim if is_inexact(exact) {
+    fails :inexact
+  } else if succeeds {
+    result.exact() == exact
+  } else {
+    fails :overflow and is_out_of_range(exact)
+  }
+
+  if unit.is_just_powers() { return Number.of_big(count, unit.powers) }
+  Number.of_fraction(count.mul_int(unit.top), Integer.from_int(unit.bottom), unit.powers)
 }
 
 // Returns top / bottom * powers.
@@ -182,15 +221,16 @@ pub fn Number.compare(self, other: Number) -> Int {
 
 // Returns self / divisor, rounded to a whole number of units. The unit is applied in the same step,
 // so that the answer is rounded only once.
-pub fn Number.div_round(self, divisor: Number, unit: Powers, rounding: Round) -> Number
-    fails Error {
-  require unit.are_within(max_exponent)
+pub fn Number.div_round(self, divisor: Number, unit: Scale, rounding: Round) -> Number fails Error {
+  require unit.powers.are_within(max_exponent)
 
-  spec steps = @exact().over(divisor.exact()).over(unit.with_core(1).exact())
-  spec exact = unit.with_core(steps.rounded(rounding)).exact()
+  spec steps = @exact().over(divisor.exact()).over(unit.exact())
+  spec exact = unit.amount(steps.rounded(rounding))
 
   claim if divisor.is_zero() {
     fails :division_by_zero
+  } else if is_inexact(exact) {
+    fails :inexact
   } else if succeeds {
     result.exact() == exact
   } else {
@@ -199,26 +239,27 @@ pub fn Number.div_round(self, divisor: Number, unit: Powers, rounding: Round) ->
 
   if divisor.is_zero() { fail :division_by_zero }
   (top, bottom) = if divisor.core < 0 { (-@core, -divisor.core) } else { (@core, divisor.core) }
-  ratio = @powers.over(divisor.powers).over(unit)
-  proof factored.quotient_in_unit(@factored(), divisor.factored(), unit.with_core(1))
-  prove steps == fraction(top * ratio.top(), bottom * ratio.bottom())
-  if aligned(top, bottom, ratio) is some((a, b)) {
+  ratio = unit.under(@powers.over(divisor.powers))
+  proof factored.quotient_in_unit(@factored(), divisor.factored(), unit.powers.with_core(1))
+  prove steps
+    == fraction(top * ratio.top * ratio.powers.top(), bottom * ratio.bottom * ratio.powers.bottom())
+  if scaled(top, bottom, ratio) is some((a, b)) {
     count = a.div_round(b, rounding) else never
     proof fractions.is_the_rounding(count, a, b, rounding)
-    return Number.of(count, unit)
+    return Number.of_units(count, unit)
   }
 
-  (big_a, big_b) = aligned_big(top, bottom, ratio)
+  (big_a, big_b) = scaled_big(top, bottom, ratio)
   big_count = big_a.div_rounded(big_b, rounding) else never
   proof fractions.is_the_rounding(big_count.value(), big_a.value(), big_b.value(), rounding)
-  Number.of_big(big_count, unit)
+  Number.of_big_units(big_count, unit)
 }
 
 // Returns how many of a unit this is. With no rounding, nothing may be left over.
-pub fn Number.count(self, unit: Powers, rounding: Round?) -> i128 fails Error {
-  require unit.are_within(max_exponent)
+pub fn Number.count(self, unit: Scale, rounding: Round?) -> i128 fails Error {
+  require unit.powers.are_within(max_exponent)
 
-  spec exact = @exact().over(unit.with_core(1).exact())
+  spec exact = @exact().over(unit.exact())
 
   claim if rounding is none and not exact.is_whole() {
     fails :not_whole
@@ -230,12 +271,14 @@ pub fn Number.count(self, unit: Powers, rounding: Round?) -> i128 fails Error {
     fails :overflow and every n: i128 { not exact.rounds_to(n, rounding) }
   }
 
-  ratio = @powers.over(unit)
-  proof factored.over_powers(@factored(), unit.with_core(1))
-  prove exact == fraction(@core * ratio.top(), ratio.bottom())
-  proof fractions.rounding_rule(@core * ratio.top(), ratio.bottom(), rounding)
-  if aligned(@core, 1, ratio) is some((a, b)) { return whole_quotient(a, b, rounding) }
-  (big_a, big_b) = aligned_big(@core, 1, ratio)
+  ratio = unit.under(@powers)
+  spec above = @core * ratio.top * ratio.powers.top()
+  spec below = ratio.bottom * ratio.powers.bottom()
+  proof factored.over_powers(@factored(), unit.powers.with_core(1))
+  prove exact == fraction(above, below)
+  proof fractions.rounding_rule(above, below, rounding)
+  if scaled(@core, 1, ratio) is some((a, b)) { return whole_quotient(a, b, rounding) }
+  (big_a, big_b) = scaled_big(@core, 1, ratio)
   whole_quotient_big(big_a, big_b, rounding)
 }
 
@@ -296,4 +339,25 @@ fn aligned_big(a: i128, b: i128, ratio: Powers) -> (Integer, Integer) {
   claim result.0.value() == a * ratio.top() and result.1.value() == b * ratio.bottom()
 
   (ratio.numerator().scale_big(a), ratio.denominator().scale_big(b))
+}
+
+// The same as `aligned`, for a ratio that may have a seven in it.
+fn scaled(a: i128, b: i128, ratio: Scale) -> (i128, i128)? {
+  require ratio.powers.are_within(3 * max_exponent)
+
+  claim if result is some((x, y)) {
+    x == a * ratio.top * ratio.powers.top() and y == b * ratio.bottom * ratio.powers.bottom()
+  }
+
+  aligned(try a.checked_mul(ratio.top), try b.checked_mul(ratio.bottom), ratio.powers)
+}
+
+fn scaled_big(a: i128, b: i128, ratio: Scale) -> (Integer, Integer) {
+  require ratio.powers.are_within(3 * max_exponent)
+
+  claim result.0.value() == a * ratio.top * ratio.powers.top()
+  claim result.1.value() == b * ratio.bottom * ratio.powers.bottom()
+
+  (x, y) = aligned_big(a, b, ratio.powers)
+  (x.mul_int(ratio.top), y.mul_int(ratio.bottom))
 }

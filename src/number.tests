@@ -1,5 +1,5 @@
 import ./model
-import ./samples { Far, Sample, outcome, ratio }
+import ./samples { Far, Measure, Sample, outcome, ratio, worth_of }
 
 fn whole(n: i128) -> Number { Number.of(n, Powers {}) }
 
@@ -60,15 +60,15 @@ test "a sum that fits isn't refused because its terms are wide" {
 
 test "counts agree with the model" (value: Sample, rounding: Round?) {
   a = value.number()
-  expect outcome(() => whole(a.count(Powers {}, rounding))) == ratio(a).count(rounding)
+  expect outcome(() => whole(a.count(Scale {}, rounding))) == ratio(a).count(rounding)
 }
 
 test "rounded quotients agree with the model" (first: Sample, second: Sample, rounding: Round) {
   (a, b) = (first.number(), second.number())
   if b.is_zero() {
-    expect a.div_round(b, Powers {}, rounding) fails :division_by_zero
+    expect a.div_round(b, Scale {}, rounding) fails :division_by_zero
   } else {
-    expect outcome(() => a.div_round(b, Powers {}, rounding))
+    expect outcome(() => a.div_round(b, Scale {}, rounding))
       == ratio(a).div(ratio(b)).rounded(rounding).outcome()
   }
 }
@@ -81,9 +81,9 @@ test "small quotients are rounded alike in both widths" {
     for bottom in [-4, -1, 1, 2, 3] {
       (a, b) = (whole(top).mul(scale) catch :overflow { continue }, whole(bottom).mul(scale))
       expected = model.whole(top).div(model.whole(bottom)).count(rounding)
-      expect outcome(() => whole(a.div(b).count(Powers {}, rounding))) == expected
+      expect outcome(() => whole(a.div(b).count(Scale {}, rounding))) == expected
       if rounding is some(mode) {
-        expect outcome(() => a.div_round(b, Powers {}, mode)) == expected
+        expect outcome(() => a.div_round(b, Scale {}, mode)) == expected
       }
     }
   }
@@ -93,5 +93,36 @@ test "small quotients are rounded alike in both widths" {
 test "ties are counted alike in big integers" {
   rounding: Round? = each(none, :up, :down, :ceiling, :floor, :half_up, :half_down, :half_even)
   a = Number.of(each(-7, -1, 1, 7), Powers { twos: each(-1, 0), threes: 40 })
-  expect outcome(() => whole(a.count(Powers {}, rounding))) == ratio(a).count(rounding)
+  expect outcome(() => whole(a.count(Scale {}, rounding))) == ratio(a).count(rounding)
+}
+
+test "so many of a unit agree with the model" (count: i128, measure: Measure) {
+  unit = measure.scale()
+  for n in [count, count - count % 7] {
+    expect outcome(() => Number.of_units(n, unit)) == model.whole(n).mul(worth_of(unit)).outcome()
+  }
+}
+
+test "so do counts and rounded quotients in a unit" (
+  first: Sample,
+  second: Sample,
+  measure: Measure,
+  rounding: Round?,
+) {
+  (a, b, unit) = (first.number(), second.number(), measure.scale())
+  step = worth_of(unit)
+  expect outcome(() => whole(a.count(unit, rounding))) == ratio(a).div(step).count(rounding)
+  if rounding is some(mode) and not b.is_zero() {
+    expect outcome(() => a.div_round(b, unit, mode))
+      == ratio(a).div(ratio(b)).div(step).rounded(mode).mul(step).outcome()
+  }
+}
+
+test "a unit's seven doesn't make a step on the way overflow" {
+  (times_seven, over_seven) = (Scale { top: 7 }, Scale { bottom: 7 })
+  largest = whole(i128.max_value())
+  expect ratio(Number.of_units(1 << 126, times_seven)) == model.product(7, 126, 0, 0)
+  expect Number.of_units(i128.max_value(), times_seven) fails :overflow
+  expect largest.div_round(one, over_seven, :floor) == largest
+  expect largest.count(over_seven.times(Powers { twos: 127 }), :ceiling) == 7
 }

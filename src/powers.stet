@@ -4,7 +4,7 @@ import big { Integer }
 import ./factored { Factored, has_no_small_factor, smooth }
 
 // Two exponents of this size can be added.
-const max_limit = 1 << 61
+pub const max_limit = 1 << 61
 
 pub type Limit = Int where 0 <= it <= max_limit
 

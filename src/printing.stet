@@ -19,7 +19,7 @@ pub fn text_in(value: Number, unit: Unit) -> Text {
   var text = if value.core < 0 { "-" } else { "" }
   spec sign = text
   core = value.core.abs()
-  powers = value.powers.over(scale_of(unit))
+  powers = value.powers.over(scale_of(unit).powers)
   if value.is_zero() {
     text.push('0')
     proof zero_reads_back(powers, unit)
@@ -100,7 +100,7 @@ const candidates: Candidates = Dimension.all.map(dimension => {
   units_of(dimension).map(unit => {
     var suffix = ""
     add_suffix(edit suffix, unit)
-    Candidate { unit, scale: scale_of(unit), suffix_size: suffix.size }
+    Candidate { unit, scale: scale_of(unit).powers, suffix_size: suffix.size }
   })
 })
 

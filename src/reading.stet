@@ -58,8 +58,9 @@ pub fn read(text: Str) -> (Number, Unit) fails Error {
   prove meaning(text) == grammar.in_unit(is_negative, written, unit)
   proof numeral_in_unit(written, unit)
   magnitude = match numeral {
-    :decimal(whole, fraction, exponent) => decimal_value(whole, fraction, exponent, scale_of(unit))
-    :fraction(top, bottom) => fraction_value(top, bottom, scale_of(unit))
+    :decimal(whole, fraction, exponent) =>
+      decimal_value(whole, fraction, exponent, scale_of(unit).powers)
+    :fraction(top, bottom) => fraction_value(top, bottom, scale_of(unit).powers)
   }
 
   prove written.value() is some(count) and magnitude.exact() == count.times(units.worth(unit))

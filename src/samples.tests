@@ -3,6 +3,7 @@ import ./errors { Error }
 import ./model { Outcome, Ratio }
 import ./number { Number }
 import ./powers { Powers }
+import ./scale { Scale }
 import ./units { Dimension, SizeUnit, TimeUnit, Unit }
 
 pub type Near = Int where -12 <= it <= 12
@@ -23,6 +24,24 @@ pub fn Sample.number(self) -> Number {
 
   // Only n's core is used, so that every sample is in range.
   (Number.of(Number.of(n, Powers {}).core, powers)) catch e { panic("a sample was refused: {e}") }
+}
+
+pub type Sevens = Int where -1 <= it <= 1
+
+// The exponents of a unit's scale.
+pub data Measure { twos: Near, threes: Near, fives: Near, sevens: Sevens }
+
+pub fn Measure.scale(self) -> Scale {
+  Scale {
+    top: if @sevens > 0 { 7 } else { 1 },
+    bottom: if @sevens < 0 { 7 } else { 1 },
+    powers: Powers { twos: @twos, threes: @threes, fives: @fives },
+  }
+}
+
+pub fn worth_of(unit: Scale) -> Ratio {
+  model.product(unit.top, unit.powers.twos, unit.powers.threes, unit.powers.fives)
+    .div(model.whole(unit.bottom))
 }
 
 pub fn all_units() -> List<Unit> {

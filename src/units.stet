@@ -1,6 +1,7 @@
 // Dimensions, the units that measure them, and how units are spelled.
 import ./fractions { Fraction }
 import ./powers { Powers }
+import ./scale { Scale }
 
 // A rate is bytes in a time, and a frequency is events in a time.
 pub type Dimension = number | size | duration | rate | frequency
@@ -119,24 +120,24 @@ pub table Dimension.base_unit(self) -> Unit {
 
 // What a unit is worth in bytes and seconds. Quantities are held in those, and not in nanoseconds,
 // so that a size divided by a rate needs no correction.
-pub fn scale_of(unit: Unit) -> Powers {
-  claim result.are_within(100)
+pub fn scale_of(unit: Unit) -> Scale {
+  claim result.powers.are_within(100)
 
   match unit {
-    :one => Powers {}
-    :size(size) => in_bytes(size)
+    :one => Scale {}
+    :size(size) => Scale { powers: in_bytes(size) }
     :duration(time) => in_seconds(time)
-    :rate(size, time) => in_bytes(size).over(in_seconds(time))
-    :frequency(time) => Powers {}.over(in_seconds(time))
+    :rate(size, time) => in_seconds(time).under(in_bytes(size))
+    :frequency(time) => in_seconds(time).under(Powers {})
   }
 }
 
-pub spec fn worth(unit: Unit) -> Fraction { scale_of(unit).with_core(1).exact() }
+pub spec fn worth(unit: Unit) -> Fraction { scale_of(unit).exact() }
 
 fn in_bytes(size: SizeUnit) -> Powers { Powers { twos: size.twos, fives: size.fives } }
 
-fn in_seconds(time: TimeUnit) -> Powers {
-  Powers { twos: time.twos, threes: time.threes, fives: time.fives }
+fn in_seconds(time: TimeUnit) -> Scale {
+  Scale { powers: Powers { twos: time.twos, threes: time.threes, fives: time.fives } }
 }
 
 // Returns the unit that a symbol such as "MiB" or "kbit/s" stands for. Case matters.

@@ -1,10 +1,9 @@
 import ./model
-import ./samples { all_units }
+import ./samples { all_units, worth_of }
 
 test "every unit is worth what its symbol says, and is found by it" {
   for unit in all_units() {
-    scale = scale_of(unit)
-    expect model.product(1, scale.twos, scale.threes, scale.fives) == model.worth(unit.text())
+    expect worth_of(scale_of(unit)) == model.worth(unit.text())
     expect Unit.from_symbol(unit.text()) == unit
   }
 }

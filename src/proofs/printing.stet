@@ -128,7 +128,7 @@ proof fn text_reads_back(is_negative: Bool, body: [u8], count: Fraction, unit: U
 
 // How many of a unit a value is, without its sign.
 spec fn count_in(value: Number, unit: Unit) -> Factored {
-  value.powers.over(scale_of(unit)).with_core(max(value.core, -value.core))
+  value.powers.over(scale_of(unit).powers).with_core(max(value.core, -value.core))
 }
 
 proof fn count_times_unit(value: Number, unit: Unit) {
@@ -136,7 +136,7 @@ proof fn count_times_unit(value: Number, unit: Unit) {
 
   claim value.exact() == if value.core < 0 { size.negated() } else { size }
 
-  factored.exact_product(count_in(value, unit), scale_of(unit).with_core(1))
+  factored.exact_product(count_in(value, unit), scale_of(unit).powers.with_core(1))
   factored.exact_negation(value.powers.with_core(-value.core))
 }
 

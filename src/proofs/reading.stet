@@ -128,11 +128,11 @@ proof fn numeral_in_unit(numeral: grammar.Numeral, unit: Unit) {
   }
 
   claim if numeral is :decimal(whole, fraction, exponent) {
-    x = decimal_worth(whole + fraction, exponent - fraction.size, scale_of(unit))
+    x = decimal_worth(whole + fraction, exponent - fraction.size, scale_of(unit).powers)
     not is_inexact(x)
       and if is_exponent(none, exponent) {
         if value_of_digits(whole + fraction, 10) == 0 {
-          x == decimal_worth(whole + fraction, -fraction.size, scale_of(unit))
+          x == decimal_worth(whole + fraction, -fraction.size, scale_of(unit).powers)
         } else {
           is_out_of_range(x)
         }
@@ -141,7 +141,7 @@ proof fn numeral_in_unit(numeral: grammar.Numeral, unit: Unit) {
 
   if numeral.value() is some(count) { signed_in_unit(count, units.worth(unit)) }
   if numeral is :decimal(whole, fraction, exponent) {
-    long_decimal(whole + fraction, exponent - fraction.size, scale_of(unit))
+    long_decimal(whole + fraction, exponent - fraction.size, scale_of(unit).powers)
   }
 }
 

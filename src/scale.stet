@@ -1,0 +1,32 @@
+// What a unit is worth. Powers of two, three and five cover every unit but those with a week in
+// them, which also multiply or divide by seven.
+import ./fractions { Fraction }
+import ./powers { Powers, max_limit }
+
+pub type Term = Int where it == 1 or it == 7
+
+// The number top / bottom * powers.
+pub data Scale { top: Term = 1, bottom: Term = 1, powers: Powers = Powers {} }
+  where top == 1 or bottom == 1
+
+// What so many of the unit come to.
+pub spec fn Scale.amount(self, count: Int) -> Fraction {
+  @powers.with_core(count * @top).divided_by(@bottom)
+}
+
+pub spec fn Scale.exact(self) -> Fraction { @amount(1) }
+
+pub fn Scale.is_just_powers(self) -> Bool { @top == 1 and @bottom == 1 }
+
+pub fn Scale.times(self, powers: Powers) -> Scale {
+  require @powers.are_within(max_limit), powers.are_within(max_limit)
+
+  Scale { ..self, powers: powers.times(@powers) }
+}
+
+// Returns powers / self.
+pub fn Scale.under(self, powers: Powers) -> Scale {
+  require @powers.are_within(max_limit), powers.are_within(max_limit)
+
+  Scale { top: @bottom, bottom: @top, powers: powers.over(@powers) }
+}
