@@ -82,7 +82,7 @@ pub fn sum(parts: [Part]) -> Quotient fails Error {
   }
 
   proof total_as_numeral(total, places)
-  true_value(:decimal(total, "", -places), "1", scale_of(:duration(:nanosecond)).powers)
+  true_value(:decimal(total, "", -places), "1", scale_of(:duration(:nanosecond)))
 }
 
 const day = 86_400_000_000_000

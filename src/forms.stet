@@ -35,7 +35,7 @@ pub fn Forms.read(self, text: Str) -> Quotient fails Error {
   prove numeral.matches(written)
   magnitude = if @suffix(symbol, numeral is :fraction(_, _)) is some(suffix) {
     proof reading.signed_per_count(written, suffix.count, units.worth(suffix.unit))
-    true_value(numeral, suffix.count, scale_of(suffix.unit).powers)
+    true_value(numeral, suffix.count, scale_of(suffix.unit))
   } else if @dimension == :duration and durations.split(unsigned) is some(parts) {
     durations.sum(parts)
   } else {

@@ -10,6 +10,7 @@ import ./grammar { are_digits, meaning, significant, times_ten_to }
 import ./number { Number, is_out_of_range }
 import ./powers { Powers }
 import ./quotient { Quotient }
+import ./scale { Scale }
 import ./units { Unit, scale_of }
 
 // No value needs even 400 significant digits in any unit, so a longer decimal is out of range.
@@ -58,9 +59,8 @@ pub fn read(text: Str) -> (Number, Unit) fails Error {
   prove meaning(text) == grammar.in_unit(is_negative, written, unit)
   proof numeral_in_unit(written, unit)
   magnitude = match numeral {
-    :decimal(whole, fraction, exponent) =>
-      decimal_value(whole, fraction, exponent, scale_of(unit).powers)
-    :fraction(top, bottom) => fraction_value(top, bottom, scale_of(unit).powers)
+    :decimal(whole, fraction, exponent) => decimal_value(whole, fraction, exponent, scale_of(unit))
+    :fraction(top, bottom) => fraction_value(top, bottom, scale_of(unit))
   }
 
   prove written.value() is some(count) and magnitude.exact() == count.times(units.worth(unit))
@@ -124,14 +124,16 @@ pub fn cut_digits(text: Str) -> (Str, Str) {
   (text[..end], text[end..])
 }
 
-fn decimal_value(whole: Str, fraction: Str, exponent: Int?, unit: Powers) -> Number fails Error {
-  require unit.are_within(number.max_exponent)
+fn decimal_value(whole: Str, fraction: Str, exponent: Int?, unit: Scale) -> Number fails Error {
+  require unit.powers.are_within(number.max_exponent)
   proved require are_digits(whole), are_digits(fraction)
 
-  spec digits = whole.bytes + fraction.bytes
-  spec exact = decimal_worth(digits, (exponent else 0) - fraction.size, unit)
+  spec written = whole.bytes + fraction.bytes
+  spec exact = decimal_worth(written, (exponent else 0) - fraction.size, unit)
 
-  claim if exponent is none and value_of_digits(digits, 10) != 0 {
+  claim if is_inexact(exact) {
+    fails :inexact
+  } else if exponent is none and value_of_digits(written, 10) != 0 {
     fails :overflow
   } else if succeeds {
     result.exact() == exact
@@ -144,16 +146,35 @@ fn decimal_value(whole: Str, fraction: Str, exponent: Int?, unit: Powers) -> Num
       and -max_shift <= shift <= max_shift {
     n = i128(word_of(whole)) * powers_of_ten[fraction.size] + word_of(fraction)
     proof grammar.digits_join(whole, fraction)
-    prove n == value_of_digits(digits, 10)
+    prove n == value_of_digits(written, 10)
     proof scaled_decimal(n, 0, shift - fraction.size, unit)
-    return Number.of(n, Powers.of_ten(shift - fraction.size).times(unit))
+    return Number.of_units(n, unit.times(Powers.of_ten(shift - fraction.size)))
   }
 
+  digits = whole + fraction
   proof long_decimal(digits, (exponent else 0) - fraction.size, unit)
-  (significand, zeros) = long_integer(whole + fraction)
+
+  // A value that's inexact is reported as that, even if it's beyond the limits below.
+  if unit.bottom == 7 and not is_multiple_of_seven(digits) { fail :inexact }
+  (significand, zeros) = long_integer(digits)
   if significand.is_zero() { return number.zero }
   shift = i128(exponent else fail :overflow) + zeros - fraction.size
-  Number.of_big(significand, power_of_ten(shift).times(unit))
+  Number.of_big_units(significand, unit.times(power_of_ten(shift)))
+}
+
+fn is_multiple_of_seven(digits: Str) -> Bool {
+  proved require are_digits(digits)
+
+  claim result == (value_of_digits(digits, 10) % 7 == 0)
+
+  var remainder = 0
+  for at, byte in digits.bytes {
+    invariant remainder == value_of_digits(digits.bytes[..at], 10) % 7
+
+    remainder = (remainder * 10 + Int(byte - '0')) % 7
+  }
+
+  remainder == 0
 }
 
 fn word_of(digits: Str) -> Int {
@@ -165,15 +186,15 @@ fn word_of(digits: Str) -> Int {
   digits.parse_digits(10) else never
 }
 
-fn fraction_value(top: Str, bottom: Str, unit: Powers) -> Number fails Error {
-  require unit.are_within(number.max_exponent)
+fn fraction_value(top: Str, bottom: Str, unit: Scale) -> Number fails Error {
+  require unit.powers.are_within(number.max_exponent)
 
   proved require are_digits(top), are_digits(bottom)
 
   spec numeral = grammar.Numeral.fraction(top, bottom)
 
   claim if numeral.value() is some(count) {
-    exact = count.times(unit.with_core(1).exact())
+    exact = count.times(unit.exact())
     if numeral.is_too_long() {
       fails :overflow
     } else if is_inexact(exact) {
@@ -199,19 +220,23 @@ fn fraction_value(top: Str, bottom: Str, unit: Powers) -> Number fails Error {
     top_zeros,
     denominator.value(),
     bottom_zeros,
-    unit.with_core(1),
+    unit.powers.with_core(1),
   )
-  Number.of_fraction(numerator, denominator, Powers.of_ten(top_zeros - bottom_zeros).times(unit))
+  Number.of_fraction(
+    numerator.mul_int(unit.top),
+    denominator.mul_int(unit.bottom),
+    Powers.of_ten(top_zeros - bottom_zeros).times(unit.powers),
+  )
 }
 
 // Returns numeral / count * unit, even if a Number can't hold that exactly.
-pub fn true_value(numeral: Numeral, count: Str, unit: Powers) -> Quotient fails Error {
-  require unit.are_within(number.max_exponent)
+pub fn true_value(numeral: Numeral, count: Str, unit: Scale) -> Quotient fails Error {
+  require unit.powers.are_within(number.max_exponent)
   proved require numeral.has_digits(), are_digits(count)
 
   claim every written: grammar.Numeral {
     if numeral.matches(written) {
-      if written.per(count, unit.with_core(1).exact()) is some(exact) {
+      if written.per(count, unit.exact()) is some(exact) {
         if succeeds {
           result.exact() == exact and result.is_in_range()
         } else {
@@ -245,7 +270,11 @@ pub fn true_value(numeral: Numeral, count: Str, unit: Powers) -> Quotient fails 
   (periods, count_zeros) = long_integer(count)
   if numerator.is_zero() { return Quotient.of(number.zero) }
   shift = i128(exponent else fail :overflow) - places + top_zeros - bottom_zeros - count_zeros
-  Quotient.of_fraction(numerator, denominator.mul(periods), power_of_ten(shift).times(unit))
+  Quotient.of_fraction(
+    numerator.mul_int(unit.top),
+    denominator.mul(periods).mul_int(unit.bottom),
+    power_of_ten(shift).times(unit.powers),
+  )
 }
 
 fn is_zero(digits: Str) -> Bool { digits.trim_chars("0").is_empty() }
@@ -302,6 +331,6 @@ spec fn is_exponent(held: Int?, written: Int) -> Bool {
 }
 
 // What some digits times a power of ten are worth in a unit.
-spec fn decimal_worth(digits: [u8], shift: Int, unit: Powers) -> Fraction {
-  times_ten_to(value_of_digits(digits, 10), shift).exact().times(unit.with_core(1).exact())
+spec fn decimal_worth(digits: [u8], shift: Int, unit: Scale) -> Fraction {
+  times_ten_to(value_of_digits(digits, 10), shift).exact().times(unit.exact())
 }

@@ -1,5 +1,5 @@
 import ./model
-import ./samples { outcome, ratio }
+import ./samples { Measure, outcome, ratio, worth_of }
 
 fn value(text: Str) -> Number { read(text).0 }
 
@@ -148,4 +148,33 @@ test "fractions agree with the model" (top: u64, bottom: u8, common: u32, unit: 
 test "digits are read alike on both sides of the quick path's limit" {
   size = each(17..=20)
   expect ratio(value("9".repeat(size))) == model.power(10, size).sub(model.whole(1))
+}
+
+test "a decimal is read exactly in any scale" (digits: Digits, exponent: i8, measure: Measure) {
+  unit = measure.scale()
+  for multiple in [1, 7] {
+    count = worth(digits).mul(model.whole(multiple))
+    expect outcome(() => decimal_value("{count.top}", "", exponent, unit))
+      == count.mul(model.power(10, exponent)).mul(worth_of(unit)).outcome()
+  }
+}
+
+test "so is a fraction, with or without a count" (top: u64, bottom: u8, measure: Measure) {
+  if bottom == 0 { return }
+  unit = measure.scale()
+  for (above, below) in [(1, 1), (7, 1), (1, 7)] {
+    (n, d) = (i128(top) * above, i128(bottom) * below)
+    expected = model.whole(n).div(model.whole(d)).mul(worth_of(unit))
+    expect outcome(() => fraction_value("{n}", "{d}", unit)) == expected.outcome()
+    per_count = true_value(:fraction("{n}", "1"), "{d}", unit)
+    expect model.Ratio(per_count.top, per_count.bottom) == expected
+  }
+}
+
+test "a decimal that's both inexact and out of range is reported as inexact" {
+  (sevenths, exponent) = (Scale { bottom: 7 }, each(some(200), some(-20_000), none))
+  expect decimal_value("1", "", exponent, sevenths) fails :inexact
+  expect decimal_value("7", "", exponent, sevenths) fails :overflow
+  expect decimal_value("7".repeat(1001), "1", 0, sevenths) fails :inexact
+  expect decimal_value("7".repeat(1001), "7", 0, sevenths) fails :overflow
 }

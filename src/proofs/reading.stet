@@ -1,24 +1,24 @@
 // How the parts that the reader works with make up a value.
 part of reading
 
-proof fn scaled_decimal(n: Int, zeros: Int, shift: Int, unit: Powers) {
+proof fn scaled_decimal(n: Int, zeros: Int, shift: Int, unit: Scale) {
   require zeros >= 0
 
-  spec exact = times_ten_to(n * 10.power(zeros), shift).exact().times(unit.with_core(1).exact())
+  spec exact = times_ten_to(n * 10.power(zeros), shift).exact().times(unit.exact())
 
-  claim exact == times_ten_to(n, shift + zeros).times(unit.with_core(1)).exact()
+  claim exact == times_ten_to(n, shift + zeros).times(unit.powers.with_core(1)).exact()
   claim not is_inexact(exact)
 
   factored.smooth_tens(zeros)
   factored.move_into_core(times_ten_to(n, shift + zeros), times_ten_to(n * 10.power(zeros), shift))
-  factored.exact_product(times_ten_to(n, shift + zeros), unit.with_core(1))
+  factored.exact_product(times_ten_to(n, shift + zeros), unit.powers.with_core(1))
 }
 
 // The limits on digits and on powers of ten refuse no decimal that's in range.
-proof fn limits_refuse_nothing(n: Int, shift: Int, unit: Powers) {
-  require n > 0, n % 10 != 0, unit.are_within(number.max_exponent)
+proof fn limits_refuse_nothing(n: Int, shift: Int, unit: Scale) {
+  require n > 0, n % 10 != 0, unit.powers.are_within(number.max_exponent)
 
-  spec form = times_ten_to(n, shift).times(unit.with_core(1))
+  spec form = times_ten_to(n, shift).times(unit.powers.with_core(1))
   spec is_within = n < 10.power(max_digits) and -max_shift <= shift <= max_shift
 
   claim is_within or is_out_of_range(form.exact())
@@ -45,14 +45,15 @@ proof fn limits_refuse_nothing(n: Int, shift: Int, unit: Powers) {
   unfold is_out_of_range(form.exact())
 }
 
-proof fn long_decimal(digits: [u8], shift: Int, unit: Powers) {
-  require are_digits(digits), unit.are_within(number.max_exponent)
+proof fn long_decimal(digits: [u8], shift: Int, unit: Scale) {
+  require are_digits(digits), unit.powers.are_within(number.max_exponent)
 
   spec exact = decimal_worth(digits, shift, unit)
   spec n = value_of_digits(significant(digits), 10)
   spec tens = shift + grammar.final_zeros(digits)
 
-  claim exact == times_ten_to(n, tens).times(unit.with_core(1)).exact() and not is_inexact(exact)
+  claim exact == times_ten_to(n, tens).times(unit.powers.with_core(1)).exact()
+    and not is_inexact(exact)
   claim (n == 0) == (value_of_digits(digits, 10) == 0)
   claim if n == 0 {
     exact == number.zero.exact() and significant(digits).size == 0
@@ -63,7 +64,7 @@ proof fn long_decimal(digits: [u8], shift: Int, unit: Powers) {
 
   grammar.significant_value(digits)
   scaled_decimal(n, grammar.final_zeros(digits), shift, unit)
-  number.zero_is_zero(times_ten_to(n, tens).times(unit.with_core(1)))
+  number.zero_is_zero(times_ten_to(n, tens).times(unit.powers.with_core(1)))
   if n != 0 {
     limits_refuse_nothing(n, tens, unit)
     power_grows_with_exponent(10, max_digits, significant(digits).size - 1)
@@ -104,13 +105,13 @@ proof fn signed_in_unit(count: Fraction, worth: Fraction) {
   number.sign_is_free(count.top * worth.top, count.bottom * worth.bottom)
 }
 
-proof fn zero_in_unit(bottom: Int, unit: Powers) {
+proof fn zero_in_unit(bottom: Int, unit: Scale) {
   require bottom > 0
 
-  claim fraction(0, bottom).times(unit.with_core(1).exact()) == number.zero.exact()
+  claim fraction(0, bottom).times(unit.exact()) == number.zero.exact()
   claim not is_inexact(number.zero.exact())
 
-  worth = unit.with_core(1)
+  worth = unit.powers.with_core(1)
   fractions.product_rule(0, bottom, worth.top(), worth.bottom())
   factored.sign_is_in_core(number.zero.factored())
 }
@@ -128,11 +129,11 @@ proof fn numeral_in_unit(numeral: grammar.Numeral, unit: Unit) {
   }
 
   claim if numeral is :decimal(whole, fraction, exponent) {
-    x = decimal_worth(whole + fraction, exponent - fraction.size, scale_of(unit).powers)
+    x = decimal_worth(whole + fraction, exponent - fraction.size, scale_of(unit))
     not is_inexact(x)
       and if is_exponent(none, exponent) {
         if value_of_digits(whole + fraction, 10) == 0 {
-          x == decimal_worth(whole + fraction, -fraction.size, scale_of(unit).powers)
+          x == decimal_worth(whole + fraction, -fraction.size, scale_of(unit))
         } else {
           is_out_of_range(x)
         }
@@ -141,7 +142,7 @@ proof fn numeral_in_unit(numeral: grammar.Numeral, unit: Unit) {
 
   if numeral.value() is some(count) { signed_in_unit(count, units.worth(unit)) }
   if numeral is :decimal(whole, fraction, exponent) {
-    long_decimal(whole + fraction, exponent - fraction.size, scale_of(unit).powers)
+    long_decimal(whole + fraction, exponent - fraction.size, scale_of(unit))
   }
 }
 
@@ -156,7 +157,7 @@ spec fn comes_to(
   top: [u8],
   bottom: [u8],
   count: [u8],
-  unit: Powers,
+  unit: Scale,
 ) -> Bool {
   n = value_of_digits(significant(top), 10)
   d = value_of_digits(significant(bottom), 10) * value_of_digits(significant(count), 10)
@@ -166,9 +167,10 @@ spec fn comes_to(
     - grammar.final_zeros(count)
   is_short =
     max(significant(top).size, max(significant(bottom).size, significant(count).size)) <= max_digits
-  exact = numeral.per(count, unit.with_core(1).exact()) else return d == 0
+  exact = numeral.per(count, unit.exact()) else return d == 0
   d > 0
-    and exact == fraction(n, d).times(times_ten_to(1, shift).times(unit.with_core(1)).exact())
+    and exact
+      == fraction(n, d).times(times_ten_to(1, shift).times(unit.powers.with_core(1)).exact())
     and (n != 0 or exact == number.zero.exact())
     and (is_out_of_range(exact)
       or numeral.is_too_long_per(count)
@@ -187,10 +189,10 @@ proof fn numeral_per_count(
   top: [u8],
   bottom: [u8],
   count: [u8],
-  unit: Powers,
+  unit: Scale,
 ) {
   require has_terms(numeral, top, bottom), are_digits(top), are_digits(bottom), are_digits(count)
-  require unit.are_within(number.max_exponent)
+  require unit.powers.are_within(number.max_exponent)
 
   claim comes_to(numeral, top, bottom, count, unit)
 
@@ -198,7 +200,7 @@ proof fn numeral_per_count(
   (b, c) = (value_of_digits(significant(bottom), 10), value_of_digits(significant(count), 10))
   (above, below) =
     (grammar.final_zeros(top), grammar.final_zeros(bottom) + grammar.final_zeros(count))
-  worth = unit.with_core(1)
+  worth = unit.powers.with_core(1)
   scale = times_ten_to(1, shift_of(numeral) + above - below).times(worth)
   grammar.significant_value(top)
   grammar.significant_value(bottom)
@@ -291,11 +293,11 @@ proof fn as_one_fraction(
 }
 
 // Terms that are within the limit on digits can't make up for a power of ten beyond `max_shift`.
-proof fn far_shift(n: Int, d: Int, shift: Int, unit: Powers) {
+proof fn far_shift(n: Int, d: Int, shift: Int, unit: Scale) {
   require 0 < n <= 10.power(max_digits), 0 < d <= 10.power(2 * max_digits)
-  require unit.are_within(number.max_exponent)
+  require unit.powers.are_within(number.max_exponent)
 
-  spec scale = times_ten_to(1, shift).times(unit.with_core(1))
+  spec scale = times_ten_to(1, shift).times(unit.powers.with_core(1))
   spec exact = fraction(n, d).times(scale.exact())
 
   claim -max_shift <= shift <= max_shift or is_out_of_range(exact)
