@@ -1,7 +1,7 @@
 import json { Json }
 import ./src/model
 import ./src/powers { Powers }
-import ./src/samples { Sample, outcome, preferred_units, ratio }
+import ./src/samples { Near, Sample, outcome, preferred_units, ratio }
 
 fn bytes(n: i128) -> Quantity { Quantity.of(n, :size(:byte)) }
 
@@ -228,6 +228,14 @@ test reprint {
   "0.125 B"    => "1 bit"
   "-0.05 ns"   => "-0.05 ns"
   "5400 s"     => "1.5 h"
+  "14 d"       => "2 w"
+  "252 h"      => "252 h"
+  "73.5 d"     => "1764 h"
+  "700 d"      => "700 d"
+  "1001 d"     => "143 w"
+  "14/81 d"    => "2/81 w"
+  "0 w"        => "0 s"
+  "168/w"      => "1/h"
   "5 min"      => "300 s"
   "1/3 h"      => "1200 s"
   "2/6 s"      => "1/3 s"
@@ -251,6 +259,8 @@ test "of two texts that are equally short, the preferred one is printed" {
     ("100864 B", "98.5 KiB"),
     ("512 KiB", "0.5 MiB"),
     ("360 s", "6 min"),
+    ("7 d", "1 w"),
+    ("10 GB/d", "70 GB/w"),
     ("100 MB/h", "2.4 GB/d"),
     ("0.1/s", "6/min"),
     ("2/min", "120/h"),
@@ -279,8 +289,15 @@ test "printing and parsing gives the same value" (value: Sample, unit: Unit) {
 test "the most extreme values print and parse back" {
   powers = Powers { twos: each(-127, 127), threes: each(-127, 0, 127), fives: each(-127, 127) }
   value = Number.of(each(1, -i128.max_value()), powers)
-  unit: Unit =
-    each(:one, :size(:bit), :duration(:day), :rate(:yobibyte, :nanosecond), :rate(:yottabyte, :day))
+  unit: Unit = each(
+    :one,
+    :size(:bit),
+    :duration(:day),
+    :duration(:week),
+    :rate(:yobibyte, :nanosecond),
+    :rate(:yottabyte, :day),
+    :rate(:bit, :week),
+  )
   given = Quantity { dimension: unit.dimension(), value }
   expect parse(given.text()) == given
   expect parse(given.text_in(unit)) == given
@@ -317,7 +334,20 @@ test "the text is the shortest, and the first of those that tie" (
 
 test "the same holds of an everyday amount" (count: u16, unit: Unit) {
   set_time_limit(120s)
-  given = Quantity.of(count, unit)
+
+  // An amount per week can be held only if seven divides it.
+  is_weekly = unit is :rate(_, :week) | :frequency(:week)
+  given = Quantity.of(if is_weekly { i128(count) * 7 } else { count }, unit)
+  expect shortest_text(given) == given.text()
+}
+
+// Few generated values have a seven for the week to cancel.
+test "and of an amount of weeks" (count: i32, twos: Near, threes: Near, fives: Near) {
+  given = Quantity {
+    dimension: :duration,
+    value: Number.of(i128(count) * 7, Powers { twos, threes, fives }),
+  }
+
   expect shortest_text(given) == given.text()
 }
 

@@ -86,8 +86,9 @@ pub fn sum(parts: [Part]) -> Quotient fails Error {
 }
 
 const day = 86_400_000_000_000
+const week = 7 * day
 
-type Nanoseconds = Int where 1 <= it <= day
+type Nanoseconds = Int where 1 <= it <= week
 
 table nanoseconds_in(unit: TimeUnit) -> Nanoseconds {
   :nanosecond  => 1
@@ -97,6 +98,7 @@ table nanoseconds_in(unit: TimeUnit) -> Nanoseconds {
   :minute      => 60_000_000_000
   :hour        => 3_600_000_000_000
   :day         => day
+  :week        => week
 }
 
 // Returns the digits of a + b * factor.
@@ -108,7 +110,7 @@ fn add_multiple(a: Str, b: Str, factor: Nanoseconds) -> Text {
 
   var digits = List<u8>(), carry = 0
   for place in 0..max(a.size, b.size) {
-    invariant 0 <= carry <= day and digits.size == place and are_digits(digits)
+    invariant 0 <= carry <= week and digits.size == place and are_digits(digits)
     invariant value_of_digits(a, 10) + value_of_digits(b, 10) * factor
       == (ahead(a, place) + ahead(b, place) * factor + carry) * 10.power(place)
         + value_of_digits(digits.reversed(), 10)

@@ -118,6 +118,7 @@ pub fn worth(symbol: Str) -> Ratio {
     "min" => whole(60)
     "h" => whole(60 * 60)
     "d" => whole(24 * 60 * 60)
+    "w" => whole(7 * 24 * 60 * 60)
     else => panic("the model has no unit {symbol}")
   }
 }
@@ -130,7 +131,7 @@ fn prefix_worth(prefix: Str) -> Ratio {
 
 // Where a unit stands in a tie between texts, by the rule in NOTES.md. The least one wins.
 pub fn tie_order(symbol: Str) -> (Int, Bool, Bool, Int) {
-  periods: List<Text> = ["s", "min", "h", "d", "ms", "us", "ns"]
+  periods: List<Text> = ["s", "min", "h", "d", "w", "ms", "us", "ns"]
   (amount, period) = symbol.cut('/')
   place = periods.find(period else "s") else panic("no period in {symbol}")
   is_binary = amount.ends_with("iB") or amount.ends_with("ibit")

@@ -7,6 +7,7 @@ import ./fractions { Fraction }
 import ./grammar { are_digits, meaning }
 import ./number { Number, max_exponent }
 import ./powers { Powers }
+import ./scale { Scale, Term }
 import ./units { Dimension, SizeUnit, TimeUnit, Unit, scale_of }
 
 // No exponent is larger than this once a value has been divided by a unit.
@@ -18,19 +19,18 @@ pub fn text_in(value: Number, unit: Unit) -> Text {
 
   var text = if value.core < 0 { "-" } else { "" }
   spec sign = text
-  core = value.core.abs()
-  powers = value.powers.over(scale_of(unit).powers)
+  (core, ratio) = in_unit(value, scale_of(unit))
   if value.is_zero() {
     text.push('0')
-    proof zero_reads_back(powers, unit)
-  } else if powers.threes >= 0 {
-    add_decimal(edit text, core, powers)
-    proof decimal_reads_back(core, powers, unit)
+    proof zero_reads_back(ratio.powers, unit)
+  } else if has_a_decimal(ratio) {
+    add_decimal(edit text, core, ratio)
+    proof decimal_reads_back(core * ratio.top, ratio.powers, unit)
   } else {
-    add_integer(edit text, core, powers.numerator())
+    add_integer(edit text, core, ratio.top, ratio.powers.numerator())
     text.push('/')
-    add_integer(edit text, 1, powers.denominator())
-    proof fraction_reads_back(core, powers, unit)
+    add_integer(edit text, 1, ratio.bottom, ratio.powers.denominator())
+    proof fraction_reads_back(core, ratio.powers, unit)
   }
 
   spec body = text[sign.size..]
@@ -40,31 +40,42 @@ pub fn text_in(value: Number, unit: Unit) -> Text {
   text
 }
 
-fn add_decimal(edit text: Text, core: i128, powers: Powers) {
-  require powers.threes >= 0, powers.are_within(max_in_unit)
+// Returns how many of a unit a value is, without its sign, as core * ratio in lowest terms.
+fn in_unit(value: Number, unit: Scale) -> (i128, Scale) {
+  require unit.powers.are_within(max_exponent)
+
+  (core, ratio) = (value.core.abs(), unit.under(value.powers))
+  if ratio.bottom == 7 and core % 7 == 0 { return (core / 7, Scale { ..ratio, bottom: 1 }) }
+  (core, ratio)
+}
+
+fn has_a_decimal(ratio: Scale) -> Bool { ratio.powers.threes >= 0 and ratio.bottom == 1 }
+
+fn add_decimal(edit text: Text, core: i128, ratio: Scale) {
+  require has_a_decimal(ratio), ratio.powers.are_within(max_in_unit)
 
   proved require core >= 0
 
-  claim text == old text + decimal_text(core, powers)
+  claim text == old text + decimal_text(core * ratio.top, ratio.powers)
 
-  places = decimal_places(powers)
+  places = decimal_places(ratio.powers)
   start = text.size
-  add_integer(edit text, core, powers.times(Powers.of_ten(places)))
+  add_integer(edit text, core, ratio.top, ratio.powers.times(Powers.of_ten(places)))
   if places == 0 { return }
   missing = places - (text.size - start)
   if missing >= 0 { text.insert(start, "0".repeat(missing + 1)) }
   text.insert(text.size - places, ".")
 }
 
-fn add_integer(edit text: Text, core: i128, powers: Powers) {
+fn add_integer(edit text: Text, core: i128, term: Term, powers: Powers) {
   require powers.are_whole(), powers.are_within(2 * max_in_unit)
 
-  claim text == old text + signed_decimal(core * powers.top())
+  claim text == old text + signed_decimal(core * term * powers.top())
 
-  if in_word(core, powers) is some(n) {
+  if in_word(core, term, powers) is some(n) {
     text.add_int(n)
   } else {
-    text.add(powers.scale_big(core).decimal())
+    text.add(powers.scale_big(core).mul_int(term).decimal())
   }
 }
 
@@ -81,13 +92,14 @@ fn decimal_places(powers: Powers) -> Int {
   max(0, max(-powers.twos, -powers.fives))
 }
 
-fn in_word(core: i128, powers: Powers) -> Int? {
+fn in_word(core: i128, term: Term, powers: Powers) -> Int? {
   require powers.are_whole()
 
-  Int.of(try powers.scale(core))
+  (try Int.of(try powers.scale(core))).checked_mul(term)
 }
 
-type Candidate { unit: Unit, scale: Powers, suffix_size: Size } where scale.are_within(max_exponent)
+type Candidate { unit: Unit, scale: Scale, suffix_size: Size }
+  where scale.powers.are_within(max_exponent)
 
 // The build tests this `where` as it works out the constant, and proofs can then rely on it.
 type Candidates = List<List<Candidate>>
@@ -100,11 +112,12 @@ const candidates: Candidates = Dimension.all.map(dimension => {
   units_of(dimension).map(unit => {
     var suffix = ""
     add_suffix(edit suffix, unit)
-    Candidate { unit, scale: scale_of(unit).powers, suffix_size: suffix.size }
+    Candidate { unit, scale: scale_of(unit), suffix_size: suffix.size }
   })
 })
 
 fn units_of(dimension: Dimension) -> List<Unit> {
+  // The week is left out, since seven times the amount per day is never a shorter text.
   periods: List<TimeUnit> = [:second, :minute, :hour, :day, :millisecond, :microsecond, :nanosecond]
   match dimension {
     :number => [:one]
@@ -130,25 +143,25 @@ pub fn shortest_unit(value: Number, dimension: Dimension) -> Unit {
   best else never
 }
 
-// A rate has 238 units, so most are ruled out by an estimate before their digits are counted.
+// A rate has 238 candidates, so most are ruled out by an estimate before their digits are counted.
 fn shortest_decimal(value: Number, choices: [Candidate]) -> Unit? {
   require not value.is_zero()
 
   claim if result is some(unit) { choices.any(choice => choice.unit == unit) }
 
-  core = value.core.abs()
-  core_log = log_at_least(core)
+  value_log = log_at_least(value.core.abs())
   var best: Unit? = none, best_size = Int.max_value()
   for choice in choices {
-    powers = value.powers.over(choice.scale)
-    if powers.threes < 0 { continue }
-    places = decimal_places(powers)
-    shifted = powers.times(Powers.of_ten(places))
+    (core, ratio) = in_unit(value, choice.scale)
+    if not has_a_decimal(ratio) { continue }
+    places = decimal_places(ratio.powers)
+    shifted = ratio.powers.times(Powers.of_ten(places))
+    core_log = if choice.scale.top == 1 { value_log } else { log_at_least(core) }
     if decimal_size(digits_at_least(core_log, shifted), places) + choice.suffix_size >= best_size {
       continue
     }
 
-    size = decimal_size(digit_count(core, shifted), places) + choice.suffix_size
+    size = decimal_size(digit_count(core, ratio.top, shifted), places) + choice.suffix_size
     if size < best_size { (best, best_size) = (choice.unit, size) }
   }
 
@@ -158,20 +171,22 @@ fn shortest_decimal(value: Number, choices: [Candidate]) -> Unit? {
 // A decimal has a point if it has places, and at least one digit before it.
 fn decimal_size(digits: Size, places: Size) -> Int { max(digits, places + 1) + Int(places > 0) }
 
-fn fraction_size(value: Number, unit: Powers) -> Int {
-  require not value.is_zero(), unit.are_within(max_exponent)
+fn fraction_size(value: Number, unit: Scale) -> Int {
+  require not value.is_zero(), unit.powers.are_within(max_exponent)
 
-  powers = value.powers.over(unit)
-  digit_count(value.core.abs(), powers.numerator()) + 1 + digit_count(1, powers.denominator())
+  (core, ratio) = in_unit(value, unit)
+  digit_count(core, ratio.top, ratio.powers.numerator())
+    + 1
+    + digit_count(1, ratio.bottom, ratio.powers.denominator())
 }
 
-fn digit_count(core: i128, powers: Powers) -> Size {
+fn digit_count(core: i128, term: Term, powers: Powers) -> Size {
   require core > 0, powers.are_whole(), powers.are_within(2 * max_in_unit)
 
-  if in_word(core, powers) is some(n) {
+  if in_word(core, term, powers) is some(n) {
     n.ilog10() + 1
   } else {
-    powers.scale_big(core).decimal().size
+    powers.scale_big(core).mul_int(term).decimal().size
   }
 }
 

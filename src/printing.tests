@@ -1,9 +1,24 @@
 import ./model
-import ./samples { preferred_units }
+import ./samples { Sample, preferred_units }
 
-test "every unit is tried, in the order in which it wins a tie" {
+test "every unit that could win is tried, in the order in which it wins a tie" {
   dimension = each(Dimension.all)
-  expect candidates[Int(dimension)].map(choice => choice.unit) == preferred_units(dimension)
+  expect candidates[Int(dimension)].map(choice => choice.unit)
+    == preferred_units(dimension).filter(unit => unit is not (:rate(_, :week) | :frequency(:week)))
+}
+
+test "an amount per week is never shorter than the same one per day" (
+  value: Sample,
+  size: SizeUnit,
+) {
+  pairs: List<(Unit, Unit)> = [
+    (:rate(size, :week), :rate(size, :day)),
+    (:frequency(:week), :frequency(:day)),
+  ]
+  for (weekly, daily) in pairs {
+    (a, b) = (text_in(value.number(), weekly), text_in(value.number(), daily))
+    expect a.size >= b.size and a.count("/") == b.count("/")
+  }
 }
 
 // An estimate that was too high would rule out the shortest text, but only for a few long values.

@@ -69,15 +69,16 @@ pub table SizeUnit | symbol: Str | twos: i8 | fives: i8 {
   yobibit          | "Yibit"     | 77       | 0
 }
 
-// The exponents give the unit's length in seconds.
-pub table TimeUnit | symbol: Str | twos: i8 | threes: i8 | fives: i8 {
-  nanosecond       | "ns"        | -9       | 0          | -9
-  microsecond      | "us"        | -6       | 0          | -6
-  millisecond      | "ms"        | -3       | 0          | -3
-  second           | "s"         | 0        | 0          | 0
-  minute           | "min"       | 2        | 1          | 1
-  hour             | "h"         | 4        | 2          | 2
-  day              | "d"         | 7        | 3          | 2
+// The unit's length in seconds is its core times the powers that the exponents give.
+pub table TimeUnit | symbol: Str | core: u8 | twos: i8 | threes: i8 | fives: i8 {
+  nanosecond       | "ns"        | 1        | -9       | 0          | -9
+  microsecond      | "us"        | 1        | -6       | 0          | -6
+  millisecond      | "ms"        | 1        | -3       | 0          | -3
+  second           | "s"         | 1        | 0        | 0          | 0
+  minute           | "min"       | 1        | 2        | 1          | 1
+  hour             | "h"         | 1        | 4        | 2          | 2
+  day              | "d"         | 1        | 7        | 3          | 2
+  week             | "w"         | 7        | 7        | 3          | 2
 }
 
 // `one` is the unit of a plain number, and has no symbol.
@@ -137,7 +138,10 @@ pub spec fn worth(unit: Unit) -> Fraction { scale_of(unit).exact() }
 fn in_bytes(size: SizeUnit) -> Powers { Powers { twos: size.twos, fives: size.fives } }
 
 fn in_seconds(time: TimeUnit) -> Scale {
-  Scale { powers: Powers { twos: time.twos, threes: time.threes, fives: time.fives } }
+  Scale {
+    top: time.core,
+    powers: Powers { twos: time.twos, threes: time.threes, fives: time.fives },
+  }
 }
 
 // Returns the unit that a symbol such as "MiB" or "kbit/s" stands for. Case matters.

@@ -28,7 +28,7 @@ test "there are no spellings but those in the README" {
     expect unit.text() == if usual == "m" or usual.ends_with("/m") { "{usual}in" } else { usual }
   }
 
-  (bytes, bits, times) = (18, 18, 10)
+  (bytes, bits, times) = (18, 18, 11)
   expect spellings.units.size == 1 + (bytes + bits) * (1 + times) + bits + 2 * times
 }
 

@@ -19,10 +19,13 @@ fn why_not(declare: fn() -> Setting fails BadDeclaration) -> Text {
 test "a setting reads ordinary text of its dimension, and no other" (count: i32, unit: Unit) {
   for dimension in Dimension.all {
     (setting, text) = (Setting("any", dimension), "{count} {unit}")
-    if dimension == unit.dimension() {
-      expect setting.read(text) == parse(text)
-    } else {
+    if dimension != unit.dimension() {
       expect reason(setting, text) == :mismatch(unit.dimension())
+    } else if unit is :rate(_, :week) | :frequency(:week) and count % 7 != 0 {
+      expect reason(setting, text) == :inexact
+      expect parse(text) fails :inexact
+    } else {
+      expect setting.read(text) == parse(text)
     }
   }
 }
@@ -245,11 +248,12 @@ test "a unit of time may be spelled out wherever the dimension takes one" {
     ("minute", "min"),
     ("hour", "h"),
     ("day", "d"),
+    ("week", "w"),
   )
   word = each(name, "{name}s")
   expect Setting("wait", :duration).read("1e2 {word}") == parse("100 {symbol}")
-  expect Setting("upload", :rate).read("3 Mbit/{word}") == parse("3 Mbit/{symbol}")
-  expect Setting("calls", :frequency).read("100/{word}") == parse("100/{symbol}")
+  expect Setting("upload", :rate).read("21 Mbit/{word}") == parse("21 Mbit/{symbol}")
+  expect Setting("calls", :frequency).read("700/{word}") == parse("700/{symbol}")
 }
 
 test "other spellings are unknown, and so are the forms of another dimension" {
@@ -263,7 +267,11 @@ test "other spellings are unknown, and so are the forms of another dimension" {
     (:duration, "Seconds"),
     (:duration, "secondss"),
     (:duration, "mins"),
-    (:duration, "weeks"),
+    (:duration, "wk"),
+    (:duration, "Weeks"),
+    (:duration, "months"),
+    (:duration, "years"),
+    (:size, "weeks"),
     (:rate, "Mi/s"),
     (:rate, "Mbps/second"),
     (:rate, "MB/ second"),
