@@ -8,6 +8,8 @@ const sizes: List<Text> = [
 
 const rates: List<Text> = ["100 Mbit/s", "7 MB/s", "1.5 GiB/min", "250 kB/s", "10Gbps", "1 TB/d"]
 
+const weeks: List<Text> = ["2w", "1.5 w", "70 GB/w", "168/w"]
+
 fn parsed(texts: [Text]) -> timing.Inputs<Quantity> {
   timing.inputs(texts.map(text => quantity.parse(text)))
 }
@@ -25,6 +27,7 @@ fn main() {
   report = timing.run((edit bench) => {
     bench.time("parse a size", timing.inputs(sizes), text => quantity.parse(text))
     bench.time("parse a rate", timing.inputs(rates), text => quantity.parse(text))
+    bench.time("parse weeks", timing.inputs(weeks), text => quantity.parse(text))
     bench.time("to_bytes", parsed(sizes), size => size.to_bytes())
     bench.time("add", parsed(sizes), size => size.add(file))
     bench.time("compare", parsed(sizes), size => size.compare(file))

@@ -21,12 +21,18 @@ fn main() {
   wait = Setting("wait", :duration, step: "1 s", rounding: :half_even)
   check(wait, "0.999{nines}s 0.{zeros[1..]}1ms", "1 s")
   check(wait, "0.{nines}d 1h 1m 1s 1ms 1us 1ns", "overflow")
+  check(wait, "0.{nines}w 0.{zeros[1..]}7d", "7 d")
   check(wait, "1h{" ".repeat(size)}30m", "1.5 h")
   check(wait, "1h".repeat(size), "unknown_unit")
   check(wait, "22{zeros}/7{zeros} s", "3 s")
 
   upload = Setting("upload", :rate, step: "1 B/s", rounding: :floor)
   check(upload, "1{zeros} GB/7{zeros}d", "1653 B/s")
+  check(upload, "2{zeros} GB/2{zeros}w", "1653 B/s")
+  check(upload, "{nines} B/w", "overflow")
   check(upload, "{nines} B/{nines}s", "overflow")
   check(Setting("calls", :frequency), "100{zeros}/5{zeros}s", "20/s")
+
+  // A bound goes through `parse`, which tests whether seven divides an amount per week.
+  check(Setting("quota", :rate, most: "{zeros}70.{zeros} GB/w"), "11 GB/d", "too_large")
 }

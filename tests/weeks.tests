@@ -1,6 +1,6 @@
 // Weeks, as the package's users see them.
 import json { Json }
-import quantity { Quantity, Unit, parse }
+import quantity { BadDeclaration, Quantity, Reason, Setting, Unit, parse }
 
 const weeks: Unit = :duration(:week)
 
@@ -67,4 +67,67 @@ test "a field in JSON may be in weeks" {
   backups = json.decode<Backups>(`{"keep":"2w","quota":"70 GB/w"}`)
   expect backups == Backups { keep: parse("14 d"), quota: parse("10 GB/d") }
   expect json.encode(backups) == `{"keep":"2 w","quota":"10 GB/d"}`
+}
+
+fn reason(setting: Setting, text: Str) -> Reason? {
+  _ = setting.read(text) catch refusal { return refusal.reason }
+  none
+}
+
+test "a setting for a duration in weeks" {
+  keep = Setting("keep", :duration, bare_unit: weeks, most: "8 w")
+  expect keep.read(each("2", "2 weeks")) == parse("14 d")
+  expect keep.read("1w2d12h") == parse("228 h") and keep.read("1 week 3 days") == parse("10 d")
+  expect keep.read("56d") == parse("8 w") and keep.read("1/7") == parse("1 d")
+  expect reason(keep, "63d") == :too_large("8 w")
+  expect (keep.read("63d").text() catch refusal { "{refusal}" })
+    == `setting keep can't be 63d: expected at most "8 w"`
+  expect reason(keep, "2d1w") == :unknown_unit("d1w")
+  expect reason(keep, "1w1w") == :unknown_unit("w1w")
+}
+
+test "a setting's step may be in weeks" {
+  rotation = Setting("rotation", :duration, least: "1 w", step: "1 w")
+  expect rotation.read("336 h") == parse("2 w")
+  expect reason(rotation, "10 d") == :not_whole("1 w")
+  expect reason(rotation, "0 d") == :too_small("1 w")
+  expect Setting("rotation", :duration, step: "1 w", rounding: :up).read("1w1ns") == parse("2 w")
+}
+
+test "a setting's period may be weeks" {
+  expect Setting("quota", :rate).read(each("140 GB/2w", "70 GB/week")) == parse("10 GB/d")
+  expect Setting("calls", :frequency).read(each("336/2w", "336/2 weeks", "168/week"))
+    == parse("1/h")
+  expect reason(Setting("memory", :size), "2w") == :mismatch(:duration)
+}
+
+test "a setting can round an amount per week that can't be held" {
+  quota =
+    Setting("quota", :rate, bare_unit: :rate(:gigabyte, :week), step: "1 B/s", rounding: :floor)
+  expect quota.read(each("100 GB/w", "100", "100 GB/7d")) == parse("165343 B/s")
+  expect reason(quota, each("1e200 B/w", "1e-200 B/w")) == :overflow
+  expect reason(Setting("quota", :rate), "100 GB/w") == :inexact
+  expect Setting("quota", :rate, most: "100 GB/w") fails BadDeclaration {
+    flaw: :unreadable(:most, "100 GB/w", :inexact),
+    ..,
+  }
+}
+
+test "a setting reads weeks as it does seven times the days" (
+  amount: i32,
+  count: u8,
+  rounding: Round?,
+) {
+  days = Int(count) * 7
+  keep = Setting("keep", :duration, step: "5 d", rounding: rounding)
+  quota = Setting("quota", :rate, step: "1 kB/d", rounding: rounding)
+  calls = Setting("calls", :frequency, step: "1/d", rounding: rounding)
+  for (setting, in_weeks, in_days) in [
+    (keep, "{count}w12h", "{days}d12h"),
+    (quota, "{amount} MB/{count}w", "{amount} MB/{days}d"),
+    (calls, "{amount}/{count}w", "{amount}/{days}d"),
+  ] {
+    expect reason(setting, in_weeks) == reason(setting, in_days)
+    if reason(setting, in_days) is none { expect setting.read(in_weeks) == setting.read(in_days) }
+  }
 }
