@@ -229,6 +229,7 @@ test reprint {
   "-0.05 ns"   => "-0.05 ns"
   "5400 s"     => "1.5 h"
   "14 d"       => "2 w"
+  "28 d"       => "4 w"
   "252 h"      => "252 h"
   "73.5 d"     => "1764 h"
   "700 d"      => "700 d"

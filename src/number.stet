@@ -342,13 +342,14 @@ fn aligned_big(a: i128, b: i128, ratio: Powers) -> (Integer, Integer) {
 }
 
 // The same as `aligned`, for a ratio that may have a seven in it.
-fn scaled(a: i128, b: i128, ratio: Scale) -> (i128, i128)? {
+inline fn scaled(a: i128, b: i128, ratio: Scale) -> (i128, i128)? {
   require ratio.powers.are_within(3 * max_exponent)
 
   claim if result is some((x, y)) {
     x == a * ratio.top * ratio.powers.top() and y == b * ratio.bottom * ratio.powers.bottom()
   }
 
+  if ratio.is_just_powers() { return aligned(a, b, ratio.powers) }
   aligned(try a.checked_mul(ratio.top), try b.checked_mul(ratio.bottom), ratio.powers)
 }
 

@@ -41,7 +41,7 @@ pub fn text_in(value: Number, unit: Unit) -> Text {
 }
 
 // Returns how many of a unit a value is, without its sign, as core * ratio in lowest terms.
-fn in_unit(value: Number, unit: Scale) -> (i128, Scale) {
+inline fn in_unit(value: Number, unit: Scale) -> (i128, Scale) {
   require unit.powers.are_within(max_exponent)
 
   (core, ratio) = (value.core.abs(), unit.under(value.powers))
@@ -98,7 +98,8 @@ fn in_word(core: i128, term: Term, powers: Powers) -> Int? {
   (try Int.of(try powers.scale(core))).checked_mul(term)
 }
 
-type Candidate { unit: Unit, scale: Scale, suffix_size: Size }
+// `least_added` is the suffix's size, less the one digit that dividing by a week's seven may save.
+type Candidate { unit: Unit, scale: Scale, suffix_size: Size, least_added: Size }
   where scale.powers.are_within(max_exponent)
 
 // The build tests this `where` as it works out the constant, and proofs can then rely on it.
@@ -112,7 +113,13 @@ const candidates: Candidates = Dimension.all.map(dimension => {
   units_of(dimension).map(unit => {
     var suffix = ""
     add_suffix(edit suffix, unit)
-    Candidate { unit, scale: scale_of(unit), suffix_size: suffix.size }
+    scale = scale_of(unit)
+    Candidate {
+      unit,
+      scale,
+      suffix_size: suffix.size,
+      least_added: suffix.size - Int(scale.top == 7),
+    }
   })
 })
 
@@ -149,18 +156,19 @@ fn shortest_decimal(value: Number, choices: [Candidate]) -> Unit? {
 
   claim if result is some(unit) { choices.any(choice => choice.unit == unit) }
 
-  value_log = log_at_least(value.core.abs())
+  core_log = log_at_least(value.core.abs())
   var best: Unit? = none, best_size = Int.max_value()
   for choice in choices {
-    (core, ratio) = in_unit(value, choice.scale)
-    if not has_a_decimal(ratio) { continue }
-    places = decimal_places(ratio.powers)
-    shifted = ratio.powers.times(Powers.of_ten(places))
-    core_log = if choice.scale.top == 1 { value_log } else { log_at_least(core) }
-    if decimal_size(digits_at_least(core_log, shifted), places) + choice.suffix_size >= best_size {
+    powers = value.powers.over(choice.scale.powers)
+    if powers.threes < 0 { continue }
+    places = decimal_places(powers)
+    shifted = powers.times(Powers.of_ten(places))
+    if decimal_size(digits_at_least(core_log, shifted), places) + choice.least_added >= best_size {
       continue
     }
 
+    (core, ratio) = in_unit(value, choice.scale)
+    if not has_a_decimal(ratio) { continue }
     size = decimal_size(digit_count(core, ratio.top, shifted), places) + choice.suffix_size
     if size < best_size { (best, best_size) = (choice.unit, size) }
   }
