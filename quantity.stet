@@ -18,6 +18,7 @@ import ./src/number { Number, is_out_of_range }
 import ./src/printing
 import ./src/reading
 import ./src/refusals
+import ./src/scale
 import ./src/units { scale_of, worth }
 
 pub type Error = errors.Error
@@ -70,7 +71,8 @@ pub fn parse(text: Str) -> Quantity fails Error {
   Quantity { dimension: unit.dimension(), value }
 }
 
-// Returns so many of a unit, as in `Quantity.of(4, :size(:kibibyte))`.
+// Returns so many of a unit, as in `Quantity.of(4, :size(:kibibyte))`. A count per week fails with
+// `:inexact` unless seven divides it.
 pub fn Quantity.of(count: i128, unit: Unit) -> Quantity fails Error {
   spec exact = amount(count, unit)
 
@@ -78,8 +80,13 @@ pub fn Quantity.of(count: i128, unit: Unit) -> Quantity fails Error {
     result.dimension == unit.dimension() and result.exact() == exact
   }
 
-  claim if fails { fails :overflow and is_out_of_range(exact) }
+  claim if unit.is_per_week() and count % 7 != 0 {
+    fails :inexact and is_inexact(exact)
+  } else if fails {
+    fails :overflow and is_out_of_range(exact)
+  }
 
+  proof scale.exact_amount(scale_of(unit), count)
   Quantity { dimension: unit.dimension(), value: Number.of_units(count, scale_of(unit)) }
 }
 
@@ -178,11 +185,13 @@ pub fn Quantity.div(self, other: Quantity) -> Quantity fails Error {
   Quantity { dimension, value: @value.div(other.value) }
 }
 
-// Divides, and rounds the quotient to a whole number of `unit`, or by default of its base unit.
+// Divides, and rounds the quotient to a whole number of `unit`, or by default of its base unit. If
+// the unit is per week, that number has to be a multiple of seven, as in `Quantity.of`.
 pub fn Quantity.div_round(self, other: Quantity, rounding: Round, unit: Unit? = none) -> Quantity
     fails Error {
   spec whole = unit else (units.quotient(@dimension, other.dimension) else :number).base_unit()
-  spec exact = amount(@exact().over(other.exact()).over(worth(whole)).rounded(rounding), whole)
+  spec count = @exact().over(other.exact()).over(worth(whole)).rounded(rounding)
+  spec exact = amount(count, whole)
 
   claim (fails :mismatch(_, _))
     == not (units.quotient(@dimension, other.dimension) is some(found)
@@ -193,6 +202,8 @@ pub fn Quantity.div_round(self, other: Quantity, rounding: Round, unit: Unit? = 
 
   claim if other.exact().top == 0 {
     fails :mismatch(_, _) or fails :division_by_zero
+  } else if whole.is_per_week() and count % 7 != 0 {
+    fails :mismatch(_, _) or (fails :inexact and is_inexact(exact))
   } else if succeeds {
     result.exact() == exact
   } else {
@@ -203,6 +214,7 @@ pub fn Quantity.div_round(self, other: Quantity, rounding: Round, unit: Unit? = 
     units.quotient(@dimension, other.dimension) else fail :mismatch(@dimension, other.dimension)
   step = unit else dimension.base_unit()
   if step.dimension() != dimension { fail :mismatch(dimension, step.dimension()) }
+  proof scale.exact_amount(scale_of(step), if other.is_zero() { 0 } else { count })
   Quantity { dimension, value: @value.div_round(other.value, scale_of(step), rounding) }
 }
 

@@ -32,6 +32,9 @@ pub spec fn Factored.divided_by(self, divisor: Int) -> Fraction {
 
   require divisor > 0
 
+  claim if divisor == 1 { result == @exact() }
+  claim if @core > 0 { result.top > 0 } by { fractions.sign_is_on_top(@top(), divisor * @bottom()) }
+
   fraction(@top(), divisor * @bottom())
 }
 

@@ -82,6 +82,13 @@ pub fn Number.of_units(count: i128, unit: Scale) -> Number fails Error {
     fails :overflow and is_out_of_range(exact)
   }
 
+  claim if unit.is_just_powers()
+      and Int.of(count) is not none
+      and unit.powers.are_within(max_exponent - 64) {
+    succeeds
+  }
+
+  proof scale.exact_amount(unit, count)
   if unit.is_just_powers() { return Number.of(count, unit.powers) }
   n = count.checked_mul(unit.top) else return Number.of_big_units(Integer.from_i128(count), unit)
   if n % unit.bottom != 0 { fail :inexact }
@@ -101,6 +108,8 @@ pub fn Number.of_big_units(count: Integer, unit: Scale) -> Number fails Error {
     fails :overflow and is_out_of_range(exact)
   }
 
+  proof scale.exact_amount(unit, count.value())
+  proof scale.amount_as_product(unit, count.value())
   if unit.is_just_powers() { return Number.of_big(count, unit.powers) }
   Number.of_fraction(count.mul_int(unit.top), Integer.from_int(unit.bottom), unit.powers)
 }
@@ -241,6 +250,12 @@ pub fn Number.div_round(self, divisor: Number, unit: Scale, rounding: Round) -> 
   (top, bottom) = if divisor.core < 0 { (-@core, -divisor.core) } else { (@core, divisor.core) }
   ratio = unit.under(@powers.over(divisor.powers))
   proof factored.quotient_in_unit(@factored(), divisor.factored(), unit.powers.with_core(1))
+  proof scale.over_unit(
+    @exact().over(divisor.exact()),
+    unit,
+    top * ratio.powers.top(),
+    bottom * ratio.powers.bottom(),
+  )
   prove steps
     == fraction(top * ratio.top * ratio.powers.top(), bottom * ratio.bottom * ratio.powers.bottom())
   if scaled(top, bottom, ratio) is some((a, b)) {
@@ -275,6 +290,7 @@ pub fn Number.count(self, unit: Scale, rounding: Round?) -> i128 fails Error {
   spec above = @core * ratio.top * ratio.powers.top()
   spec below = ratio.bottom * ratio.powers.bottom()
   proof factored.over_powers(@factored(), unit.powers.with_core(1))
+  proof scale.over_unit(@exact(), unit, @core * ratio.powers.top(), ratio.powers.bottom())
   prove exact == fraction(above, below)
   proof fractions.rounding_rule(above, below, rounding)
   if scaled(@core, 1, ratio) is some((a, b)) { return whole_quotient(a, b, rounding) }

@@ -22,7 +22,7 @@ pub fn text_in(value: Number, unit: Unit) -> Text {
   (core, ratio) = in_unit(value, scale_of(unit))
   if value.is_zero() {
     text.push('0')
-    proof zero_reads_back(ratio.powers, unit)
+    proof zero_reads_back(ratio, unit)
   } else if has_a_decimal(ratio) {
     add_decimal(edit text, core, ratio)
     proof decimal_reads_back(core * ratio.top, ratio.powers, unit)
@@ -30,11 +30,11 @@ pub fn text_in(value: Number, unit: Unit) -> Text {
     add_integer(edit text, core, ratio.top, ratio.powers.numerator())
     text.push('/')
     add_integer(edit text, 1, ratio.bottom, ratio.powers.denominator())
-    proof fraction_reads_back(core, ratio.powers, unit)
+    proof fraction_reads_back(core, ratio, unit)
   }
 
   spec body = text[sign.size..]
-  proof text_reads_back(value.core < 0, body, count_in(value, unit).exact(), unit)
+  proof text_reads_back(value.core < 0, body, ratio.amount(core), unit)
   proof count_times_unit(value, unit)
   add_suffix(edit text, unit)
   text

@@ -215,10 +215,11 @@ fn fraction_value(top: Str, bottom: Str, unit: Scale) -> Number fails Error {
   (numerator, top_zeros) = long_integer(top)
   proof zero_in_unit(value_of_digits(bottom, 10), unit)
   if numerator.is_zero() { return number.zero }
+  proof scale.fraction_in_unit(value_of_digits(top, 10), value_of_digits(bottom, 10), unit)
   proof scaled_fraction(
-    numerator.value(),
+    numerator.value() * unit.top,
     top_zeros,
-    denominator.value(),
+    denominator.value() * unit.bottom,
     bottom_zeros,
     unit.powers.with_core(1),
   )

@@ -1,6 +1,10 @@
 // What a unit is worth. Powers of two, three and five cover every unit but those with a week in
 // them, which also multiply or divide by seven.
-import ./fractions { Fraction }
+
+part proofs/scale
+
+import ./factored { is_inexact }
+import ./fractions { Fraction, fraction }
 import ./powers { Powers, max_limit }
 
 pub type Term = Int where it == 1 or it == 7

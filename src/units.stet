@@ -111,6 +111,8 @@ pub fn Unit.dimension(self) -> Dimension {
   }
 }
 
+pub spec fn Unit.is_per_week(self) -> Bool { self is :rate(_, :week) | :frequency(:week) }
+
 pub table Dimension.base_unit(self) -> Unit {
   :number    => :one
   :size      => :size(:byte)
@@ -123,6 +125,7 @@ pub table Dimension.base_unit(self) -> Unit {
 // so that a size divided by a rate needs no correction.
 pub fn scale_of(unit: Unit) -> Scale {
   claim result.powers.are_within(100)
+  claim (result.bottom == 7) == unit.is_per_week()
 
   match unit {
     :one => Scale {}

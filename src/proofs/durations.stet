@@ -5,10 +5,12 @@ part of durations
 spec fn in_nanoseconds(digits: Int, places: Int) -> Factored { times_ten_to(digits, -places - 9) }
 
 proof fn nanoseconds_are_right(unit: TimeUnit) {
-  spec scale = scale_of(:duration(unit)).powers
+  spec worth = scale_of(:duration(unit))
+  spec scale = worth.powers
 
-  claim scale.twos >= -9 and scale.threes >= 0 and scale.fives >= -9
-  claim nanoseconds_in(unit) == factored.smooth(scale.twos + 9, scale.threes, scale.fives + 9)
+  claim worth.bottom == 1 and scale.twos >= -9 and scale.threes >= 0 and scale.fives >= -9
+  claim nanoseconds_in(unit)
+    == worth.top * factored.smooth(scale.twos + 9, scale.threes, scale.fives + 9)
 }
 
 proof fn one_more_part(parts: [Part], total: Int, digits: [u8], places: Int) {
@@ -28,7 +30,8 @@ proof fn one_more_part(parts: [Part], total: Int, digits: [u8], places: Int) {
   zeros = digits[written.size..]
   count = times_ten_to(value_of_digits(written, 10), -part.fraction.size)
   padded = times_ten_to(value_of_digits(digits, 10), -places)
-  worth = scale_of(:duration(part.unit)).powers.with_core(1)
+  scale = scale_of(:duration(part.unit))
+  worth = scale.powers.with_core(scale.top)
   grammar.zeros_are_zero(zeros)
   grammar.digits_join(written, zeros)
   factored.smooth_tens(zeros.size)

@@ -364,3 +364,43 @@ pub proof fn clear_denominator(n: Int, d: Int, powers: Factored, x: Factored) {
   fractions.cross_multiply(n * powers.top(), d * powers.bottom(), x.top(), x.bottom())
   fractions.cross_multiply(n * powers.top(), powers.bottom(), x.top() * d, x.bottom())
 }
+
+proof fn divided_is_quotient(x: Factored, d: Int) {
+  require d > 0
+
+  claim x.divided_by(d) == x.exact().over(Factored { core: d }.exact())
+
+  fractions.quotient_rule(x.top(), x.bottom(), d, 1)
+}
+
+// A value can be held once it's divided just if its core is a multiple of the divisor.
+pub proof fn exact_division(x: Factored, d: Int) {
+  require d > 0, has_no_small_factor(d)
+
+  claim if x.core % d == 0 {
+    x.divided_by(d) == Factored { ..x, core: x.core / d }.exact()
+  }
+
+  claim is_inexact(x.divided_by(d)) == (x.core % d != 0)
+
+  divided_is_quotient(x, d)
+  exact_quotient(x, Factored { core: d })
+}
+
+pub proof fn divided_product(x: Factored, c: Int, y: Factored, d: Int) {
+  require c > 0, d > 0
+
+  claim x.divided_by(c).times(y.divided_by(d)) == x.times(y).divided_by(c * d)
+
+  z = x.times(y)
+  exact_product(x, y)
+  fractions.product_rule(x.top(), x.bottom(), y.top(), y.bottom())
+  fractions.product_rule(x.top(), c * x.bottom(), y.top(), d * y.bottom())
+  fractions.cross_multiply(x.top() * y.top(), x.bottom() * y.bottom(), z.top(), z.bottom())
+  fractions.cross_multiply(
+    x.top() * y.top(),
+    c * x.bottom() * (d * y.bottom()),
+    z.top(),
+    c * d * z.bottom(),
+  )
+}

@@ -87,6 +87,18 @@ pub proof fn quotient_rule(a: Int, b: Int, c: Int, d: Int) {
   }
 }
 
+pub proof fn quotient_of_any(x: Fraction, c: Int, d: Int) {
+  require c > 0, d > 0
+
+  claim fraction(c, d).top > 0
+  claim x.over(fraction(c, d)) == fraction(x.top * d, x.bottom * c)
+
+  y = fraction(c, d)
+  sign_is_on_top(c, d)
+  unfold x.over(y)
+  cross_multiply(x.top * y.bottom, x.bottom * y.top, x.top * d, x.bottom * c)
+}
+
 // e / f is the quotient of a / b and c / d just if multiplying it by the second gives the first.
 pub proof fn division_undoes_product(a: Int, b: Int, c: Int, d: Int, e: Int, f: Int) {
   require b > 0, c != 0, d > 0, f > 0

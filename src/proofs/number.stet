@@ -67,3 +67,9 @@ pub proof fn as_fraction(n: Number) {
   claim (n.factored().top() > 0) == (n.core > 0) and (n.exact().top > 0) == (n.core > 0)
   claim not is_inexact(n.exact()) and not is_out_of_range(n.exact())
 }
+
+pub proof fn inexact_is_not_held(x: Fraction) {
+  claim if is_inexact(x) { is_out_of_range(x) }
+
+  prove every n: Number { not is_inexact(n.exact()) } by { as_fraction(n) }
+}

@@ -80,35 +80,37 @@ proof fn decimal_splits(whole: [u8], fraction: [u8], suffix: [u8]) {
   }
 }
 
-proof fn fraction_reads_back(core: Int, powers: Powers, unit: Unit) {
-  require 0 < core <= i128.max_value(), powers.are_within(max_in_unit)
+proof fn fraction_reads_back(core: Int, ratio: Scale, unit: Unit) {
+  require 0 < core <= i128.max_value(), ratio.powers.are_within(max_in_unit)
 
-  spec text = decimal(core * powers.top()) + ['/'] + decimal(powers.bottom())
+  spec powers = ratio.powers
+  spec top = decimal(core * ratio.top * powers.top())
+  spec bottom = decimal(ratio.bottom * powers.bottom())
+  spec text = top + ['/'] + bottom
 
-  claim spells(text, powers.with_core(core).exact(), unit)
+  claim spells(text, ratio.amount(core), unit)
 
-  (top, bottom) = (decimal(core * powers.top()), decimal(powers.bottom()))
   suffix = suffix_of(unit)
   rest = ['/'] + bottom + suffix
   prove text + suffix == top + rest and rest[1..] == bottom + suffix
   digits_split(top, rest)
   prove grammar.split_numeral(text + suffix) == (grammar.Numeral.fraction(top, bottom), suffix)
 
-  term_reads_back(core, powers.twos, powers.threes, powers.fives)
-  term_reads_back(1, -powers.twos, -powers.threes, -powers.fives)
+  term_reads_back(core, ratio.top, powers.twos, powers.threes, powers.fives)
+  term_reads_back(1, ratio.bottom, -powers.twos, -powers.threes, -powers.fives)
 }
 
 // No term of a fraction that's printed is too long to be read.
-proof fn term_reads_back(core: Int, twos: Int, threes: Int, fives: Int) {
+proof fn term_reads_back(core: Int, term: Term, twos: Int, threes: Int, fives: Int) {
   require 0 < core <= i128.max_value(), max(twos, max(threes, fives)) <= max_in_unit
 
-  spec n = core * factored.smooth(twos, threes, fives)
+  spec n = core * term * factored.smooth(twos, threes, fives)
 
   claim value_of_digits(decimal(n), 10) == n and grammar.significant(decimal(n)).size <= 1000
 
   grammar.digits_bounds(decimal(n))
   factored.smooth_at_most(core, twos, threes, fives, max_in_unit, max_in_unit)
-  power_grows_with_exponent(10, 39 + 2 * max_in_unit, decimal(n).size - 1)
+  power_grows_with_exponent(10, 40 + 2 * max_in_unit, decimal(n).size - 1)
 }
 
 proof fn text_reads_back(is_negative: Bool, body: [u8], count: Fraction, unit: Unit) {
@@ -126,25 +128,26 @@ proof fn text_reads_back(is_negative: Bool, body: [u8], count: Fraction, unit: U
   prove grammar.without_sign(text) == body + suffix_of(unit)
 }
 
-// How many of a unit a value is, without its sign.
-spec fn count_in(value: Number, unit: Unit) -> Factored {
-  value.powers.over(scale_of(unit).powers).with_core(max(value.core, -value.core))
-}
-
 proof fn count_times_unit(value: Number, unit: Unit) {
-  spec size = count_in(value, unit).exact().times(units.worth(unit))
+  spec count = in_unit(value, scale_of(unit))
+  spec size = count.1.amount(count.0).times(units.worth(unit))
 
   claim value.exact() == if value.core < 0 { size.negated() } else { size }
 
-  factored.exact_product(count_in(value, unit), scale_of(unit).powers.with_core(1))
+  (core, ratio) = count
+  worth = scale_of(unit)
+  (x, y) = (ratio.powers.with_core(core * ratio.top), worth.powers.with_core(worth.top))
+  factored.divided_product(x, ratio.bottom, y, worth.bottom)
+  factored.exact_division(x.times(y), ratio.bottom * worth.bottom)
   factored.exact_negation(value.powers.with_core(-value.core))
 }
 
-proof fn zero_reads_back(powers: Powers, unit: Unit) {
-  claim spells("0", powers.with_core(0).exact(), unit)
+proof fn zero_reads_back(ratio: Scale, unit: Unit) {
+  claim spells("0", ratio.amount(0), unit)
 
   pointed_reads_back(0, 0, unit)
-  factored.sign_is_in_core(powers.with_core(0))
+  scale.exact_amount(ratio, 0)
+  factored.sign_is_in_core(ratio.powers.with_core(0))
 }
 
 spec fn decimal_text(core: Int, powers: Powers) -> [u8] {

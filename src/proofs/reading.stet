@@ -1,25 +1,34 @@
 // How the parts that the reader works with make up a value.
 part of reading
 
+// What n * 10^shift of a unit come to.
+spec fn tens_in_unit(n: Int, shift: Int, unit: Scale) -> Fraction {
+  times_ten_to(n, shift).times(unit.powers.with_core(unit.top)).divided_by(unit.bottom)
+}
+
 proof fn scaled_decimal(n: Int, zeros: Int, shift: Int, unit: Scale) {
   require zeros >= 0
 
   spec exact = times_ten_to(n * 10.power(zeros), shift).exact().times(unit.exact())
 
-  claim exact == times_ten_to(n, shift + zeros).times(unit.powers.with_core(1)).exact()
-  claim not is_inexact(exact)
+  claim exact == tens_in_unit(n, shift + zeros, unit)
+  claim is_inexact(exact) == (n % unit.bottom != 0)
 
+  (decimal, worth) = (times_ten_to(n, shift + zeros), unit.powers.with_core(unit.top))
   factored.smooth_tens(zeros)
-  factored.move_into_core(times_ten_to(n, shift + zeros), times_ten_to(n * 10.power(zeros), shift))
-  factored.exact_product(times_ten_to(n, shift + zeros), unit.powers.with_core(1))
+  factored.move_into_core(decimal, times_ten_to(n * 10.power(zeros), shift))
+  factored.divided_product(decimal, 1, worth, unit.bottom)
+  factored.exact_division(decimal.times(worth), unit.bottom)
 }
 
 // The limits on digits and on powers of ten refuse no decimal that's in range.
-proof fn limits_refuse_nothing(n: Int, shift: Int, unit: Scale) {
-  require n > 0, n % 10 != 0, unit.powers.are_within(number.max_exponent)
+proof fn limits_refuse_nothing(n: Int, shift: Int, unit: Powers) {
+  require n > 0, n % 10 != 0, unit.are_within(number.max_exponent)
 
-  spec form = times_ten_to(n, shift).times(unit.powers.with_core(1))
-  spec is_within = n < 10.power(max_digits) and -max_shift <= shift <= max_shift
+  spec form = times_ten_to(n, shift).times(unit.with_core(1))
+
+  // This leaves a digit to spare, for an amount per week.
+  spec is_within = n < 10.power(max_digits - 1) and -max_shift <= shift <= max_shift
 
   claim is_within or is_out_of_range(form.exact())
 
@@ -39,7 +48,7 @@ proof fn limits_refuse_nothing(n: Int, shift: Int, unit: Scale) {
 
     // The digits have no factor of ten, so either the twos or the fives are just the shift's.
     prove a >= 0 and b >= 0 and c >= 0 and (a == 0 or c == 0)
-    factored.smooth_at_most(held.core, a, b, c, 508, max_digits - 508 - 39)
+    factored.smooth_at_most(held.core, a, b, c, 508, max_digits - 1 - 508 - 39)
   }
 
   unfold is_out_of_range(form.exact())
@@ -52,8 +61,8 @@ proof fn long_decimal(digits: [u8], shift: Int, unit: Scale) {
   spec n = value_of_digits(significant(digits), 10)
   spec tens = shift + grammar.final_zeros(digits)
 
-  claim exact == times_ten_to(n, tens).times(unit.powers.with_core(1)).exact()
-    and not is_inexact(exact)
+  claim exact == tens_in_unit(n, tens, unit)
+  claim is_inexact(exact) == (value_of_digits(digits, 10) % unit.bottom != 0)
   claim (n == 0) == (value_of_digits(digits, 10) == 0)
   claim if n == 0 {
     exact == number.zero.exact() and significant(digits).size == 0
@@ -64,9 +73,14 @@ proof fn long_decimal(digits: [u8], shift: Int, unit: Scale) {
 
   grammar.significant_value(digits)
   scaled_decimal(n, grammar.final_zeros(digits), shift, unit)
-  number.zero_is_zero(times_ten_to(n, tens).times(unit.powers.with_core(1)))
-  if n != 0 {
-    limits_refuse_nothing(n, tens, unit)
+  scaled_decimal(value_of_digits(digits, 10), 0, shift, unit)
+  form = times_ten_to(n, tens).times(unit.powers.with_core(unit.top))
+  factored.exact_division(form, unit.bottom)
+  number.zero_is_zero(form)
+  if n % unit.bottom != 0 {
+    number.inexact_is_not_held(exact)
+  } else if n != 0 {
+    limits_refuse_nothing(n * unit.top / unit.bottom, tens, unit.powers)
     power_grows_with_exponent(10, max_digits, significant(digits).size - 1)
   }
 }
@@ -111,8 +125,8 @@ proof fn zero_in_unit(bottom: Int, unit: Scale) {
   claim fraction(0, bottom).times(unit.exact()) == number.zero.exact()
   claim not is_inexact(number.zero.exact())
 
-  worth = unit.powers.with_core(1)
-  fractions.product_rule(0, bottom, worth.top(), worth.bottom())
+  worth = unit.powers.with_core(unit.top)
+  fractions.product_rule(0, bottom, worth.top(), unit.bottom * worth.bottom())
   factored.sign_is_in_core(number.zero.factored())
 }
 
@@ -130,7 +144,7 @@ proof fn numeral_in_unit(numeral: grammar.Numeral, unit: Unit) {
 
   claim if numeral is :decimal(whole, fraction, exponent) {
     x = decimal_worth(whole + fraction, exponent - fraction.size, scale_of(unit))
-    not is_inexact(x)
+    is_inexact(x) == is_inexact(decimal_worth(whole + fraction, -fraction.size, scale_of(unit)))
       and if is_exponent(none, exponent) {
         if value_of_digits(whole + fraction, 10) == 0 {
           x == decimal_worth(whole + fraction, -fraction.size, scale_of(unit))
@@ -143,6 +157,7 @@ proof fn numeral_in_unit(numeral: grammar.Numeral, unit: Unit) {
   if numeral.value() is some(count) { signed_in_unit(count, units.worth(unit)) }
   if numeral is :decimal(whole, fraction, exponent) {
     long_decimal(whole + fraction, exponent - fraction.size, scale_of(unit))
+    long_decimal(whole + fraction, -fraction.size, scale_of(unit))
   }
 }
 
@@ -169,8 +184,8 @@ spec fn comes_to(
     max(significant(top).size, max(significant(bottom).size, significant(count).size)) <= max_digits
   exact = numeral.per(count, unit.exact()) else return d == 0
   d > 0
-    and exact
-      == fraction(n, d).times(times_ten_to(1, shift).times(unit.powers.with_core(1)).exact())
+    and exact == fraction(n * unit.top, d * unit.bottom)
+      .times(times_ten_to(1, shift).times(unit.powers.with_core(1)).exact())
     and (n != 0 or exact == number.zero.exact())
     and (is_out_of_range(exact)
       or numeral.is_too_long_per(count)
@@ -196,8 +211,9 @@ proof fn numeral_per_count(
 
   claim comes_to(numeral, top, bottom, count, unit)
 
-  n = value_of_digits(significant(top), 10)
+  n = value_of_digits(significant(top), 10) * unit.top
   (b, c) = (value_of_digits(significant(bottom), 10), value_of_digits(significant(count), 10))
+  d = b * c * unit.bottom
   (above, below) =
     (grammar.final_zeros(top), grammar.final_zeros(bottom) + grammar.final_zeros(count))
   worth = unit.powers.with_core(1)
@@ -207,18 +223,18 @@ proof fn numeral_per_count(
   grammar.significant_value(count)
   if b == 0 or c == 0 { return }
 
-  exact = numeral.per(count, worth.exact()) else never
-  prove exact == fraction(n, b * c).times(scale.exact()) by {
-    as_one_fraction(numeral, top, bottom, count, worth)
+  exact = numeral.per(count, unit.exact()) else never
+  prove exact == fraction(n, d).times(scale.exact()) by {
+    as_one_fraction(numeral, top, bottom, count, unit)
     power_of_sum(10, grammar.final_zeros(bottom), grammar.final_zeros(count))
-    scaled_fraction(n, above, b * c, below, times_ten_to(1, shift_of(numeral)).times(worth))
+    scaled_fraction(n, above, d, below, times_ten_to(1, shift_of(numeral)).times(worth))
   }
 
   if n == 0 {
-    fractions.product_rule(0, b * c, scale.top(), scale.bottom())
+    fractions.product_rule(0, d, scale.top(), scale.bottom())
     prove exact == number.zero.exact() by {
       factored.sign_is_in_core(number.zero.factored())
-      fractions.cross_multiply(0, b * c * scale.bottom(), 0, 1)
+      fractions.cross_multiply(0, d * scale.bottom(), 0, 1)
     }
   } else if max(significant(top).size, max(significant(bottom).size, significant(count).size))
       <= max_digits {
@@ -227,7 +243,10 @@ proof fn numeral_per_count(
     short_term(significant(bottom))
     short_term(significant(count))
     power_of_sum(10, max_digits, max_digits)
-    far_shift(n, b * c, shift_of(numeral) + above - below, unit)
+    prove b * c <= 10.power(2 * max_digits)
+    room_for_seven(value_of_digits(significant(top), 10), unit.top, max_digits)
+    room_for_seven(b * c, unit.bottom, 2 * max_digits)
+    far_shift(n, d, shift_of(numeral) + above - below, unit.powers)
   } else if not numeral.is_too_long_per(count) {
     // That leaves a decimal with no count.
     prove count == "1" and bottom == "1"
@@ -243,6 +262,12 @@ proof fn short_term(digits: [u8]) {
 
   grammar.digits_bounds(digits)
   power_grows_with_exponent(10, digits.size, max_digits)
+}
+
+proof fn room_for_seven(n: Int, term: Int, digits: Int) {
+  require 0 < n <= 10.power(digits), term is 1 | 7, digits >= 0
+
+  claim 0 < n * term <= 10.power(digits + 1)
 }
 
 // A count of 1 leaves a numeral's value as it is.
@@ -266,7 +291,7 @@ proof fn as_one_fraction(
   top: [u8],
   bottom: [u8],
   count: [u8],
-  worth: Factored,
+  unit: Scale,
 ) {
   require has_terms(numeral, top, bottom)
   require value_of_digits(bottom, 10) > 0, value_of_digits(count, 10) > 0
@@ -275,8 +300,10 @@ proof fn as_one_fraction(
   spec b = value_of_digits(bottom, 10)
   spec c = value_of_digits(count, 10)
   spec tens = times_ten_to(1, shift_of(numeral))
+  spec worth = unit.powers.with_core(1)
 
-  claim numeral.per(count, worth.exact()) == fraction(n, b * c).times(tens.times(worth).exact())
+  claim numeral.per(count, unit.exact())
+    == fraction(n * unit.top, b * c * unit.bottom).times(tens.times(worth).exact())
 
   (p, q) = (tens.top(), tens.bottom())
   prove numeral.value() == fraction(n * p, b * q) by {
@@ -287,17 +314,18 @@ proof fn as_one_fraction(
   prove tens.exact() == fraction(p, q)
   factored.exact_product(tens, worth)
   fractions.product_rule(p, q, worth.top(), worth.bottom())
-  fractions.product_rule(n, b * c, p * worth.top(), q * worth.bottom())
+  fractions.product_rule(n * unit.top, b * c * unit.bottom, p * worth.top(), q * worth.bottom())
   fractions.product_rule(n * p, b * q, 1, c)
-  fractions.product_rule(n * p, b * q * c, worth.top(), worth.bottom())
+  scale.fraction_in_unit(n * p, b * q * c, unit)
+  fractions.product_rule(n * p * unit.top, b * q * c * unit.bottom, worth.top(), worth.bottom())
 }
 
 // Terms that are within the limit on digits can't make up for a power of ten beyond `max_shift`.
-proof fn far_shift(n: Int, d: Int, shift: Int, unit: Scale) {
-  require 0 < n <= 10.power(max_digits), 0 < d <= 10.power(2 * max_digits)
-  require unit.powers.are_within(number.max_exponent)
+proof fn far_shift(n: Int, d: Int, shift: Int, unit: Powers) {
+  require 0 < n <= 10.power(max_digits + 1), 0 < d <= 10.power(2 * max_digits + 1)
+  require unit.are_within(number.max_exponent)
 
-  spec scale = times_ten_to(1, shift).times(unit.powers.with_core(1))
+  spec scale = times_ten_to(1, shift).times(unit.with_core(1))
   spec exact = fraction(n, d).times(scale.exact())
 
   claim -max_shift <= shift <= max_shift or is_out_of_range(exact)
@@ -317,7 +345,7 @@ proof fn far_shift(n: Int, d: Int, shift: Int, unit: Scale) {
       too_far_apart(n, a, b, c, d, form.core * factored.smooth(-a, -b, -c))
     } else if shift < -max_shift {
       factored.smooth_at_most(1, a, b, c, 0, 254)
-      power_grows_with_exponent(10, max_digits, 2 * max_digits)
+      power_grows_with_exponent(10, max_digits + 1, 2 * max_digits + 1)
       too_far_apart(d * form.core, -a, -b, -c, n, factored.smooth(a, b, c))
     }
   }
@@ -325,15 +353,15 @@ proof fn far_shift(n: Int, d: Int, shift: Int, unit: Scale) {
 
 proof fn too_far_apart(n: Int, twos: Int, threes: Int, fives: Int, term: Int, rest: Int) {
   require n > 0, min(twos, fives) >= 3 * max_digits
-  require 0 < term <= 10.power(2 * max_digits), 0 < rest < 10.power(39 + 254)
+  require 0 < term <= 10.power(2 * max_digits + 1), 0 < rest < 10.power(39 + 254)
 
   claim n * factored.smooth(twos, threes, fives) > term * rest
 
   tens = 3 * max_digits
   factored.smooth_product(tens, 0, tens, twos - tens, max(threes, 0), fives - tens)
   factored.smooth_tens(tens)
-  power_grows_with_exponent(10, 39 + 254, max_digits)
-  power_of_sum(10, 2 * max_digits, max_digits)
+  power_grows_with_exponent(10, 39 + 254, max_digits - 1)
+  power_of_sum(10, 2 * max_digits + 1, max_digits - 1)
 }
 
 pub proof fn signed_per_count(numeral: grammar.Numeral, count: [u8], worth: Fraction) {
