@@ -1,5 +1,5 @@
 // Dimensions, the units that measure them, and how units are spelled.
-import ./fractions { Fraction }
+import ./fractions { Fraction, fraction }
 import ./powers { Powers }
 import ./scale { Scale }
 
@@ -216,6 +216,19 @@ fn all_spellings() -> Map<Text, Unit> {
   }
 
   units
+}
+
+// Every claim about a unit goes by its worth, so this holds wherever a week is used.
+pub proof fn week_is_seven_days(size: SizeUnit) {
+  spec seven = fraction(7, 1)
+
+  claim worth(:duration(:week)) == seven.times(worth(:duration(:day)))
+  claim worth(:frequency(:day)) == seven.times(worth(:frequency(:week)))
+  claim worth(:rate(size, :day)) == seven.times(worth(:rate(size, :week)))
+
+  scale.times_seven(scale_of(:duration(:day)), scale_of(:duration(:week)))
+  scale.times_seven(scale_of(:frequency(:week)), scale_of(:frequency(:day)))
+  scale.times_seven(scale_of(:rate(size, :week)), scale_of(:rate(size, :day)))
 }
 
 pub proof fn symbol_reads_back(unit: Unit) { claim Unit.from_symbol(unit.text()) == unit }

@@ -51,3 +51,13 @@ pub proof fn over_unit(x: Fraction, unit: Scale, n: Int, d: Int) {
     d * unit.top,
   )
 }
+
+pub proof fn times_seven(small: Scale, large: Scale) {
+  require small.powers == large.powers, large.top * small.bottom == 7 * small.top * large.bottom
+
+  claim large.exact() == fraction(7, 1).times(small.exact())
+
+  (p, q) = (small.powers.top(), small.powers.bottom())
+  fractions.product_rule(7, 1, small.top * p, small.bottom * q)
+  fractions.cross_multiply(large.top * p, large.bottom * q, 7 * small.top * p, small.bottom * q)
+}
