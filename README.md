@@ -48,11 +48,13 @@ A quantity is one number and then one unit, with optional whitespace around each
 |-|-|
 | Number | `12`, `-1.5`, `.5`, `2e-3`, `1/3`. It may be negative, so check `is_negative` where that makes no sense. |
 | Size | `B` or `bit`, with a decimal prefix (`k` or `K`, `M`, `G`, `T`, `P`, `E`, `Z`, `Y`) or a binary one (`Ki` to `Yi`). `KB` is 1000 bytes. |
-| Duration | `ns`, `us` or `µs`, `ms`, `s`, `min` or `m`, `h`, and `d`, which is 24 hours |
+| Duration | `ns`, `us` or `µs`, `ms`, `s`, `min` or `m`, `h`, `d`, which is 24 hours, and `w`, which is 7 days |
 | Rate | Any unit of size over any unit of duration, as in `MiB/min`, or `bps` with a prefix, as in `Mbps` |
 | Frequency | A slash and a unit of duration, as in `100/s`. Take care: `100/5s` is a fraction of seconds, so it's the duration 20 s, except in a setting for a frequency. |
 
-Case matters. `Mb`, `mb` and a bare `M` are refused, since reading them would be a guess.
+Case matters. `Mb`, `mb` and a bare `M` are refused, since reading them would be a guess. So are months and years, which have no fixed length.
+
+A seventh can't be held exactly, so an amount per week needs a factor of seven. `70 GB/w` is `10 GB/d`, but `100 GB/w` is `:inexact`, as 100 GB divided by `7 d` is. The same goes for `Quantity.of` and `div_round` in a unit that's per week, and for a setting's bounds and step. To accept any amount per week, read it by a setting that rounds.
 
 ## Settings
 Declare what a configuration value should be, and then read any text by it:
@@ -94,9 +96,9 @@ A declaration fails with a `quantity.BadDeclaration`, whose `flaw` says why, if 
 | In | Forms |
 |-|-|
 | A size | `Ki` to `Yi`, for `KiB` to `YiB` |
-| A duration | Several parts, which are summed, as in `1h30m` or `-1 min 30.5 s`. Each is a decimal with no exponent, in a smaller unit than the one before. One sign covers the whole. |
+| A duration | Several parts, which are summed, as in `1h30m`, `1w2d12h` or `-1 min 30.5 s`. Each is a decimal with no exponent, in a smaller unit than the one before. One sign covers the whole. |
 | A rate or a frequency | A whole count straight after the slash, as in `100 MB/5min`, `100/5s` or `1000/15 min` |
-| Any of those but a size | A unit of time that's spelled out in lower case, singular or plural, from `nanosecond` to `days` |
+| Any of those but a size | A unit of time that's spelled out in lower case, singular or plural, from `nanosecond` to `weeks` |
 
 It fails with a `quantity.Refusal`, which has the setting's `name` and `dimension`, the `text`, and a `reason`. The first of these that applies is reported:
 1. `:bad_number`, `:unknown_unit(symbol)` or `:mismatch(dimension)`.
@@ -111,10 +113,11 @@ In bytes and seconds, a value is n × 2^a × 3^b × 5^c, where n has no factor o
 - A fraction that's written with more than 1000 significant digits in either term. In a setting, a period's count and the number before it are such terms.
 
 ## What's proved
-These hold for every text and every value. The claims are in quantity.stet, src/settings.stet and proved.stet, and speak of values as exact fractions (src/fractions.stet).
+These hold for every text and every value. The claims are in quantity.stet, src/settings.stet, src/units.stet and proved.stet, and speak of values as exact fractions (src/fractions.stet).
 - **Printing a quantity and parsing it back gives the same one,** whether it's printed by `text()` or by `text_in` in any unit of its dimension.
 - **`parse` gives exactly the value that's written,** as src/grammar.stet defines it. It refuses only a bad number, an unknown unit, a division by zero, a value that can't be held or a fraction with too many digits, and says which. `Quantity.read`, which JSON uses, gives the same values and refuses the same texts, but doesn't say why.
-- **Arithmetic is exact.** That covers `Quantity.of`, `from_duration`, `add`, `sub`, `mul`, `div` and `neg`. `compare`, `is_zero` and `is_negative` go by the exact value, and `==` by that and the dimension. `div` fails with `:inexact` exactly when the quotient isn't an integer times powers of 2, 3 and 5.
+- **Arithmetic is exact.** That covers `Quantity.of`, `from_duration`, `add`, `sub`, `mul`, `div` and `neg`. `compare`, `is_zero` and `is_negative` go by the exact value, and `==` by that and the dimension. `div` fails with `:inexact` exactly when the quotient isn't an integer times powers of 2, 3 and 5. `Quantity.of` and `div_round` do so only in a unit that's per week, when seven doesn't divide the count.
+- **A week is exactly seven days,** as a duration and as a period. The other claims all go by what a unit is worth, so they cover weeks too.
 - **A conversion gives the exact count, or the one that your rounding asks for.** It fails with `:not_whole` exactly when the value isn't whole and you chose no rounding. `div_round` rounds the exact quotient once, as you ask.
 - **An overflow is real.** Each of those calls fails with `:overflow` only in the cases under Range, and never because of a step on the way.
 - **A mismatch is reported** by `add`, `sub`, `compare`, the conversions and `text_in` exactly when the dimensions differ. `mul`, `div` and `div_round` follow the tables of dimensions in src/units.stet.
