@@ -108,7 +108,6 @@ pub fn Number.of_big_units(count: Integer, unit: Scale) -> Number fails Error {
     fails :overflow and is_out_of_range(exact)
   }
 
-  proof scale.exact_amount(unit, count.value())
   proof scale.amount_as_product(unit, count.value())
   if unit.is_just_powers() { return Number.of_big(count, unit.powers) }
   Number.of_fraction(count.mul_int(unit.top), Integer.from_int(unit.bottom), unit.powers)
@@ -256,6 +255,8 @@ pub fn Number.div_round(self, divisor: Number, unit: Scale, rounding: Round) -> 
     top * ratio.powers.top(),
     bottom * ratio.powers.bottom(),
   )
+
+  // So the count comes from one division of integers, and is rounded only once.
   prove steps
     == fraction(top * ratio.top * ratio.powers.top(), bottom * ratio.bottom * ratio.powers.bottom())
   if scaled(top, bottom, ratio) is some((a, b)) {

@@ -73,6 +73,4 @@ proof fn digit_in_front(reversed: [u8], digit: u8) {
 
   claim value_of_digits((reversed + [digit]).reversed(), 10)
     == (digit - '0') * 10.power(reversed.size) + value_of_digits(reversed.reversed(), 10)
-
-  grammar.digits_join([digit], reversed.reversed())
 }

@@ -139,7 +139,6 @@ pub proof fn one_form(x: Factored, y: Factored) {
   aligned_cores(x, y)
   small_factors(x.core, x.twos - y.twos, x.threes - y.threes, x.fives - y.fives)
   small_factors(y.core, y.twos - x.twos, y.threes - x.threes, y.fives - x.fives)
-  prove x.twos == y.twos and x.threes == y.threes and x.fives == y.fives
 }
 
 pub proof fn exact_product(x: Factored, y: Factored) {

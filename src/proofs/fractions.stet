@@ -94,8 +94,6 @@ pub proof fn quotient_of_any(x: Fraction, c: Int, d: Int) {
   claim x.over(fraction(c, d)) == fraction(x.top * d, x.bottom * c)
 
   y = fraction(c, d)
-  sign_is_on_top(c, d)
-  unfold x.over(y)
   cross_multiply(x.top * y.bottom, x.bottom * y.top, x.top * d, x.bottom * c)
 }
 

@@ -70,6 +70,4 @@ pub proof fn as_fraction(n: Number) {
 
 pub proof fn inexact_is_not_held(x: Fraction) {
   claim if is_inexact(x) { is_out_of_range(x) }
-
-  prove every n: Number { not is_inexact(n.exact()) } by { as_fraction(n) }
 }

@@ -125,8 +125,6 @@ proof fn zero_in_unit(bottom: Int, unit: Scale) {
   claim fraction(0, bottom).times(unit.exact()) == number.zero.exact()
   claim not is_inexact(number.zero.exact())
 
-  worth = unit.powers.with_core(unit.top)
-  fractions.product_rule(0, bottom, worth.top(), unit.bottom * worth.bottom())
   factored.sign_is_in_core(number.zero.factored())
 }
 
@@ -241,9 +239,8 @@ proof fn numeral_per_count(
     // All three terms are short, so they can't make up for a large power of ten.
     short_term(significant(top))
     short_term(significant(bottom))
-    short_term(significant(count))
+    short_term(significant(count))  // The third term, which multiplies the second.
     power_of_sum(10, max_digits, max_digits)
-    prove b * c <= 10.power(2 * max_digits)
     room_for_seven(value_of_digits(significant(top), 10), unit.top, max_digits)
     room_for_seven(b * c, unit.bottom, 2 * max_digits)
     far_shift(n, d, shift_of(numeral) + above - below, unit.powers)
