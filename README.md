@@ -113,18 +113,18 @@ In bytes and seconds, a value is n × 2^a × 3^b × 5^c, where n has no factor o
 - A fraction that's written with more than 1000 significant digits in either term. In a setting, a period's count and the number before it are such terms.
 
 ## What's proved
-These hold for every text and every value. The claims are in quantity.stet, src/settings.stet, src/units.stet and proved.stet, and speak of values as exact fractions (src/fractions.stet).
+These hold for every text and every value. They all take the tables of units as given: it's only tested that `GiB` means 2^30 bytes, for example. The claims are in quantity.stet, src/settings.stet, src/units.stet and proved.stet, and speak of values as exact fractions (src/fractions.stet).
 - **Printing a quantity and parsing it back gives the same one,** whether it's printed by `text()` or by `text_in` in any unit of its dimension.
 - **`parse` gives exactly the value that's written,** as src/grammar.stet defines it. It refuses only a bad number, an unknown unit, a division by zero, a value that can't be held or a fraction with too many digits, and says which. `Quantity.read`, which JSON uses, gives the same values and refuses the same texts, but doesn't say why.
 - **Arithmetic is exact.** That covers `Quantity.of`, `from_duration`, `add`, `sub`, `mul`, `div` and `neg`. `compare`, `is_zero` and `is_negative` go by the exact value, and `==` by that and the dimension. `div` fails with `:inexact` exactly when the quotient isn't an integer times powers of 2, 3 and 5. `Quantity.of` and `div_round` do so only in a unit that's per week, when seven doesn't divide the count.
-- **A week is exactly seven days,** as a duration and as a period. The other claims all go by what a unit is worth, so they cover weeks too.
+- **A week is exactly seven days,** as a duration and as a period. The other rules here cover weeks too.
 - **A conversion gives the exact count, or the one that your rounding asks for.** It fails with `:not_whole` exactly when the value isn't whole and you chose no rounding. `div_round` rounds the exact quotient once, as you ask.
-- **An overflow is real.** Each of those calls fails with `:overflow` only in the cases under Range, and never because of a step on the way.
+- **An overflow is real.** Parsing, arithmetic and conversions fail with `:overflow` only in the cases under Range, and never because a result along the way was too large.
 - **A mismatch is reported** by `add`, `sub`, `compare`, the conversions and `text_in` exactly when the dimensions differ. `mul`, `div` and `div_round` follow the tables of dimensions in src/units.stet.
 - **What a setting gives has its dimension, is within its bounds and is a whole number of its steps,** as those were declared.
-- **It's exactly the value that's written, or that value rounded once** if the setting rounds. That covers the sum of a duration's parts and the division by a count. The value was within the bounds before it was rounded. Finding the units, counts and parts in the forms that only a setting reads is only tested.
-- **If you print it, the same setting reads it back as the same value.** A setting accepts any text that `parse` reads as a value that it allows, and doesn't change the value.
-- **A setting's `:too_small`, `:too_large`, `:not_whole` and `:inexact` are true of the value.** Its `:overflow` means that the value or its rounding can't be held, or that a term has too many digits.
+- **A setting gives exactly the value that's written, or that value rounded once** if the setting rounds. The value was within the bounds before it was rounded. For a setting's own forms, the arithmetic is proved, such as summing `1h30m`. Finding their units, counts and parts is only tested, and so is applying `bare_unit` and `base`.
+- **If you print what a setting gives, the same setting reads it back as the same value.** A setting accepts any text that `parse` reads as a value that it allows, and doesn't change the value.
+- **A setting's `:too_small`, `:too_large`, `:not_whole` and `:inexact` are true of the value.** Its `:overflow` means that the value or its rounding can't be held exactly, or that a fraction has too many digits. That would allow an overflow for `100 GB/w` or `22/7 s`, so it's only tested that a setting that rounds accepts such values when they're in range.
 - **No call panics,** and parsing, printing and reading by a setting always end. Running out of memory isn't covered.
 
 The proofs rely on the claims of Stet's own `big` and std. Two facts about constant tables are checked as the package is built: every unit is found by its symbol, and each dimension is printed only in its own units.
@@ -133,12 +133,12 @@ The proofs rely on the claims of Stet's own `big` and std. Two facts about const
 - **The tables that the proofs take as given:** what each unit is worth, its symbol, its other spellings and its dimension, how dimensions combine, and the base units that `div_round` uses by default. Every entry is tested. So are the limits of 127 in Range, which the proofs take from the code.
 - **That src/grammar.stet is the syntax under Text.** That's tested by examples, and on generated numbers.
 - **That the text is the shortest, and which one wins a tie.** It's compared on generated values with a plain version that tries every unit (src/model.tests). The order of preference is tested for every unit.
-- **A setting's own forms:** which unit a suffix or a name stands for, where a count or a part begins and ends, and how any other text is refused. They're tested by examples, and on generated texts against a plain version (tests/settings_model.tests).
-- **Which declarations a setting refuses, which reason it gives when several apply,** and where the range ends for a value that can't be held exactly.
+- **A setting's own forms:** which unit a bare number, a suffix or a name stands for, where a count or a part begins and ends, and how any other text is refused. They're tested by examples, and on generated texts against a plain version (tests/settings_model.tests).
+- **Which declarations a setting refuses, which reason it gives when several apply,** and which inexact values, such as `1e200 B/7s`, it counts as out of range.
 - **That reading by a setting takes linear time.** test/long_settings.stet reads texts of ten million digits.
 - **Which dimensions a mismatch names, the wording of errors, and JSON's part in a round trip.**
 
-Parsing, arithmetic and conversions are also compared with that plain version, which uses big fractions and none of the package's code.
+Parsing, arithmetic and conversions are also compared with the plain version in src/model.tests, which uses big fractions and none of the package's code.
 
 ## Speed
 Everyday values use machine integers, and only extreme ones fall back on big integers. bench/main.stet measured about 45 ns to parse, 20 ns to convert or add, 200 ns to print a size and 1 µs to print a rate. Extreme values take some 50 µs to print, and parsing takes time in proportion to the text's size. So does reading by a setting, which always uses big integers, and takes about 1 µs for an everyday value.
