@@ -27,3 +27,29 @@ All of it was done from separate programs that added the package.
 - About 115 cases by hand, such as `1h30`, `1,5 GB`, `1E3B`, `100/1.5s`, exponents beyond an Int, control characters in messages, and JSON that isn't a string.
 - Texts of 1 to 80 MB in eight shapes. The time grew linearly, and the slowest took 1.6 s.
 - README.md's two examples and the demo, which print what they should, and the benchmark, which matches README.md's figures.
+
+## 2027-01-07, at 8eb44e6
+No new bug. The one above is still there.
+
+### More on the release bug
+- It also stops a library that reads by a setting. `stet release --lib` fails at the same line for Python, C, JavaScript and WebAssembly. Declaring the setting as a `const` doesn't help, nor does `--thorough`.
+- It takes a call to `Setting.read`. Programs that only declare a setting are released, and so are those that use arithmetic, conversions, JSON, `must not panic` or claims of their own.
+- It can be seen from inside this project. `stet publish DIR quantity 1.0.0` passes, but warns `not-assumed` at src/proofs/durations.stet:65. `stet release` passes here.
+
+### For the owner to decide
+README.md allows each of these, but each could hurt a user.
+- **README.md's example settings accept negative values.** Its `memory` reads `-512m` as -536870912 bytes, and its `upload` reads `-1 Gbps`, since neither has a `least`. Callers will copy them.
+- **`1m`, meant as a month, is a minute.** Now that a retention period can be `2w`, the next thing that someone writes is `1m`. Case 5's setting in TICKET.md, with the week as its bare unit and at most `8 w`, reads that as `60 s`. Only a `least` refuses it.
+- **A point is always a decimal point, even in a CSV file that's read with `decimal_mark: :comma`.** There a Quantity cell of `1.500 MB`, meant as 1500 MB, is 1.5 MB with no warning, and `1,5 MB` is refused. A column of numbers in the same file refuses `1.500`.
+- **Some refusals name a unit that nobody wrote.** In a setting for a duration, `30m1h` gives "unknown unit m1h", and `1h30` gives "unknown unit h30". Neither says that the parts are out of order, or that one lacks a unit.
+
+### What was tried
+All of it was done from separate programs and libraries that added the package.
+- Three sets of calls, against a new oracle in Python's exact fractions, with no difference in value, printed text or kind of refusal:
+  - 2.6 million that read the short texts made of up to five of 15 pieces (digits, `.`, `/`, `e`, `-`, a space, units and so on), by `parse` and by seven settings.
+  - 67,000 that print values next to a power of ten, or a seventh of one, in every unit. The oracle tried the units per week too, which the package leaves out.
+  - 105,000 of arithmetic and conversions, across the whole range.
+- 198,000 of those calls in JavaScript and WebAssembly builds, and from four Python threads at once, with the same answers. A duration of 20 million digits took 0.4 s in JavaScript. Fractions of 1000 digits that are all twos or threes took about 1 ms.
+- A Quantity in CSV, in bytes, as a command's option, from the environment, as a Map's key and in a sort. Quantities and settings as constants, and the largest Durations.
+- About 50 texts that resemble a quantity, such as dates, `10:30`, `0x10`, `1 1/2 h` and `PT15M`, or that have a no-break space, a byte-order mark or a Cyrillic letter.
+- Not tried: TOML, which comments in quantity.stet and proved.stet mention. This copy of Stet leaves out that library.
