@@ -17,6 +17,7 @@
 10. If I print it, the same setting reads that back as the same value.
 11. A week is exactly seven days, wherever I use it.
 12. A text that was accepted before there were weeks keeps its value.
+13. A program or a library that uses any of the package's calls can be released, with no proving of my own.
 
 ## Other rules
 - The base units are the byte, the nanosecond, the byte per second, and one per second.

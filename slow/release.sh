@@ -16,11 +16,11 @@ start() {
   stet add "$package" local/quantity > /dev/null
 }
 
-# Releases the program, which has to print the lines that are on standard input.
+# Releases the program, and runs it on some arguments. It has to print what's on standard input.
 release_prints() {
   cat > "$work/expected"
   stet release
-  out/main > "$work/printed"
+  out/main "$@" > "$work/printed"
   diff "$work/expected" "$work/printed"
 }
 
@@ -41,6 +41,45 @@ import local/quantity { Setting }
 fn main() { Console.print("{Setting("memory", :size).read("512Mi")}") }
 END
 echo "512 MiB" | release_prints
+
+# A release proves whatever its calls rely on, so this makes every call, on arguments that the
+# prover can't see.
+start every_call tool
+cat > src/main.stet <<'END'
+import json { Json }
+import local/quantity { Quantity, Setting, Unit }
+
+data Config is Json { size: Quantity }
+
+fn main() {
+  [size_text, time_text, symbol] = Env.args().map(arg => Text(arg.utf8_lossy())) else {
+    panic("expected a size, a duration and a unit")
+  }
+
+  unit = Unit.from_symbol(symbol) else panic("expected a unit")
+  setting = Setting("wait", :duration, least: "1 s", most: "1 d", step: "1 s", rounding: :floor)
+  (size, time) = (quantity.parse(size_text), setting.read(time_text))
+  rate = size.div(time)
+  config = json.decode<Config>(json.encode(Config { size }))
+
+  Console.print("{setting.name} {setting.dimension().name} {unit} {unit.dimension().base_unit()}")
+  Console.print("{size.add(size)}, {size.sub(size)}, {size.neg()}, {rate.mul(time).text()}")
+  Console.print("{size.div_round(time, :floor)}, {size.text_in(unit)}")
+  Console.print("{size.to_bytes()} {time.to_nanoseconds()} {rate.to_bytes_per_second()}")
+  Console.print("{Quantity.of(size.count_in(unit), unit)}, {Quantity.from_duration(time.to_duration())}")
+  Console.print("{size.compare(config.size)} {size.is_zero()} {size.is_negative()}")
+  Console.print("{Quantity.read(size_text) == config.size}")
+}
+END
+release_prints "54 GB" 1h30m MB <<'END'
+wait duration MB B
+108 GB, 0 B, -54 GB, 54 GB
+10 MB/s, 54000 MB
+54000000000 5400000000000 10000000
+54 GB, 1.5 h
+0 false false
+true
+END
 
 start memory package
 cat > memory.stet <<'END'
