@@ -136,6 +136,7 @@ The proofs rely on the claims of Stet's own `big` and std. Two facts about const
 - **A setting's own forms:** which unit a bare number, a suffix or a name stands for, where a count or a part begins and ends, and how any other text is refused. They're tested by examples, and on generated texts against a plain version (tests/settings_model.tests).
 - **Which declarations a setting refuses, which reason it gives when several apply,** and which inexact values, such as `1e200 B/7s`, it counts as out of range.
 - **That reading by a setting takes linear time.** test/long_settings.stet reads texts of ten million digits.
+- **That a program or a library that uses the package can be released,** with no proofs of its own. slow/release.sh releases some, one of which makes every call, and slow/publish.sh checks that each claim is proved for any importer. They take minutes, so `stet test` leaves them out. Run both after you change a claim or a proof.
 - **Which dimensions a mismatch names, the wording of errors, and JSON's part in a round trip.**
 
 Parsing, arithmetic and conversions are also compared with the plain version in src/model.tests, which uses big fractions and none of the package's code.

@@ -65,6 +65,9 @@ spec fn ahead(digits: [u8], place: Int) -> Int {
 proof fn next_place(digits: Str, place: Size) {
   require are_digits(digits), place < 1 << 56
 
+  // `digit_at` is code, whose strings have this limit. An importer's proof doesn't infer it.
+  require digits.size <= Size.max_items()
+
   claim ahead(digits, place) == ahead(digits, place + 1) * 10 + digit_at(digits, place)
 }
 
