@@ -1,0 +1,41 @@
+#!/bin/sh
+# Tests the settings that README.md's example declares, since people copy them.
+set -eu
+
+mkdir -p tmp
+work=$(mktemp -d tmp/readme_XXXXXX)
+trap 'rm -rf "$work"' EXIT
+
+{
+  echo 'import quantity { Refusal, Setting, parse }'
+  echo
+  echo 'fn examples() -> List<Setting> {'
+  echo '  ['
+  sed -n 's/^  [a-z_]* = \(Setting(.*)\)$/    \1,/p' README.md
+  echo '  ]'
+  echo '}'
+  cat <<'END'
+
+fn example(name: Str) -> Setting {
+  examples().first_where(setting => setting.name == name) else panic("README.md has no {name}")
+}
+
+test "the example settings refuse what makes no sense" {
+  expect example("memory").read("-512m") fails Refusal { reason: :too_small("0 B"), .. }
+  expect example("calls").read("-5/s") fails Refusal { reason: :too_small("0/s"), .. }
+  expect example("upload").read(each("-1 Gbps", "500 kB/w", "0 B/s")) fails Refusal {
+    reason: :too_small("1 B/s"),
+    ..,
+  }
+}
+
+test "and accept what does" {
+  expect example("memory").read("0").text() == "0 B"
+  expect example("calls").read("0/s").text() == "0/s"
+  expect example("upload").read("1 B/s") == parse("1 B/s")
+  expect example("upload").read("100 GB/w") == parse("165343 B/s")
+}
+END
+} > "$work/examples.stet"
+
+stet test "$work/examples.stet"
