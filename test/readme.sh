@@ -7,7 +7,7 @@ work=$(mktemp -d tmp/readme_XXXXXX)
 trap 'rm -rf "$work"' EXIT
 
 {
-  echo 'import quantity { Refusal, Setting, parse }'
+  echo 'import quantity { Refusal, Setting, Unit, parse }'
   echo
   echo 'fn examples() -> List<Setting> {'
   echo '  ['
@@ -34,6 +34,23 @@ test "and accept what does" {
   expect example("calls").read("0/s").text() == "0/s"
   expect example("upload").read("1 B/s") == parse("1 B/s")
   expect example("upload").read("100 GB/w") == parse("165343 B/s")
+}
+
+// Each setting is given so many of a unit of its dimension, with the point anywhere in the digits.
+test "no example accepts a negative value, or turns a positive one into zero" (
+  digits: u32,
+  places: u8,
+  units: List<Unit>,
+) {
+  number = "{Int(digits) + 1}e-{places % 40}"
+  for setting in examples() {
+    for unit in units + [setting.dimension().base_unit()] {
+      if unit.dimension() != setting.dimension() { continue }
+      expect setting.read("-{number} {unit}") fails Refusal { reason: :too_small(_), .. }
+      given = setting.read("{number} {unit}") catch _ { continue }
+      expect not given.is_zero() and not given.is_negative()
+    }
+  }
 }
 END
 } > "$work/examples.stet"
