@@ -63,10 +63,10 @@ Declare what a configuration value should be, and then read any text by it:
 import local/quantity { Setting }
 
 fn main() {
-  memory = Setting("memory", :size, bare_unit: :size(:byte), base: 1024, step: "4 KiB")
+  memory = Setting("memory", :size, bare_unit: :size(:byte), base: 1024, least: "0 B", step: "4 KiB")
   timeout = Setting("timeout", :duration, bare_unit: :duration(:second), least: "0 s")
-  calls = Setting("calls", :frequency)
-  upload = Setting("upload", :rate, most: "25 Mbps", step: "1 B/s", rounding: :floor)
+  calls = Setting("calls", :frequency, least: "0/s")
+  upload = Setting("upload", :rate, least: "1 B/s", most: "25 Mbps", step: "1 B/s", rounding: :floor)
 
   Console.print("{memory.read("512m").to_bytes()}")  // 536870912
   Console.print("{timeout.read("1h30m")}")  // 1.5 h
@@ -88,6 +88,8 @@ A setting has a name and a dimension. The rest is optional:
 | `least`, `most` | Inclusive bounds, as text that `parse` reads. |
 | `step` | What a value has to be a whole number of, also as text. With none, nothing need be whole. |
 | `rounding` | A `Round`, to take a value to a step and not refuse it. |
+
+A setting with no `least` accepts negative values. Rounding can give zero, which many programs take as no limit, unless a positive `least` prevents it. Without its `least`, `upload` above would round `500 kB/w` to `0 B/s`.
 
 A declaration fails with a `quantity.BadDeclaration`, whose `flaw` says why, if a part doesn't suit the dimension, the step isn't positive, a bound isn't a whole number of steps, the least exceeds the most, or a rounding has no step.
 
@@ -136,6 +138,7 @@ The proofs rely on the claims of Stet's own `big` and std. Two facts about const
 - **A setting's own forms:** which unit a bare number, a suffix or a name stands for, where a count or a part begins and ends, and how any other text is refused. They're tested by examples, and on generated texts against a plain version (tests/settings_model.tests).
 - **Which declarations a setting refuses, which reason it gives when several apply,** and which inexact values, such as `1e200 B/7s`, it counts as out of range.
 - **That reading by a setting takes linear time.** test/long_settings.stet reads texts of ten million digits.
+- **That the example's settings refuse negative values, and round none to zero.** test/readme.sh takes their declarations from this page.
 - **That a program or a library that uses the package can be released,** with no proofs of its own. slow/release.sh releases some, one of which makes every call, and slow/publish.sh checks that each claim is proved for any importer. They take minutes, so `stet test` leaves them out. Run both after you change a claim or a proof.
 - **Which dimensions a mismatch names, the wording of errors, and JSON's part in a round trip.**
 
