@@ -377,6 +377,31 @@ test "text that isn't such parts is refused as it is by parse" {
   expect reason(timeout, each("1 30m", "- 1h30m", "h30m")) == :bad_number
 }
 
+const how_to_write_parts = "expected a duration such as 1h30m, where each part is a decimal number and a unit, and each unit is smaller than the one before"
+
+test "a badly written duration is told how to write its parts" {
+  timeout = Setting("timeout", :duration)
+  expect message(timeout, "30m1h") == "setting timeout can't be 30m1h: {how_to_write_parts}"
+  expect reason(timeout, "30m1h") == :unknown_unit("m1h")
+  expect message(timeout, each("1h30", "1w1w", "1 hour and 30 minutes", "1h0", "1h9"))
+    .ends_with(how_to_write_parts)
+
+  // The digit is beyond what a message shows of the text.
+  expect message(timeout, "1 {"h".repeat(2000)}1").ends_with(how_to_write_parts)
+}
+
+test "any other unknown unit is named" {
+  timeout = Setting("timeout", :duration)
+  expect message(timeout, "2 months")
+    .ends_with("expected a duration, and not the unknown unit months")
+  expect message(timeout, "1h٣").ends_with(`expected a duration, and not the unknown unit "h٣"`)
+  expect message(Setting("memory", :size), "1h30m")
+    .ends_with("expected a size, and not the unknown unit h30m")
+  expect message(Setting("any", each(:number, :rate, :frequency)), "1h30m")
+    .ends_with(", and not the unknown unit h30m")
+  expect (parse("30m1h").text() catch error { "{error}" }) == "unknown unit m1h"
+}
+
 test "only a duration's setting reads parts" {
   expect parse("1h30m") fails :unknown_unit("h30m")
   expect reason(Setting("any", each(:number, :size, :rate, :frequency)), "1h30m")
