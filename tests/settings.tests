@@ -1,5 +1,7 @@
 // Settings, as the package's users see them.
-import quantity { BadDeclaration, Dimension, Quantity, Reason, Refusal, Setting, Unit, parse }
+import quantity {
+  BadDeclaration, Dimension, Quantity, Reason, Refusal, Setting, TimeUnit, Unit, parse,
+}
 
 fn reason(setting: Setting, text: Str) -> Reason? {
   _ = setting.read(text) catch refusal { return refusal.reason }
@@ -388,6 +390,33 @@ test "a badly written duration is told how to write its parts" {
 
   // The digit is beyond what a message shows of the text.
   expect message(timeout, "1 {"h".repeat(2000)}1").ends_with(how_to_write_parts)
+}
+
+table Joiner | spelled: Str {
+  nothing    | ""
+  space      | " "
+  comma      | ", "
+  plus       | "+"
+  word       | " and "
+}
+
+type LaterParts = List<(Joiner, u16, TimeUnit)> where 1 <= it.size <= 3
+
+test "parts in real units are either read, or told how to be written" (
+  first: TimeUnit,
+  later: LaterParts,
+  is_spelled_out: Bool,
+  lacks_last_unit: Bool,
+) {
+  var text = "1{first.symbol}"
+  for at, (joiner, count, unit) in later {
+    text += "{joiner.spelled}{count}"
+    if lacks_last_unit and at == later.size - 1 { break }
+    text += if is_spelled_out { " {unit.name}s" } else { Text(unit.symbol) }
+  }
+
+  timeout = Setting("timeout", :duration, bare_unit: each(none, :duration(:second)))
+  expect reason(timeout, text) is none or message(timeout, text).ends_with(how_to_write_parts)
 }
 
 test "any other unknown unit is named" {
