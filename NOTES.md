@@ -30,4 +30,5 @@
 - In a setting, a value that can't be held exactly has a range too. README.md's Range is applied to it with n as a fraction, and it may not be nearer to zero than every value in range. So `1e200 B/7s` and `1e-200 B/w` are overflows there, whether or not the setting rounds.
 - Only the sum of a duration's parts has to be in range, and only the quotient of a number and its period's count. The parts may have any number of digits.
 - A declaration is also refused if its base isn't 1000 or 1024, or if `parse` refuses a bound or the step. Its bare unit and its base don't apply to those.
+- In a setting for a duration, if an unknown unit has a digit from 0 to 9, as in `30m1h` or `1h30`, the message says how parts are written, and doesn't name the unit. The reason still does.
 - A refusal's message is one line for a log, so it escapes control characters, and shows only the first 1000 bytes of a text. Its `text` field has all of it.

@@ -37,6 +37,8 @@ pub Refusal is Shown {
     kind = noun(@dimension)
     expected: LogLine = match @reason {
       :bad_number => "{kind}, written with a number such as 12, 1.5 or 1/3"
+      // No unit has a digit, so this is a duration in several parts that's badly written.
+      :unknown_unit(symbol) if @dimension == :duration and has_digit(symbol) => how_to_write_parts()
       :unknown_unit(symbol) => "{kind}, and not the unknown unit {symbol}"
       :mismatch(found) => "{kind}, and not {noun(found)}"
       :division_by_zero => "{kind}, and not a division by zero"
@@ -49,6 +51,12 @@ pub Refusal is Shown {
 
     "setting {@name} can't be {@text}: expected {expected}"
   }
+}
+
+fn has_digit(symbol: Str) -> Bool { symbol.bytes.any(byte => byte.is_digit()) }
+
+fn how_to_write_parts() -> LogLine {
+  "a duration such as 1h30m, where each part is a decimal number and a unit, and each unit is smaller than the one before"
 }
 
 pub data BadDeclaration { name: Text, dimension: Dimension, flaw: Flaw }

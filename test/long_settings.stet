@@ -26,6 +26,10 @@ fn main() {
   check(wait, "1h".repeat(size), "unknown_unit")
   check(wait, "22{zeros}/7{zeros} s", "3 s")
 
+  // The message depends on whether there's a digit anywhere in the unit.
+  message = wait.read("1 {"h".repeat(size)}1").text() catch refusal { "{refusal}" }
+  if not message.ends_with("smaller than the one before") { panic("wait: found {message}") }
+
   upload = Setting("upload", :rate, step: "1 B/s", rounding: :floor)
   check(upload, "1{zeros} GB/7{zeros}d", "1653 B/s")
   check(upload, "2{zeros} GB/2{zeros}w", "1653 B/s")
