@@ -394,6 +394,6 @@ test message {
   "1,5 GB" => "expected a number such as 12, 1.5 or 1/3, and then a unit"
   "1.5 B"  => "the value isn't a whole number of units, and no rounding was chosen"
   "8 EiB"  => "the value is too large, too small or too precise"
-  "1/7 B"  => "the quotient isn't an integer times powers of 2, 3 and 5"
+  "1/7 B"  => "the value can't be held exactly, like a seventh, or an amount per week with no factor of seven"
   "1/0 B"  => "division by zero"
 }

@@ -131,3 +131,32 @@ test "a setting reads weeks as it does seven times the days" (
     if reason(setting, in_days) is none { expect setting.read(in_weeks) == setting.read(in_days) }
   }
 }
+
+fn message(setting: Setting, text: Str) -> Text {
+  setting.read(text).text() catch refusal { "{refusal}" }
+}
+
+const held_exactly =
+  "that can be held exactly, such as a decimal amount per second, minute, hour or day"
+
+const inexact =
+  "the value can't be held exactly, like a seventh, or an amount per week with no factor of seven"
+
+test "a setting says what to write in place of an inexact amount per week" {
+  quota = Setting("quota", :rate)
+  expect message(quota, "100 GB/w")
+    == `setting quota can't be "100 GB/w": expected a rate ` + held_exactly
+  expect quota.read("14.3 GB/d") == parse("14.3 GB/d")
+  expect message(Setting("calls", :frequency), "1/w")
+    .ends_with("expected a frequency {held_exactly}")
+  expect message(Setting("wait", :duration), "22/7 s").ends_with(
+    "expected a duration that can be held exactly, as an integer times powers of 2, 3 and 5"
+  )
+}
+
+test "parsing, arithmetic and a declaration say why an amount per week is inexact" {
+  expect (parse("100 GB/w").text() catch error { "{error}" }) == inexact
+  expect (parse("1 GB").div(parse("7 MB/s")).text() catch error { "{error}" }) == inexact
+  expect (Setting("quota", :rate, most: "100 GB/w").name catch bad { "{bad}" })
+    == `setting quota can't be declared: its most can't be "100 GB/w": ` + inexact
+}
