@@ -1,6 +1,6 @@
 // Weeks, as the package's users see them.
 import json { Json }
-import quantity { BadDeclaration, Quantity, Reason, Setting, Unit, parse }
+import quantity { BadDeclaration, Quantity, Reason, Setting, SizeUnit, TimeUnit, Unit, parse }
 
 const weeks: Unit = :duration(:week)
 
@@ -159,4 +159,42 @@ test "parsing, arithmetic and a declaration say why an amount per week is inexac
   expect (parse("1 GB").div(parse("7 MB/s")).text() catch error { "{error}" }) == inexact
   expect (Setting("quota", :rate, most: "100 GB/w").name catch bad { "{bad}" })
     == `setting quota can't be declared: its most can't be "100 GB/w": ` + inexact
+}
+
+// With no unit of size, the amount is a frequency's.
+test "any inexact amount per period is told what to write, and that's accepted" (
+  amount: i32,
+  places: u8,
+  size: SizeUnit?,
+  count: u8,
+  period: TimeUnit,
+) {
+  (setting, kind, symbol) = if size is some(unit) {
+    (Setting("any", :rate), "rate", unit.symbol)
+  } else {
+    (Setting("any", :frequency), "frequency", "")
+  }
+
+  decimal = "{amount}e-{places % 20} {symbol}"
+  for text in ["{decimal}/w", "{decimal}/{count}{period.symbol}"] {
+    if reason(setting, text) != :inexact { continue }
+    expect message(setting, text).ends_with("expected a {kind} {held_exactly}")
+  }
+
+  for advised in ["second", "minute", "hour", "day"] {
+    expect setting.read("{decimal}/{advised}") succeeds
+  }
+}
+
+test "each call gives the same words for a seventh" (count: i32, size: SizeUnit) {
+  if count % 7 == 0 { return }
+  (amount, weekly) = (Quantity.of(count, :size(size)), Unit.rate(size, :week))
+  for words in [
+    parse("{count} {weekly}").text() catch error { "{error}" },
+    Quantity.of(count, weekly).text() catch error { "{error}" },
+    amount.div(parse("7 d")).text() catch error { "{error}" },
+    amount.div_round(parse("1 w"), :floor, weekly).text() catch error { "{error}" },
+  ] {
+    expect words == inexact
+  }
 }
