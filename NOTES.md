@@ -31,4 +31,5 @@
 - Only the sum of a duration's parts has to be in range, and only the quotient of a number and its period's count. The parts may have any number of digits.
 - A declaration is also refused if its base isn't 1000 or 1024, or if `parse` refuses a bound or the step. Its bare unit and its base don't apply to those.
 - In a setting for a duration, if an unknown unit has a digit from 0 to 9, as in `30m1h` or `1h30`, the message says how parts are written, and doesn't name the unit. The reason still does.
+- In a setting for a rate or a frequency, the message for an inexact value suggests a decimal amount per second, minute, hour or day. Other settings' messages speak of powers of 2, 3 and 5. Those of parsing, arithmetic and a declaration speak of a seventh, and of an amount per week.
 - A refusal's message is one line for a log, so it escapes control characters, and shows only the first 1000 bytes of a text. Its `text` field has all of it.

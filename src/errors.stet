@@ -21,7 +21,7 @@ pub Error is Shown {
       :mismatch(a, b) => "mismatched dimensions: {a.name} and {b.name}"
       :overflow => "the value is too large, too small or too precise"
       :not_whole => "the value isn't a whole number of units, and no rounding was chosen"
-      :inexact => "the quotient isn't an integer times powers of 2, 3 and 5"
+      :inexact => "the value can't be held exactly, like a seventh, or an amount per week with no factor of seven"
       :division_by_zero => "division by zero"
     }
   }

@@ -46,6 +46,8 @@ pub Refusal is Shown {
       :too_small(least) => "at least {least}"
       :too_large(most) => "at most {most}"
       :not_whole(step) => "a whole number of steps of {step}"
+      :inexact if @dimension is :rate | :frequency =>
+        "{kind} that can be held exactly, such as a decimal amount per second, minute, hour or day"
       :inexact => "{kind} that can be held exactly, as an integer times powers of 2, 3 and 5"
     }
 
