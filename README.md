@@ -54,6 +54,10 @@ A quantity is one number and then one unit, with optional whitespace around each
 
 Case matters. `Mb`, `mb` and a bare `M` are refused, since reading them would be a guess. So are months and years, which have no fixed length.
 
+Two texts may not mean what their writer did, and nothing in them can show it:
+- `m` in a duration is always a minute, so `1m` is `60 s` even if a month was meant. A [setting](#settings)'s `least`, such as `1 d`, can catch that.
+- A point is always the decimal point, whatever the file around it uses. So `1.500 MB` is 1.5 MB even in a file with decimal commas, and `1,5 MB` is a `:bad_number`.
+
 A seventh can't be held exactly, so an amount per week needs a factor of seven. `70 GB/w` is `10 GB/d`, but `100 GB/w` is `:inexact`, as 100 GB divided by `7 d` is. The same goes for `Quantity.of` and `div_round` in a unit that's per week, and for a setting's bounds and step. To accept any amount per week, read it by a setting that rounds.
 
 ## Settings

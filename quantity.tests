@@ -383,6 +383,11 @@ test "JSON's error names the rule that the text broke" {
   expect json_message(text) == "no error"
 }
 
+test "a point is always the decimal point, and a comma never is" {
+  expect parse("1.500 MB").text() == "1.5 MB"
+  expect parse("1,5 MB") fails :bad_number
+}
+
 fn message(text: Str) -> Text {
   _ = parse(text).to_bytes() catch e { return "{e}" }
   "no error"

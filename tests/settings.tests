@@ -345,6 +345,11 @@ test "a number and its count are terms of a fraction, with up to 1000 significan
   expect reason(upload, each("1/{too_long} B/0s", "1/0 B/{too_long}s")) == :division_by_zero
 }
 
+test "in a duration, m is always a minute, which a least can catch" {
+  expect Setting("keep", :duration).read("1m").text() == "60 s"
+  expect reason(Setting("keep", :duration, least: "1 d"), "1m") == :too_small("1 d")
+}
+
 test "a duration's parts are summed" {
   timeout = Setting("timeout", :duration, bare_unit: :duration(:second))
   expect timeout.read(each("1h30m", "1 hour 30 minutes", " +1h\t30 m ")) == parse("5400 s")
