@@ -1,8 +1,7 @@
 # Notes
 
 ## Open questions about the spec
-- **Should `100 GB/w` be accepted?** It's refused as inexact, just as `100 GB/7d` is in a setting, and 100 GB divided by `7 d`. SPEC.md holds a value as an integer times powers of 2, 3 and 5, and a seventh isn't one. So an amount per week is held only if seven divides it, as in `70 GB/w`, or if a setting rounds it. That goes for a setting's bounds and step, `Quantity.of` and the result of `div_round` too. To accept them all, SPEC.md would need powers of seven, and `1/7 s` would no longer be refused.
-- **Should `14 d` now print as `2 w`?** It does, by rule 6, though the ticket doesn't mention printing. JSON gets the same text, which an older version of the package can't read.
+None.
 
 ## Rules that must always hold
 1. The value that I get is exactly the one that I wrote or computed.
@@ -24,6 +23,7 @@
 - A value that isn't whole is refused when it's converted, by the unit that's asked for. So `12 bit` parses, and counts as 12 in bits, but `to_bytes` refuses it.
 - The shortest text is printed even where it's unusual, so 5 min is `300 s`, and 1/1024 B is `0.0078125 bit`. Other spellings and exponents don't count, so `1 Gbps` prints as `125 MB/s`, and `1e9` as `1000000000`.
 - Of two texts that are equally short, the one in bytes wins over bits, then a decimal prefix over a binary one, and then the smaller unit: `1500 B`, not `1.5 kB`, and `7 d`, not `1 w`. For a rate or a frequency, its period comes before all those, in the order s, min, h, d, w, ms, us, ns. So `70 GB/w` prints as `10 GB/d`.
+- Weeks are printed where they're shortest, so `14 d` is `2 w`. JSON gets the same text, which a version of the package from before weeks can't read.
 - Zero prints as `0 B`, `0 s`, `0 B/s`, `0/s` or `0`.
 - Outside a setting, when several things are wrong, the first of these is reported: a bad number, an unknown unit, mismatched dimensions, division by zero, a value that isn't exact or whole, overflow. But a fraction with more than 1000 significant digits in a term isn't divided out, so it's an overflow even if it's inexact too.
 - A setting's own forms belong to its dimension, so only a unit that `parse` knows counts as another dimension's. In a size, `2w` is a mismatch, but `2 weeks` and `1h30m` are unknown units, as `512Mi` is in a duration.
