@@ -60,6 +60,13 @@ test "a size, a rate and a duration each follow from the other two" {
   expect rate.mul(duration) == size
 }
 
+test "a frequency multiplies and divides with the other dimensions" {
+  expect parse("4 KiB").mul(parse("250/s")).text() == "1 KiB/ms"
+  expect parse("1").div(parse("250 ms")).text() == "4/s"
+  expect parse("100 MB/s").div(parse("4 kB")).text() == "25/ms"
+  expect parse("1 GB/s").div(parse("250/s")).text() == "4 MB"
+}
+
 test "mismatched dimensions are reported, even for zeros" {
   n = each(0, 1)
   expect bytes(n) != seconds(n)

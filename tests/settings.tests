@@ -78,6 +78,13 @@ test memory_message {
   "1\n2"    => `"1\x0a2": expected a size, written with a number such as 12, 1.5 or 1/3`
 }
 
+test "a message shows only the start of a long text, and the refusal keeps all of it" {
+  (memory, text) = (Setting("memory", :size), "{"9".repeat(2000)}B")
+  expect memory.read(text) fails Refusal { reason: :overflow, text: kept, .. } and kept == text
+  expect message(memory, text)
+    == "setting memory can't be \"{"9".repeat(1000)}...\": expected a size that isn't too large, too small or too precise to hold"
+}
+
 test "a bare unit has to suit the dimension" {
   expect why_not(() => Setting("memory", :size, bare_unit: :duration(:second)))
     == "setting memory can't be declared: its bare_unit suits a duration, and not a size"
@@ -118,6 +125,16 @@ test "a bound has to be ordinary text of the setting's dimension" {
     == "setting wait can't be declared: its most can't be 1h30m: unknown unit h30m"
 }
 
+test "a bound or a step that parse refuses is named, even if the setting would read it" {
+  expect why_not(() => Setting("memory", :size, base: 1024, least: "512Mi"))
+    == "setting memory can't be declared: its least can't be 512Mi: unknown unit Mi"
+  expect why_not(() => Setting("memory", :size, base: 1024, most: "512m"))
+    .ends_with("its most suits a duration, and not a size")
+  expect why_not(() => Setting("calls", :frequency, step: "1/w")).ends_with(
+    "its step can't be 1/w: the value can't be held exactly, like a seventh, or an amount per week with no factor of seven"
+  )
+}
+
 test "the least may equal the most, but not exceed it" {
   expect Setting("wait", :duration, least: "1 h", most: "60 min").read("3600s") == parse("1 h")
   expect why_not(() => Setting("wait", :duration, least: "1 h", most: "59 min"))
@@ -134,6 +151,18 @@ test "a value has to be a whole number of steps, unless the setting rounds" {
     == `setting buffer can't be "1 MB": expected a whole number of steps of "4 KiB"`
   expect paged(:ceiling).read("1 MB") == parse("1003520 B")
   expect paged(:ceiling).read("1073741823 B") == parse("1 GiB")
+}
+
+test "a plain number has bounds and a step, and its messages say so" {
+  workers = Setting("workers", :number, least: "1", most: "64", step: "1")
+  expect workers.read("1e1").text() == "10"
+  expect message(workers, "2.5")
+    == "setting workers can't be 2.5: expected a whole number of steps of 1"
+  expect message(workers, "65").ends_with("expected at most 64")
+  expect message(workers, "4 B").ends_with("expected a plain number, and not a size")
+  expect message(workers, "22/7").ends_with(
+    "expected a plain number that can be held exactly, as an integer times powers of 2, 3 and 5"
+  )
 }
 
 test "bounds apply before the step and its rounding" {
@@ -316,6 +345,13 @@ test "a rate's period may have a count" {
     == `setting upload can't be "1 GB/5min": expected at most "25 Mbps"`
 }
 
+test "a rate with a count may be a fraction, and have its period spelled out" {
+  rate = Setting("rate", :rate)
+  expect rate.read("90 Mbit/3 minutes").text() == "225 MB/h"
+  expect rate.read("7/3 GB/2w").text() == "1/6 GB/d"
+  expect reason(rate, "1/3 GB/2w") == :inexact
+}
+
 test "a rate with a count is rounded from its true value" {
   upload = Setting("upload", :rate, most: "25 Mbps", step: "1 B/s", rounding: :floor)
   expect upload.read("100 MB/5min") == parse("333333 B/s")
@@ -397,6 +433,11 @@ test "a badly written duration is told how to write its parts" {
   expect message(timeout, "1 {"h".repeat(2000)}1").ends_with(how_to_write_parts)
 }
 
+test "a duration whose first part has no unit is told how to write a number" {
+  expect message(Setting("timeout", :duration), "1 30m")
+    == `setting timeout can't be "1 30m": expected a duration, written with a number such as 12, 1.5 or 1/3`
+}
+
 table Joiner | spelled: Str {
   nothing    | ""
   space      | " "
@@ -445,6 +486,16 @@ test "only a duration's setting reads parts" {
 test "the sum is rounded, and the parts aren't" {
   wait = Setting("wait", :duration, step: "1 s", rounding: :half_even)
   expect wait.read("1.4s 400ms") == parse("2 s")
+}
+
+fn offset(rounding: Round) -> Setting {
+  Setting("offset", :duration, least: "-1 h", most: "1 h", step: "1 min", rounding: rounding)
+}
+
+test "a negative duration in parts is bounded and rounded with its sign" {
+  expect offset(:floor).read("-1m30s").text() == "-120 s"
+  expect offset(:down).read("-1m30s").text() == "-60 s"
+  expect reason(offset(:down), "-1h1ns") == :too_small("-1 h")
 }
 
 test "only the sum has to be in range, however long the parts are" {

@@ -40,6 +40,17 @@ test "and per week" {
   expect parse("1/h").count_in(:frequency(:week)) == 168
 }
 
+test "a count of weeks is rounded as it's asked, when it's negative or a tie" {
+  expect parse("-10 d").count_in(weeks, :floor) == -2
+  expect parse("-10 d").count_in(weeks, :down) == -1
+  expect parse("3.5 d").count_in(weeks, :half_even) == 0
+  expect parse("10.5 d").count_in(weeks, :half_even) == 2
+}
+
+test "an amount per week is written as a fraction if it has to be" {
+  expect parse("1/3 B/d").text_in(:rate(:byte, :week)) == "7/3 B/w"
+}
+
 test "a quotient is rounded to weeks" {
   expect parse("1050 GB").div_round(parse("100 GB/d"), :ceiling, weeks) == parse("14 d")
 }
