@@ -7,8 +7,9 @@ import ./factored { Factored }
 import ./fractions { Fraction, fraction }
 import ./grammar { are_digits, times_ten_to }
 import ./number { is_out_of_range }
+import ./numerals { cut_digits }
 import ./quotient { Quotient }
-import ./reading { cut_digits, true_value }
+import ./reading { true_value }
 import ./units { TimeUnit, scale_of, time_named }
 
 // The digits before and after the point, and their unit.

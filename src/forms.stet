@@ -4,8 +4,9 @@ import ./errors { Error }
 import ./fractions { Fraction }
 import ./grammar { are_digits }
 import ./number { is_out_of_range }
+import ./numerals { cut_digits, cut_numeral, cut_sign }
 import ./quotient { Quotient }
-import ./reading { cut_digits, cut_numeral, cut_sign, true_value }
+import ./reading { true_value }
 import ./units { Dimension, SizeUnit, TimeUnit, Unit, scale_of, time_named }
 
 // Whether a size's k, m, g and t are powers of 1000 or of 1024.
