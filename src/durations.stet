@@ -3,13 +3,12 @@
 part proofs/durations
 
 import ./errors { Error }
-import ./factored { Factored }
+import ./factored { Factored, is_inexact }
 import ./fractions { Fraction, fraction }
 import ./grammar { are_digits, times_ten_to }
-import ./number { is_out_of_range }
+import ./number { Number, is_out_of_range }
 import ./numerals { cut_digits }
-import ./quotient { Quotient }
-import ./reading { true_value }
+import ./reading { decimal_value }
 import ./units { TimeUnit, scale_of, time_named }
 
 // The digits before and after the point, and their unit.
@@ -58,16 +57,12 @@ fn cut_part(text: Str) -> (Part, Str)? {
 }
 
 // The parts are added as decimal digits. As Numbers, one could be out of range where the sum isn't,
-// and as big integers, long ones would take more than linear time.
-pub fn sum(parts: [Part]) -> Quotient fails Error {
+// and as big integers, long ones would take more than linear time. The total is a decimal count of
+// nanoseconds, so it's never inexact.
+pub fn sum(parts: [Part]) -> Number fails Error {
   spec exact = total_of(parts)
 
-  claim if succeeds {
-    result.exact() == exact and result.is_in_range()
-  } else {
-    fails :overflow and is_out_of_range(exact)
-  }
-
+  claim if succeeds { result.exact() == exact } else { fails :overflow and is_out_of_range(exact) }
   claim if fails { is_out_of_range(exact.negated()) }
 
   places = parts.map(part => part.fraction.size).max() else 0
@@ -82,8 +77,8 @@ pub fn sum(parts: [Part]) -> Quotient fails Error {
     total = add_multiple(total, digits, nanoseconds_in(part.unit))
   }
 
-  proof total_as_numeral(total, places)
-  true_value(:decimal(total, "", -places), "1", scale_of(:duration(:nanosecond)))
+  proof total_as_decimal(total, places)
+  decimal_value(total, "", -places, scale_of(:duration(:nanosecond)))
 }
 
 const day = 86_400_000_000_000

@@ -38,7 +38,7 @@ pub fn Forms.read(self, text: Str) -> Quotient fails Error {
     proof reading.signed_per_count(written, suffix.count, units.worth(suffix.unit))
     true_value(numeral, suffix.count, scale_of(suffix.unit))
   } else if @dimension == :duration and durations.split(unsigned) is some(parts) {
-    durations.sum(parts)
+    Quotient.of(durations.sum(parts))
   } else {
     fail :mismatch(reading.unit_named(symbol).dimension(), @dimension)
   }

@@ -68,7 +68,10 @@ pub fn unit_named(symbol: Str) -> Unit fails Error {
   }
 }
 
-fn decimal_value(whole: Str, fraction: Str, exponent: Int?, unit: Scale) -> Number fails Error {
+// Returns whole.fraction * 10^exponent of a unit. Most of what `parse` does is here, so it's
+// inline.
+pub inline fn decimal_value(whole: Str, fraction: Str, exponent: Int?, unit: Scale) -> Number
+    fails Error {
   require unit.powers.are_within(number.max_exponent)
   proved require are_digits(whole), are_digits(fraction)
 
@@ -249,6 +252,6 @@ fn power_of_ten(shift: i128) -> Powers fails Error {
 }
 
 // What some digits times a power of ten are worth in a unit.
-spec fn decimal_worth(digits: [u8], shift: Int, unit: Scale) -> Fraction {
+pub spec fn decimal_worth(digits: [u8], shift: Int, unit: Scale) -> Fraction {
   times_ten_to(value_of_digits(digits, 10), shift).exact().times(unit.exact())
 }

@@ -42,15 +42,13 @@ proof fn one_more_part(parts: [Part], total: Int, digits: [u8], places: Int) {
   factored.same_exponents(in_nanoseconds(total, places), in_nanoseconds(added, places))
 }
 
-proof fn total_as_numeral(total: [u8], places: Int) {
-  spec numeral = grammar.Numeral.decimal(total, [], -places)
+proof fn total_as_decimal(total: [u8], places: Int) {
   spec sum = in_nanoseconds(value_of_digits(total, 10), places)
 
-  claim numeral.per("1", units.worth(:duration(:nanosecond))) == sum.exact()
-  claim not numeral.is_too_long_per("1")
+  claim reading.decimal_worth(total, -places, scale_of(:duration(:nanosecond))) == sum.exact()
+  claim not is_inexact(sum.exact())
   claim if is_out_of_range(sum.exact()) { is_out_of_range(sum.exact().negated()) }
 
-  reading.once_is_as_it_is(numeral)
   factored.exact_product(times_ten_to(sum.core, -places), times_ten_to(1, -9))
   number.sign_is_free(sum.top(), sum.bottom())
 }
