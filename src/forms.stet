@@ -6,7 +6,8 @@ import ./grammar { are_digits }
 import ./number { is_out_of_range }
 import ./numerals { cut_digits, cut_numeral, cut_sign }
 import ./quotient { Quotient }
-import ./reading { true_value }
+import ./reading
+import ./true_values { true_value }
 import ./units { Dimension, SizeUnit, TimeUnit, Unit, scale_of, time_named }
 
 // Whether a size's k, m, g and t are powers of 1000 or of 1024.
@@ -35,7 +36,7 @@ pub fn Forms.read(self, text: Str) -> Quotient fails Error {
   spec written = (grammar.split_numeral(unsigned) else never).0
   prove numeral.matches(written)
   magnitude = if @suffix(symbol, numeral is :fraction(_, _)) is some(suffix) {
-    proof reading.signed_per_count(written, suffix.count, units.worth(suffix.unit))
+    proof true_values.signed_per_count(written, suffix.count, units.worth(suffix.unit))
     true_value(numeral, suffix.count, scale_of(suffix.unit))
   } else if @dimension == :duration and durations.split(unsigned) is some(parts) {
     Quotient.of(durations.sum(parts))
@@ -135,6 +136,6 @@ pub proof fn extends_the_grammar(forms: Forms, text: [u8]) {
   }
 
   if grammar.split_numeral(grammar.without_sign(text.trim())) is some((numeral, _)) {
-    reading.once_is_as_it_is(numeral)
+    true_values.once_is_as_it_is(numeral)
   }
 }

@@ -1,25 +1,21 @@
-// Reads a number and its unit from text.
+// Works out the value that `parse` gives for a text.
+//
+// A setting has its own way, in true_values.stet. `parse` doesn't go by that, since it's all in big
+// integers and many times slower, and it refuses a value that's both inexact and out of range as an
+// overflow, where `parse` says that it's inexact.
 
 part proofs/reading
 
-import big { Integer, Nat }
 import ./errors { Error }
-import ./factored { Factored, is_inexact }
+import ./factored { is_inexact }
 import ./fractions { Fraction, fraction }
 import ./grammar { are_digits, meaning, significant, times_ten_to }
 import ./number { Number, is_out_of_range }
-import ./numerals { Numeral, cut_numeral, cut_sign, is_exponent }
+import ./numerals { cut_numeral, cut_sign, is_exponent }
 import ./powers { Powers }
-import ./quotient { Quotient }
 import ./scale { Scale }
+import ./terms { long_integer, max_digits, max_shift, power_of_ten }
 import ./units { Unit, scale_of }
-
-// No value needs even 400 significant digits in any unit, so a longer decimal is out of range.
-// Refusing it early keeps the time linear in the text's size.
-const max_digits = 1000
-
-// With so few digits, a larger power of ten can't be brought back into range.
-const max_shift = 10_000
 
 // This many digits always fit in an Int.
 const word_digits = 18
@@ -163,7 +159,7 @@ fn fraction_value(top: Str, bottom: Str, unit: Scale) -> Number fails Error {
   proof zero_in_unit(value_of_digits(bottom, 10), unit)
   if numerator.is_zero() { return number.zero }
   proof scale.fraction_in_unit(value_of_digits(top, 10), value_of_digits(bottom, 10), unit)
-  proof scaled_fraction(
+  proof terms.scaled_fraction(
     numerator.value() * unit.top,
     top_zeros,
     denominator.value() * unit.bottom,
@@ -175,80 +171,6 @@ fn fraction_value(top: Str, bottom: Str, unit: Scale) -> Number fails Error {
     denominator.mul_int(unit.bottom),
     Powers.of_ten(top_zeros - bottom_zeros).times(unit.powers),
   )
-}
-
-// Returns numeral / count * unit, even if a Number can't hold that exactly.
-pub fn true_value(numeral: Numeral, count: Str, unit: Scale) -> Quotient fails Error {
-  require unit.powers.are_within(number.max_exponent)
-  proved require numeral.has_digits(), are_digits(count)
-
-  claim every written: grammar.Numeral {
-    if numeral.matches(written) {
-      if written.per(count, unit.exact()) is some(exact) {
-        if succeeds {
-          result.exact() == exact and result.is_in_range()
-        } else {
-          fails :overflow and (is_out_of_range(exact) or written.is_too_long_per(count))
-        }
-      } else {
-        fails :division_by_zero
-      }
-    }
-  }
-
-  claim succeeds or fails :overflow or fails :division_by_zero
-
-  (top, bottom, exponent, places) = match numeral {
-    :decimal(whole, fraction, exponent) => (whole + fraction, "1", exponent, fraction.size)
-    :fraction(top, bottom) => (Text(top), bottom, some(0), 0)
-  }
-
-  proof grammar.significant_value(top)
-  proof grammar.significant_value(bottom)
-  proof grammar.significant_value(count)
-  prove every written: grammar.Numeral {
-    if numeral.matches(written) { comes_to(written, top, bottom, count, unit) }
-  } by {
-    numeral_per_count(written, top, bottom, count, unit)
-  }
-
-  if is_zero(bottom) or is_zero(count) { fail :division_by_zero }
-  (numerator, top_zeros) = long_integer(top)
-  (denominator, bottom_zeros) = long_integer(bottom)
-  (periods, count_zeros) = long_integer(count)
-  if numerator.is_zero() { return Quotient.of(number.zero) }
-  shift = i128(exponent else fail :overflow) - places + top_zeros - bottom_zeros - count_zeros
-  Quotient.of_fraction(
-    numerator.mul_int(unit.top),
-    denominator.mul(periods).mul_int(unit.bottom),
-    power_of_ten(shift).times(unit.powers),
-  )
-}
-
-fn is_zero(digits: Str) -> Bool { digits.trim_chars("0").is_empty() }
-
-// Returns the number that the digits spell without their trailing zeros, and how many those were.
-fn long_integer(digits: Str) -> (Integer, Size) fails Error {
-  proved require are_digits(digits)
-
-  claim if significant(digits).size > max_digits {
-    fails :overflow
-  } else {
-    succeeds
-      and result.0.value() == value_of_digits(significant(digits), 10)
-      and result.1 == grammar.final_zeros(digits)
-  }
-
-  end = (digits.bytes.find_last_where(byte => byte != '0') else -1) + 1
-  prove end == digits.bytes.skip_back("0")
-  if end == 0 { return (Integer.from_int(0), digits.size) }
-  n = Nat.parse_decimal(digits[..end].trim_start_chars("0"), max_digits) else fail :overflow
-  (n.to_integer(), digits.size - end)
-}
-
-fn power_of_ten(shift: i128) -> Powers fails Error {
-  if not (-max_shift <= shift <= max_shift) { fail :overflow }
-  Powers.of_ten(Int(shift))
 }
 
 // What some digits times a power of ten are worth in a unit.

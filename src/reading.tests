@@ -159,15 +159,13 @@ test "a decimal is read exactly in any scale" (digits: Digits, exponent: i8, mea
   }
 }
 
-test "so is a fraction, with or without a count" (top: u64, bottom: u8, measure: Measure) {
+test "a fraction is read exactly in any scale" (top: u64, bottom: u8, measure: Measure) {
   if bottom == 0 { return }
   unit = measure.scale()
   for (above, below) in [(1, 1), (7, 1), (1, 7)] {
     (n, d) = (i128(top) * above, i128(bottom) * below)
     expected = model.whole(n).div(model.whole(d)).mul(worth_of(unit))
     expect outcome(() => fraction_value("{n}", "{d}", unit)) == expected.outcome()
-    per_count = true_value(:fraction("{n}", "1"), "{d}", unit)
-    expect model.Ratio(per_count.top, per_count.bottom) == expected
   }
 }
 
