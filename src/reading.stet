@@ -14,7 +14,7 @@ import ./number { Number, is_out_of_range }
 import ./numerals { cut_numeral, cut_sign, is_exponent }
 import ./powers { Powers }
 import ./scale { Scale }
-import ./terms { long_integer, max_digits, max_shift, power_of_ten }
+import ./terms { Terms, long_integer, max_digits, max_shift, power_of_ten }
 import ./units { Unit, scale_of }
 
 // This many digits always fit in an Int.
@@ -153,24 +153,17 @@ fn fraction_value(top: Str, bottom: Str, unit: Scale) -> Number fails Error {
 
   proof grammar.significant_value(top)
   proof grammar.significant_value(bottom)
-  (denominator, bottom_zeros) = long_integer(bottom)
-  if denominator.is_zero() { fail :division_by_zero }
-  (numerator, top_zeros) = long_integer(top)
   proof zero_in_unit(value_of_digits(bottom, 10), unit)
-  if numerator.is_zero() { return number.zero }
+  written = Terms.of(top, bottom, unit) else return number.zero
   proof scale.fraction_in_unit(value_of_digits(top, 10), value_of_digits(bottom, 10), unit)
   proof terms.scaled_fraction(
-    numerator.value() * unit.top,
-    top_zeros,
-    denominator.value() * unit.bottom,
-    bottom_zeros,
+    written.top.value(),
+    grammar.final_zeros(top),
+    written.bottom.value(),
+    grammar.final_zeros(bottom),
     unit.powers.with_core(1),
   )
-  Number.of_fraction(
-    numerator.mul_int(unit.top),
-    denominator.mul_int(unit.bottom),
-    Powers.of_ten(top_zeros - bottom_zeros).times(unit.powers),
-  )
+  Number.of_fraction(written.top, written.bottom, Powers.of_ten(written.tens).times(unit.powers))
 }
 
 // What some digits times a power of ten are worth in a unit.

@@ -9,6 +9,7 @@ import ./fractions { fraction }
 import ./grammar { are_digits, significant, times_ten_to }
 import ./number { Number, is_out_of_range }
 import ./powers { Powers }
+import ./scale { Scale }
 
 // No value needs even 400 significant digits in any unit, so a longer decimal is out of range.
 // Refusing it early keeps the time linear in the text's size.
@@ -16,6 +17,46 @@ pub const max_digits = 1000
 
 // With so few digits, a larger power of ten can't be brought back into range.
 pub const max_shift = 10_000
+
+// The number top / bottom * 10^tens. The zeros at the end of a written term go into `tens`, so that
+// any number of them can be read.
+pub data Terms { top: Integer, bottom: Integer, tens: Int }
+
+// Returns the terms of a fraction of a unit, or none if it's zero. They include the unit's seven,
+// which leaves the caller to apply its powers.
+pub fn Terms.of(top: Str, bottom: Str, unit: Scale) -> Terms? fails Error {
+  proved require are_digits(top), are_digits(bottom)
+
+  spec above = value_of_digits(significant(top), 10)
+  spec below = value_of_digits(significant(bottom), 10)
+
+  claim if below == 0 {
+    fails :division_by_zero
+  } else if max(significant(top).size, significant(bottom).size) > max_digits {
+    fails :overflow
+  } else {
+    succeeds and (result is none) == (above == 0)
+  }
+
+  claim if succeeds and result is some(terms) {
+    terms.top.value() == above * unit.top
+      and terms.bottom.value() == below * unit.bottom
+      and terms.tens == grammar.final_zeros(top) - grammar.final_zeros(bottom)
+  }
+
+  proof grammar.significant_value(bottom)
+
+  // The bottom comes first, since a division by zero is reported even if the top is too long.
+  (denominator, bottom_zeros) = long_integer(bottom)
+  if denominator.is_zero() { fail :division_by_zero }
+  (numerator, top_zeros) = long_integer(top)
+  if numerator.is_zero() { return none }
+  Terms {
+    top: numerator.mul_int(unit.top),
+    bottom: denominator.mul_int(unit.bottom),
+    tens: top_zeros - bottom_zeros,
+  }
+}
 
 // Returns the number that the digits spell without their trailing zeros, and how many those were.
 pub fn long_integer(digits: Str) -> (Integer, Size) fails Error {

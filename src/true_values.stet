@@ -14,7 +14,7 @@ import ./numerals { Numeral }
 import ./quotient { Quotient }
 import ./reading
 import ./scale { Scale }
-import ./terms { long_integer, max_digits, max_shift, power_of_ten }
+import ./terms { Terms, long_integer, max_digits, max_shift, power_of_ten }
 
 // Returns numeral / count * unit, even if a Number can't hold that exactly.
 pub fn true_value(numeral: Numeral, count: Str, unit: Scale) -> Quotient fails Error {
@@ -51,15 +51,16 @@ pub fn true_value(numeral: Numeral, count: Str, unit: Scale) -> Quotient fails E
     numeral_per_count(written, top, bottom, count, unit)
   }
 
-  if is_zero(bottom) or is_zero(count) { fail :division_by_zero }
-  (numerator, top_zeros) = long_integer(top)
-  (denominator, bottom_zeros) = long_integer(bottom)
+  // A division by zero is reported even if a term is too long, so the count is tested before any
+  // term is read. `Terms.of` sees to a zero in the numeral.
+  if is_zero(count) { fail :division_by_zero }
+  terms_or_zero = Terms.of(top, bottom, unit)
   (periods, count_zeros) = long_integer(count)
-  if numerator.is_zero() { return Quotient.of(number.zero) }
-  shift = i128(exponent else fail :overflow) - places + top_zeros - bottom_zeros - count_zeros
+  amount = terms_or_zero else return Quotient.of(number.zero)
+  shift = i128(exponent else fail :overflow) - places + amount.tens - count_zeros
   Quotient.of_fraction(
-    numerator.mul_int(unit.top),
-    denominator.mul(periods).mul_int(unit.bottom),
+    amount.top,
+    amount.bottom.mul(periods),
     power_of_ten(shift).times(unit.powers),
   )
 }

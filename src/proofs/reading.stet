@@ -63,9 +63,10 @@ pub proof fn signed_in_unit(count: Fraction, worth: Fraction) {
 }
 
 proof fn zero_in_unit(bottom: Int, unit: Scale) {
-  require bottom > 0
+  claim if bottom > 0 {
+    fraction(0, bottom).times(unit.exact()) == number.zero.exact()
+  }
 
-  claim fraction(0, bottom).times(unit.exact()) == number.zero.exact()
   claim not is_inexact(number.zero.exact())
 
   factored.sign_is_in_core(number.zero.factored())
