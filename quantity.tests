@@ -359,16 +359,16 @@ test "and of an amount of weeks" (count: i32, twos: Near, threes: Near, fives: N
   expect shortest_text(given) == given.text()
 }
 
-data Settings is Json { cache: Quantity, timeout: Quantity }
+data Config is Json { cache: Quantity, timeout: Quantity }
 
 test "a quantity is text in JSON" {
-  settings = json.decode<Settings>(`{"cache":"1536 MiB","timeout":"0.25 ms"}`)
-  expect json.encode(settings) == `{"cache":"1.5 GiB","timeout":"250 us"}`
-  expect json.decode<Settings>(`{"cache":"1 Gb","timeout":"1 s"}`) fails _
+  config = json.decode<Config>(`{"cache":"1536 MiB","timeout":"0.25 ms"}`)
+  expect json.encode(config) == `{"cache":"1.5 GiB","timeout":"250 us"}`
+  expect json.decode<Config>(`{"cache":"1 Gb","timeout":"1 s"}`) fails _
 }
 
 fn json_message(cache: Str) -> Text {
-  _ = json.decode<Settings>(`{"timeout":"1 s","cache":"` + cache + `"}`) catch e { return "{e}" }
+  _ = json.decode<Config>(`{"timeout":"1 s","cache":"` + cache + `"}`) catch e { return "{e}" }
   "no error"
 }
 

@@ -12,11 +12,11 @@ import ./reading { decimal_value }
 import ./units { TimeUnit, scale_of, time_named }
 
 // The digits before and after the point, and their unit.
-pub type Part { whole: Str, fraction: Str, unit: TimeUnit }
+pub type DurationPart { whole: Str, fraction: Str, unit: TimeUnit }
   claim are_digits(@whole) and are_digits(@fraction)
 
 // What the parts add up to, in seconds.
-pub spec fn total_of(parts: [Part]) -> Fraction {
+pub spec fn total_of(parts: [DurationPart]) -> Fraction {
   last = parts.last() else return fraction(0, 1)
   count =
     times_ten_to(value_of_digits(last.whole.bytes + last.fraction.bytes, 10), -last.fraction.size)
@@ -26,10 +26,10 @@ pub spec fn total_of(parts: [Part]) -> Fraction {
 const ends_a_unit = ascii_set("0123456789. \t\n\r\u{c}")
 
 // Returns none unless the text is all parts, each in a smaller unit than the one before.
-pub fn split(text: Str) -> List<Part>? {
+pub fn split(text: Str) -> List<DurationPart>? {
   claim terminates
 
-  var parts = List<Part>(), rest = text
+  var parts = List<DurationPart>(), rest = text
   while not rest.is_empty() {
     decreases rest.size
 
@@ -45,7 +45,7 @@ pub fn split(text: Str) -> List<Part>? {
   parts
 }
 
-fn cut_part(text: Str) -> (Part, Str)? {
+fn cut_part(text: Str) -> (DurationPart, Str)? {
   claim if result is some((_, after)) { after.size < text.size }
 
   (whole, after_whole) = cut_digits(text)
@@ -53,13 +53,13 @@ fn cut_part(text: Str) -> (Part, Str)? {
   if whole.is_empty() and fraction.is_empty() { return none }
   rest = after_fraction.trim_start()
   end = rest.find_in(ends_a_unit) else rest.size
-  (Part { whole, fraction, unit: try time_named(rest[..end]) }, rest[end..])
+  (DurationPart { whole, fraction, unit: try time_named(rest[..end]) }, rest[end..])
 }
 
 // The parts are added as decimal digits. As Numbers, one could be out of range where the sum isn't,
 // and as big integers, long ones would take more than linear time. The total is a decimal count of
 // nanoseconds, so it's never inexact.
-pub fn sum(parts: [Part]) -> Number fails Error {
+pub fn sum(parts: [DurationPart]) -> Number fails Error {
   spec exact = total_of(parts)
 
   claim if succeeds { result.exact() == exact } else { fails :overflow and is_out_of_range(exact) }

@@ -247,7 +247,7 @@ pub fn Number.div_round(self, divisor: Number, unit: Scale, rounding: Round) -> 
 
   if divisor.is_zero() { fail :division_by_zero }
   (top, bottom) = if divisor.core < 0 { (-@core, -divisor.core) } else { (@core, divisor.core) }
-  ratio = unit.under(@powers.over(divisor.powers))
+  ratio = unit.inverse().times(@powers.over(divisor.powers))
   proof factored.quotient_in_unit(@factored(), divisor.factored(), unit.powers.with_core(1))
   proof scale.over_unit(
     @exact().over(divisor.exact()),
@@ -287,7 +287,7 @@ pub fn Number.count(self, unit: Scale, rounding: Round?) -> i128 fails Error {
     fails :overflow and every n: i128 { not exact.rounds_to(n, rounding) }
   }
 
-  ratio = unit.under(@powers)
+  ratio = unit.inverse().times(@powers)
   spec above = @core * ratio.top * ratio.powers.top()
   spec below = ratio.bottom * ratio.powers.bottom()
   proof factored.over_powers(@factored(), unit.powers.with_core(1))
@@ -347,7 +347,7 @@ fn aligned(a: i128, b: i128, ratio: Powers) -> (i128, i128)? {
 
   claim if result is some((x, y)) { x == a * ratio.top() and y == b * ratio.bottom() }
 
-  (try ratio.numerator().scale(a), try ratio.denominator().scale(b))
+  (try ratio.numerator().multiply(a), try ratio.denominator().multiply(b))
 }
 
 fn aligned_big(a: i128, b: i128, ratio: Powers) -> (Integer, Integer) {
@@ -355,7 +355,7 @@ fn aligned_big(a: i128, b: i128, ratio: Powers) -> (Integer, Integer) {
 
   claim result.0.value() == a * ratio.top() and result.1.value() == b * ratio.bottom()
 
-  (ratio.numerator().scale_big(a), ratio.denominator().scale_big(b))
+  (ratio.numerator().multiply_big(a), ratio.denominator().multiply_big(b))
 }
 
 // The same as `aligned`, for a ratio that may have a seven in it.

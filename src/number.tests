@@ -75,11 +75,11 @@ test "rounded quotients agree with the model" (first: Sample, second: Sample, ro
 
 // Generated numbers seldom divide evenly or land on a tie. The wide core forces big integers.
 test "small quotients are rounded alike in both widths" {
-  scale = whole(each(1, 0x7fff_ffff_ffff_ffff_ffff_ffff_ffff_ffff))
+  core = whole(each(1, 0x7fff_ffff_ffff_ffff_ffff_ffff_ffff_ffff))
   rounding: Round? = each(none, :up, :down, :ceiling, :floor, :half_up, :half_down, :half_even)
   for top in -10..=10 {
     for bottom in [-4, -1, 1, 2, 3] {
-      (a, b) = (whole(top).mul(scale) catch :overflow { continue }, whole(bottom).mul(scale))
+      (a, b) = (whole(top).mul(core) catch :overflow { continue }, whole(bottom).mul(core))
       expected = model.whole(top).div(model.whole(bottom)).count(rounding)
       expect outcome(() => whole(a.div(b).count(Scale {}, rounding))) == expected
       if rounding is some(mode) {

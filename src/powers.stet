@@ -4,9 +4,9 @@ import big { Integer }
 import ./factored { Factored, has_no_small_factor, smooth }
 
 // Two exponents of this size can be added.
-pub const max_limit = 1 << 61
+pub const max_bound = 1 << 61
 
-pub type Limit = Int where 0 <= it <= max_limit
+pub type ExponentBound = Int where 0 <= it <= max_bound
 
 // The number 2^twos * 3^threes * 5^fives.
 pub data Powers { twos: Int = 0, threes: Int = 0, fives: Int = 0 }
@@ -31,20 +31,20 @@ pub spec fn Powers.with_core(self, core: Int) -> Factored {
   Factored { core, twos: @twos, threes: @threes, fives: @fives }
 }
 
-pub fn Powers.are_within(self, limit: Limit) -> Bool {
-  -limit <= @twos <= limit and -limit <= @threes <= limit and -limit <= @fives <= limit
+pub fn Powers.are_within(self, bound: ExponentBound) -> Bool {
+  -bound <= @twos <= bound and -bound <= @threes <= bound and -bound <= @fives <= bound
 }
 
 pub fn Powers.are_whole(self) -> Bool { @twos >= 0 and @threes >= 0 and @fives >= 0 }
 
 pub fn Powers.times(self, other: Powers) -> Powers {
-  require @are_within(max_limit), other.are_within(max_limit)
+  require @are_within(max_bound), other.are_within(max_bound)
 
   Powers { twos: @twos + other.twos, threes: @threes + other.threes, fives: @fives + other.fives }
 }
 
 pub fn Powers.over(self, other: Powers) -> Powers {
-  require @are_within(max_limit), other.are_within(max_limit)
+  require @are_within(max_bound), other.are_within(max_bound)
 
   Powers { twos: @twos - other.twos, threes: @threes - other.threes, fives: @fives - other.fives }
 }
@@ -56,7 +56,7 @@ pub fn Powers.numerator(self) -> Powers {
 }
 
 pub fn Powers.denominator(self) -> Powers {
-  require @are_within(max_limit)
+  require @are_within(max_bound)
 
   claim result.top() == @bottom()
 
@@ -68,8 +68,8 @@ const powers_of_three: List<Int> = List.filled_by(40, n => 3.pow(n))
 const powers_of_five: List<Int> = List.filled_by(28, n => 5.pow(n))
 
 // Multiplies n by these powers without allocating. It returns none if the product doesn't fit, or
-// if one of the powers is beyond an Int, and the caller then falls back on `scale_big`.
-pub fn Powers.scale(self, n: i128) -> i128? {
+// if one of the powers is beyond an Int, and the caller then falls back on `multiply_big`.
+pub fn Powers.multiply(self, n: i128) -> i128? {
   require @are_whole()
 
   claim if result is some(product) { product == n * @top() }
@@ -83,7 +83,7 @@ pub fn Powers.scale(self, n: i128) -> i128? {
   (try odd.checked_mul(1 << @twos)).checked_mul(n)
 }
 
-pub fn Powers.scale_big(self, n: i128) -> Integer {
+pub fn Powers.multiply_big(self, n: i128) -> Integer {
   require @are_whole(), @are_within(10_000)
 
   claim result.value() == n * @top()

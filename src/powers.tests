@@ -8,18 +8,18 @@ test "factor finds each power" {
 
 type Small = Int where 0 <= it <= 70
 
-test "factoring undoes scaling, in either width" (twos: Small, threes: Small, fives: Small) {
+test "factoring undoes multiplying, in either width" (twos: Small, threes: Small, fives: Small) {
   powers = Powers { twos, threes, fives }
   core: i128 = each(1, -7, i128.max_value())
-  product = powers.scale_big(core)
+  product = powers.multiply_big(core)
   expect factor_big(product) == (Integer.from_i128(core), powers)
-  if powers.scale(core) is some(n) { expect product.to_i128() == n }
+  if powers.multiply(core) is some(n) { expect product.to_i128() == n }
 }
 
 test "the quick product reaches the end of each table, and of an i128" {
-  expect Powers { twos: 62 }.scale(-1) == -0x4000_0000_0000_0000
-  expect Powers { threes: 39 }.scale(1) == 4_052_555_153_018_976_267
-  expect Powers { fives: 27 }.scale(1) == 7_450_580_596_923_828_125
-  expect Powers {}.scale(i128.max_value()) == i128.max_value()
-  expect Powers { twos: 1 }.scale(i128.max_value()) is none
+  expect Powers { twos: 62 }.multiply(-1) == -0x4000_0000_0000_0000
+  expect Powers { threes: 39 }.multiply(1) == 4_052_555_153_018_976_267
+  expect Powers { fives: 27 }.multiply(1) == 7_450_580_596_923_828_125
+  expect Powers {}.multiply(i128.max_value()) == i128.max_value()
+  expect Powers { twos: 1 }.multiply(i128.max_value()) is none
 }

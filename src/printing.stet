@@ -7,7 +7,7 @@ import ./fractions { Fraction }
 import ./grammar { are_digits, meaning }
 import ./number { Number, max_exponent }
 import ./powers { Powers }
-import ./scale { Scale, Term }
+import ./scale { Scale, SevenOrOne }
 import ./units { Dimension, SizeUnit, TimeUnit, Unit, scale_of }
 
 // No exponent is larger than this once a value has been divided by a unit.
@@ -44,7 +44,7 @@ pub fn text_in(value: Number, unit: Unit) -> Text {
 inline fn in_unit(value: Number, unit: Scale) -> (i128, Scale) {
   require unit.powers.are_within(max_exponent)
 
-  (core, ratio) = (value.core.abs(), unit.under(value.powers))
+  (core, ratio) = (value.core.abs(), unit.inverse().times(value.powers))
   if ratio.bottom == 7 and core % 7 == 0 { return (core / 7, Scale { ..ratio, bottom: 1 }) }
   (core, ratio)
 }
@@ -67,7 +67,7 @@ fn add_decimal(edit text: Text, core: i128, ratio: Scale) {
   text.insert(text.size - places, ".")
 }
 
-fn add_integer(edit text: Text, core: i128, term: Term, powers: Powers) {
+fn add_integer(edit text: Text, core: i128, term: SevenOrOne, powers: Powers) {
   require powers.are_whole(), powers.are_within(2 * max_in_unit)
 
   claim text == old text + signed_decimal(core * term * powers.top())
@@ -75,7 +75,7 @@ fn add_integer(edit text: Text, core: i128, term: Term, powers: Powers) {
   if in_word(core, term, powers) is some(n) {
     text.add_int(n)
   } else {
-    text.add(powers.scale_big(core).mul_int(term).decimal())
+    text.add(powers.multiply_big(core).mul_int(term).decimal())
   }
 }
 
@@ -92,10 +92,10 @@ fn decimal_places(powers: Powers) -> Int {
   max(0, max(-powers.twos, -powers.fives))
 }
 
-fn in_word(core: i128, term: Term, powers: Powers) -> Int? {
+fn in_word(core: i128, term: SevenOrOne, powers: Powers) -> Int? {
   require powers.are_whole()
 
-  (try Int.of(try powers.scale(core))).checked_mul(term)
+  (try Int.of(try powers.multiply(core))).checked_mul(term)
 }
 
 // `least_added` is the suffix's size, less the one digit that dividing by a week's seven may save.
@@ -188,13 +188,13 @@ fn fraction_size(value: Number, unit: Scale) -> Int {
     + digit_count(1, ratio.bottom, ratio.powers.denominator())
 }
 
-fn digit_count(core: i128, term: Term, powers: Powers) -> Size {
+fn digit_count(core: i128, term: SevenOrOne, powers: Powers) -> Size {
   require core > 0, powers.are_whole(), powers.are_within(2 * max_in_unit)
 
   if in_word(core, term, powers) is some(n) {
     n.ilog10() + 1
   } else {
-    powers.scale_big(core).mul_int(term).decimal().size
+    powers.multiply_big(core).mul_int(term).decimal().size
   }
 }
 

@@ -37,7 +37,7 @@ test "the estimate never has more digits than a product of powers" {
   for threes in 0..64 {
     for n in 0..64 {
       for powers in [Powers { twos: n, threes }, Powers { threes, fives: n }] {
-        expect digits_at_least(log_at_least(1), powers) <= powers.scale_big(1).decimal().size
+        expect digits_at_least(log_at_least(1), powers) <= powers.multiply_big(1).decimal().size
       }
     }
   }

@@ -23,8 +23,8 @@ pub fn Quotient.of(n: Number) -> Quotient {
 
   proof number.as_fraction(n)
   Quotient {
-    top: n.powers.numerator().scale_big(n.core),
-    bottom: n.powers.denominator().scale_big(1),
+    top: n.powers.numerator().multiply_big(n.core),
+    bottom: n.powers.denominator().multiply_big(1),
   }
 }
 
@@ -60,8 +60,8 @@ fn inexact_quotient(top: Integer, bottom: Integer, powers: Powers) -> Quotient f
 
   (top_core, above) = factor_big(top)
   (bottom_core, below) = factor_big(bottom)
-  scale = powers.times(above).over(below)
-  if not scale.are_within(max_exponent) or top_core.abs().compare(bottom_core.shl(127)) >= 0 {
+  all_powers = powers.times(above).over(below)
+  if not all_powers.are_within(max_exponent) or top_core.abs().compare(bottom_core.shl(127)) >= 0 {
     fail :overflow
   }
 
@@ -71,12 +71,12 @@ fn inexact_quotient(top: Integer, bottom: Integer, powers: Powers) -> Quotient f
     powers.with_core(1),
   )
   value = Quotient {
-    top: top_core.mul(scale.numerator().scale_big(1)),
-    bottom: bottom_core.mul(scale.denominator().scale_big(1)),
+    top: top_core.mul(all_powers.numerator().multiply_big(1)),
+    bottom: bottom_core.mul(all_powers.denominator().multiply_big(1)),
   }
 
   finest = Powers { twos: max_exponent, threes: max_exponent, fives: max_exponent }
-  if value.top.abs().mul(finest.scale_big(1)).compare(value.bottom) < 0 { fail :overflow }
+  if value.top.abs().mul(finest.multiply_big(1)).compare(value.bottom) < 0 { fail :overflow }
   value
 }
 

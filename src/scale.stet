@@ -5,12 +5,12 @@ part proofs/scale
 
 import ./factored { is_inexact }
 import ./fractions { Fraction, fraction }
-import ./powers { Powers, max_limit }
+import ./powers { Powers, max_bound }
 
-pub type Term = Int where it == 1 or it == 7
+pub type SevenOrOne = Int where it == 1 or it == 7
 
 // The number top / bottom * powers.
-pub data Scale { top: Term = 1, bottom: Term = 1, powers: Powers = Powers {} }
+pub data Scale { top: SevenOrOne = 1, bottom: SevenOrOne = 1, powers: Powers = Powers {} }
   where top == 1 or bottom == 1
 
 // What so many of the unit come to.
@@ -23,14 +23,13 @@ pub spec fn Scale.exact(self) -> Fraction { @amount(1) }
 pub fn Scale.is_just_powers(self) -> Bool { @top == 1 and @bottom == 1 }
 
 pub fn Scale.times(self, powers: Powers) -> Scale {
-  require @powers.are_within(max_limit), powers.are_within(max_limit)
+  require @powers.are_within(max_bound), powers.are_within(max_bound)
 
   Scale { ..self, powers: powers.times(@powers) }
 }
 
-// Returns powers / self.
-pub fn Scale.under(self, powers: Powers) -> Scale {
-  require @powers.are_within(max_limit), powers.are_within(max_limit)
+pub fn Scale.inverse(self) -> Scale {
+  require @powers.are_within(max_bound)
 
-  Scale { top: @bottom, bottom: @top, powers: powers.over(@powers) }
+  Scale { top: @bottom, bottom: @top, powers: Powers {}.over(@powers) }
 }

@@ -131,8 +131,8 @@ pub fn scale_of(unit: Unit) -> Scale {
     :one => Scale {}
     :size(size) => Scale { powers: in_bytes(size) }
     :duration(time) => in_seconds(time)
-    :rate(size, time) => in_seconds(time).under(in_bytes(size))
-    :frequency(time) => in_seconds(time).under(Powers {})
+    :rate(size, time) => in_seconds(time).inverse().times(in_bytes(size))
+    :frequency(time) => in_seconds(time).inverse()
   }
 }
 

@@ -6,14 +6,14 @@ spec fn in_nanoseconds(digits: Int, places: Int) -> Factored { times_ten_to(digi
 
 proof fn nanoseconds_are_right(unit: TimeUnit) {
   spec worth = scale_of(:duration(unit))
-  spec scale = worth.powers
+  spec powers = worth.powers
 
-  claim worth.bottom == 1 and scale.twos >= -9 and scale.threes >= 0 and scale.fives >= -9
+  claim worth.bottom == 1 and powers.twos >= -9 and powers.threes >= 0 and powers.fives >= -9
   claim nanoseconds_in(unit)
-    == worth.top * factored.smooth(scale.twos + 9, scale.threes, scale.fives + 9)
+    == worth.top * factored.smooth(powers.twos + 9, powers.threes, powers.fives + 9)
 }
 
-proof fn one_more_part(parts: [Part], total: Int, digits: [u8], places: Int) {
+proof fn one_more_part(parts: [DurationPart], total: Int, digits: [u8], places: Int) {
   require parts.size > 0
 
   spec part = parts[parts.size - 1]

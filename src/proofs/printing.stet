@@ -101,7 +101,7 @@ proof fn fraction_reads_back(core: Int, ratio: Scale, unit: Unit) {
 }
 
 // No term of a fraction that's printed is too long to be read.
-proof fn term_reads_back(core: Int, term: Term, twos: Int, threes: Int, fives: Int) {
+proof fn term_reads_back(core: Int, term: SevenOrOne, twos: Int, threes: Int, fives: Int) {
   require 0 < core <= i128.max_value(), max(twos, max(threes, fives)) <= max_in_unit
 
   spec n = core * term * factored.smooth(twos, threes, fives)

@@ -63,8 +63,8 @@ pub proof fn far_shift(n: Int, d: Int, shift: Int, unit: Powers) {
   require 0 < n <= 10.power(max_digits + 1), 0 < d <= 10.power(2 * max_digits + 1)
   require unit.are_within(number.max_exponent)
 
-  spec scale = times_ten_to(1, shift).times(unit.with_core(1))
-  spec exact = fraction(n, d).times(scale.exact())
+  spec powers = times_ten_to(1, shift).times(unit.with_core(1))
+  spec exact = fraction(n, d).times(powers.exact())
 
   claim -max_shift <= shift <= max_shift or is_out_of_range(exact)
 
@@ -72,9 +72,9 @@ pub proof fn far_shift(n: Int, d: Int, shift: Int, unit: Powers) {
     if held.exact() == exact { -max_shift <= shift <= max_shift }
   } by {
     form = held.factored()
-    (a, b, c) = (scale.twos - form.twos, scale.threes - form.threes, scale.fives - form.fives)
-    factored.clear_denominator(n, d, scale, form)
-    factored.aligned_cores(Factored { ..scale, core: n }, Factored { ..form, core: form.core * d })
+    (a, b, c) = (powers.twos - form.twos, powers.threes - form.threes, powers.fives - form.fives)
+    factored.clear_denominator(n, d, powers, form)
+    factored.aligned_cores(Factored { ..powers, core: n }, Factored { ..form, core: form.core * d })
 
     // The power of ten is all on one side of this, and the other side is too small to match it.
     prove n * factored.smooth(a, b, c) == d * (form.core * factored.smooth(-a, -b, -c))
