@@ -208,11 +208,11 @@ pub fn Number.add(self, other: Number) -> Number fails Error {
   common = @powers.over(ratio.numerator())
   proof factored.aligned_cores(@factored(), other.factored())
   prove exact == common.with_core(@core * ratio.top() + other.core * ratio.bottom()).exact()
-  if aligned(@core, other.core, ratio) is some((a, b)) and a.checked_add(b) is some(sum) {
+  if ratio.align(@core, other.core) is some((a, b)) and a.checked_add(b) is some(sum) {
     return Number.of(sum, common)
   }
 
-  (big_a, big_b) = aligned_big(@core, other.core, ratio)
+  (big_a, big_b) = ratio.align_big(@core, other.core)
   Number.of_big(big_a.add(big_b), common)
 }
 
@@ -222,8 +222,8 @@ pub fn Number.compare(self, other: Number) -> Int {
 
   proof factored.aligned_cores(@factored(), other.factored())
   ratio = @powers.over(other.powers)
-  if aligned(@core, other.core, ratio) is some((a, b)) { return Int(a > b) - Int(a < b) }
-  (big_a, big_b) = aligned_big(@core, other.core, ratio)
+  if ratio.align(@core, other.core) is some((a, b)) { return Int(a > b) - Int(a < b) }
+  (big_a, big_b) = ratio.align_big(@core, other.core)
   big_a.compare(big_b)
 }
 
@@ -257,15 +257,14 @@ pub fn Number.div_round(self, divisor: Number, unit: Scale, rounding: Round) -> 
   )
 
   // So the count comes from one division of integers, and is rounded only once.
-  prove steps
-    == fraction(top * ratio.top * ratio.powers.top(), bottom * ratio.bottom * ratio.powers.bottom())
-  if scaled(top, bottom, ratio) is some((a, b)) {
+  prove steps == fraction(top * ratio.above(), bottom * ratio.below())
+  if ratio.align(top, bottom) is some((a, b)) {
     count = a.div_round(b, rounding) else never
     proof fractions.is_the_rounding(count, a, b, rounding)
     return Number.of_units(count, unit)
   }
 
-  (big_a, big_b) = scaled_big(top, bottom, ratio)
+  (big_a, big_b) = ratio.align_big(top, bottom)
   big_count = big_a.div_rounded(big_b, rounding) else never
   proof fractions.is_the_rounding(big_count.value(), big_a.value(), big_b.value(), rounding)
   Number.of_big_units(big_count, unit)
@@ -288,14 +287,14 @@ pub fn Number.count(self, unit: Scale, rounding: Round?) -> i128 fails Error {
   }
 
   ratio = unit.inverse().times(@powers)
-  spec above = @core * ratio.top * ratio.powers.top()
-  spec below = ratio.bottom * ratio.powers.bottom()
+  spec above = @core * ratio.above()
+  spec below = ratio.below()
   proof factored.over_powers(@factored(), unit.powers.with_core(1))
   proof scale.over_unit(@exact(), unit, @core * ratio.powers.top(), ratio.powers.bottom())
   prove exact == fraction(above, below)
   proof fractions.rounding_rule(above, below, rounding)
-  if scaled(@core, 1, ratio) is some((a, b)) { return whole_quotient(a, b, rounding) }
-  (big_a, big_b) = scaled_big(@core, 1, ratio)
+  if ratio.align(@core, 1) is some((a, b)) { return whole_quotient(a, b, rounding) }
+  (big_a, big_b) = ratio.align_big(@core, 1)
   whole_quotient_big(big_a, big_b, rounding)
 }
 
@@ -338,44 +337,4 @@ fn whole_quotient_big(a: Integer, b: Integer, rounding: Round?) -> i128 fails Er
   // A rounding leaves no choice, so if this answer doesn't fit, no other would do.
   proof fractions.one_count(quotient.value(), a.value(), b.value(), rounding)
   quotient.to_i128() else fail :overflow
-}
-
-// Returns two integers that are in the same proportion as a * ratio and b, or none if that needs
-// big integers.
-fn aligned(a: i128, b: i128, ratio: Powers) -> (i128, i128)? {
-  require ratio.are_within(3 * max_exponent)
-
-  claim if result is some((x, y)) { x == a * ratio.top() and y == b * ratio.bottom() }
-
-  (try ratio.numerator().multiply(a), try ratio.denominator().multiply(b))
-}
-
-fn aligned_big(a: i128, b: i128, ratio: Powers) -> (Integer, Integer) {
-  require ratio.are_within(3 * max_exponent)
-
-  claim result.0.value() == a * ratio.top() and result.1.value() == b * ratio.bottom()
-
-  (ratio.numerator().multiply_big(a), ratio.denominator().multiply_big(b))
-}
-
-// The same as `aligned`, for a ratio that may have a seven in it.
-inline fn scaled(a: i128, b: i128, ratio: Scale) -> (i128, i128)? {
-  require ratio.powers.are_within(3 * max_exponent)
-
-  claim if result is some((x, y)) {
-    x == a * ratio.top * ratio.powers.top() and y == b * ratio.bottom * ratio.powers.bottom()
-  }
-
-  if ratio.is_just_powers() { return aligned(a, b, ratio.powers) }
-  aligned(try a.checked_mul(ratio.top), try b.checked_mul(ratio.bottom), ratio.powers)
-}
-
-fn scaled_big(a: i128, b: i128, ratio: Scale) -> (Integer, Integer) {
-  require ratio.powers.are_within(3 * max_exponent)
-
-  claim result.0.value() == a * ratio.top * ratio.powers.top()
-  claim result.1.value() == b * ratio.bottom * ratio.powers.bottom()
-
-  (x, y) = aligned_big(a, b, ratio.powers)
-  (x.mul_int(ratio.top), y.mul_int(ratio.bottom))
 }

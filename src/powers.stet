@@ -8,6 +8,9 @@ pub const max_bound = 1 << 61
 
 pub type ExponentBound = Int where 0 <= it <= max_bound
 
+// Far more than any caller needs, but few enough to multiply out in big integers.
+pub const max_big_exponent = 10_000
+
 // The number 2^twos * 3^threes * 5^fives.
 pub data Powers { twos: Int = 0, threes: Int = 0, fives: Int = 0 }
 
@@ -84,13 +87,31 @@ pub fn Powers.multiply(self, n: i128) -> i128? {
 }
 
 pub fn Powers.multiply_big(self, n: i128) -> Integer {
-  require @are_whole(), @are_within(10_000)
+  require @are_whole(), @are_within(max_big_exponent)
 
   claim result.value() == n * @top()
 
   proof same_power(2, @twos)
   odd = Integer.from_int(3).pow(@threes).mul(Integer.from_int(5).pow(@fives))
   Integer.from_i128(n).mul(odd).shl(@twos)
+}
+
+// Returns two integers that are in the same proportion as a * self and b, or none if that needs
+// `align_big`.
+pub fn Powers.align(self, a: i128, b: i128) -> (i128, i128)? {
+  require @are_within(max_big_exponent)
+
+  claim if result is some((x, y)) { x == a * @top() and y == b * @bottom() }
+
+  (try @numerator().multiply(a), try @denominator().multiply(b))
+}
+
+pub fn Powers.align_big(self, a: i128, b: i128) -> (Integer, Integer) {
+  require @are_within(max_big_exponent)
+
+  claim result.0.value() == a * @top() and result.1.value() == b * @bottom()
+
+  (@numerator().multiply_big(a), @denominator().multiply_big(b))
 }
 
 // The package big has its own definition of a power.

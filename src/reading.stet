@@ -155,15 +155,21 @@ fn fraction_value(top: Str, bottom: Str, unit: Scale) -> Number fails Error {
   proof grammar.significant_value(bottom)
   proof zero_in_unit(value_of_digits(bottom, 10), unit)
   written = Terms.of(top, bottom, unit) else return number.zero
-  proof scale.fraction_in_unit(value_of_digits(top, 10), value_of_digits(bottom, 10), unit)
-  proof terms.scaled_fraction(
-    written.top.value(),
-    grammar.final_zeros(top),
-    written.bottom.value(),
-    grammar.final_zeros(bottom),
-    unit.powers.with_core(1),
-  )
-  Number.of_fraction(written.top, written.bottom, Powers.of_ten(written.tens).times(unit.powers))
+  powers = Powers.of_ten(written.tens).times(unit.powers)
+  prove numeral.value() is some(count)
+      and count.times(unit.exact()) == fraction(written.top.value(), written.bottom.value())
+        .times(powers.with_core(1).exact()) by {
+    scale.fraction_in_unit(value_of_digits(top, 10), value_of_digits(bottom, 10), unit)
+    terms.scaled_fraction(
+      written.top.value(),
+      grammar.final_zeros(top),
+      written.bottom.value(),
+      grammar.final_zeros(bottom),
+      unit.powers.with_core(1),
+    )
+  }
+
+  Number.of_fraction(written.top, written.bottom, powers)
 }
 
 // What some digits times a power of ten are worth in a unit.

@@ -3,9 +3,10 @@
 
 part proofs/scale
 
+import big { Integer }
 import ./factored { is_inexact }
 import ./fractions { Fraction, fraction }
-import ./powers { Powers, max_bound }
+import ./powers { Powers, max_big_exponent, max_bound }
 
 pub type SevenOrOne = Int where it == 1 or it == 7
 
@@ -20,7 +21,16 @@ pub spec fn Scale.amount(self, count: Int) -> Fraction {
 
 pub spec fn Scale.exact(self) -> Fraction { @amount(1) }
 
+// As a fraction in lowest terms, the number is above() / below().
+pub spec fn Scale.above(self) -> Int { @top * @powers.top() }
+
+pub spec fn Scale.below(self) -> Int { @bottom * @powers.bottom() }
+
 pub fn Scale.is_just_powers(self) -> Bool { @top == 1 and @bottom == 1 }
+
+pub fn Scale.multiplies_by_seven(self) -> Bool { @top == 7 }
+
+pub fn Scale.divides_by_seven(self) -> Bool { @bottom == 7 }
 
 pub fn Scale.times(self, powers: Powers) -> Scale {
   require @powers.are_within(max_bound), powers.are_within(max_bound)
@@ -32,4 +42,32 @@ pub fn Scale.inverse(self) -> Scale {
   require @powers.are_within(max_bound)
 
   Scale { top: @bottom, bottom: @top, powers: Powers {}.over(@powers) }
+}
+
+// Does as `Powers.align` does, and applies the seven too.
+pub inline fn Scale.align(self, a: i128, b: i128) -> (i128, i128)? {
+  require @powers.are_within(max_big_exponent)
+
+  claim if result is some((x, y)) { x == a * @above() and y == b * @below() }
+
+  if @is_just_powers() { return @powers.align(a, b) }
+  @powers.align(try a.checked_mul(@top), try b.checked_mul(@bottom))
+}
+
+pub fn Scale.align_big(self, a: i128, b: i128) -> (Integer, Integer) {
+  require @powers.are_within(max_big_exponent)
+
+  claim result.0.value() == a * @above() and result.1.value() == b * @below()
+
+  (x, y) = @powers.align_big(a, b)
+  @apply_seven(x, y)
+}
+
+// Multiplies the fraction a / b by the seven, if there is one, and not by the powers.
+pub fn Scale.apply_seven(self, take a: Integer, take b: Integer) -> (Integer, Integer) {
+  claim result.0.value() == a.value() * @top and result.1.value() == b.value() * @bottom
+
+  if @multiplies_by_seven() { return (a.mul_int(7), b) }
+  if @divides_by_seven() { return (a, b.mul_int(7)) }
+  (a, b)
 }

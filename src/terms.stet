@@ -51,11 +51,8 @@ pub fn Terms.of(top: Str, bottom: Str, unit: Scale) -> Terms? fails Error {
   if denominator.is_zero() { fail :division_by_zero }
   (numerator, top_zeros) = long_integer(top)
   if numerator.is_zero() { return none }
-  Terms {
-    top: numerator.mul_int(unit.top),
-    bottom: denominator.mul_int(unit.bottom),
-    tens: top_zeros - bottom_zeros,
-  }
+  (dividend, divisor) = unit.apply_seven(numerator, denominator)
+  Terms { top: dividend, bottom: divisor, tens: top_zeros - bottom_zeros }
 }
 
 // Returns the number that the digits spell without their trailing zeros, and how many those were.
