@@ -7,7 +7,7 @@ import ./fractions { Fraction }
 import ./grammar { are_digits, meaning }
 import ./number { Number, max_exponent }
 import ./powers { Powers }
-import ./scale { Scale, SevenOrOne }
+import ./scale { Multiple, Scale, SevenOrOne }
 import ./units { Dimension, SizeUnit, TimeUnit, Unit, scale_of }
 
 // No exponent is larger than this once a value has been divided by a unit.
@@ -19,64 +19,60 @@ pub fn text_in(value: Number, unit: Unit) -> Text {
 
   var text = if value.core < 0 { "-" } else { "" }
   spec sign = text
-  (core, ratio) = in_unit(value, scale_of(unit))
+  count = in_unit(value, scale_of(unit))
   if value.is_zero() {
     text.push('0')
-    proof zero_reads_back(ratio, unit)
-  } else if has_a_decimal(ratio) {
-    add_decimal(edit text, core, ratio)
-    proof decimal_reads_back(core * ratio.top, ratio.powers, unit)
+    proof zero_reads_back(count.scale, unit)
+  } else if has_a_decimal(count) {
+    add_decimal(edit text, count)
+    proof decimal_reads_back(count.core * count.scale.top, count.scale.powers, unit)
   } else {
-    add_integer(edit text, core, ratio.top, ratio.powers.numerator())
+    add_integer(edit text, count.numerator())
     text.push('/')
-    add_integer(edit text, 1, ratio.bottom, ratio.powers.denominator())
-    proof fraction_reads_back(core, ratio, unit)
+    add_integer(edit text, count.denominator())
+    proof fraction_reads_back(count.core, count.scale, unit)
   }
 
   spec body = text[sign.size..]
-  proof text_reads_back(value.core < 0, body, ratio.amount(core), unit)
+  proof text_reads_back(value.core < 0, body, count.scale.amount(count.core), unit)
   proof count_times_unit(value, unit)
   add_suffix(edit text, unit)
   text
 }
 
-// Returns how many of a unit a value is, without its sign, as core * ratio in lowest terms.
-inline fn in_unit(value: Number, unit: Scale) -> (i128, Scale) {
+// Returns how many of a unit a value is, without its sign, in lowest terms.
+inline fn in_unit(value: Number, unit: Scale) -> Multiple {
   require unit.powers.are_within(max_exponent)
 
-  (core, ratio) = (value.core.abs(), unit.inverse().times(value.powers))
-  if ratio.bottom == 7 and core % 7 == 0 { return (core / 7, Scale { ..ratio, bottom: 1 }) }
-  (core, ratio)
+  Multiple { core: value.core.abs(), scale: unit.inverse().times(value.powers) }.reduced()
 }
 
-fn has_a_decimal(ratio: Scale) -> Bool { ratio.powers.threes >= 0 and ratio.bottom == 1 }
+fn has_a_decimal(count: Multiple) -> Bool {
+  count.scale.powers.threes >= 0 and not count.scale.divides_by_seven()
+}
 
-fn add_decimal(edit text: Text, core: i128, ratio: Scale) {
-  require has_a_decimal(ratio), ratio.powers.are_within(max_in_unit)
+fn add_decimal(edit text: Text, count: Multiple) {
+  require has_a_decimal(count), count.scale.powers.are_within(max_in_unit)
 
-  proved require core >= 0
+  proved require count.core >= 0
 
-  claim text == old text + decimal_text(core * ratio.top, ratio.powers)
+  claim text == old text + decimal_text(count.core * count.scale.top, count.scale.powers)
 
-  places = decimal_places(ratio.powers)
+  places = decimal_places(count.scale.powers)
   start = text.size
-  add_integer(edit text, core, ratio.top, ratio.powers.times(Powers.of_ten(places)))
+  add_integer(edit text, count.times(Powers.of_ten(places)))
   if places == 0 { return }
   missing = places - (text.size - start)
   if missing >= 0 { text.insert(start, "0".repeat(missing + 1)) }
   text.insert(text.size - places, ".")
 }
 
-fn add_integer(edit text: Text, core: i128, term: SevenOrOne, powers: Powers) {
-  require powers.are_whole(), powers.are_within(2 * max_in_unit)
+fn add_integer(edit text: Text, n: Multiple) {
+  require n.is_whole(), n.scale.powers.are_within(2 * max_in_unit)
 
-  claim text == old text + signed_decimal(core * term * powers.top())
+  claim text == old text + signed_decimal(n.core * n.scale.above())
 
-  if in_word(core, term, powers) is some(n) {
-    text.add_int(n)
-  } else {
-    text.add(powers.multiply_big(core).mul_int(term).decimal())
-  }
+  if n.to_int() is some(word) { text.add_int(word) } else { text.add(n.to_big().decimal()) }
 }
 
 fn add_suffix(edit text: Text, unit: Unit) {
@@ -92,13 +88,7 @@ fn decimal_places(powers: Powers) -> Int {
   max(0, max(-powers.twos, -powers.fives))
 }
 
-fn in_word(core: i128, term: SevenOrOne, powers: Powers) -> Int? {
-  require powers.are_whole()
-
-  (try Int.of(try powers.multiply(core))).checked_mul(term)
-}
-
-// `least_added` is the suffix's size, less the one digit that dividing by a week's seven may save.
+// `least_added` is the least that the unit can add to the estimate of a text's size.
 type Candidate { unit: Unit, scale: Scale, suffix_size: Size, least_added: Size }
   where scale.powers.are_within(max_exponent)
 
@@ -118,10 +108,16 @@ const candidates: Candidates = Dimension.all.map(dimension => {
       unit,
       scale,
       suffix_size: suffix.size,
-      least_added: suffix.size - Int(scale.top == 7),
+      least_added: suffix.size - most_digits_saved(scale),
     }
   })
 })
+
+// The estimate goes by a unit's powers alone. Counting in weeks also divides the core by seven,
+// which may take a digit off it.
+fn most_digits_saved(unit: Scale) -> Size {
+  if unit.multiplies_by_seven() { 1 } else { 0 }
+}
 
 fn units_of(dimension: Dimension) -> List<Unit> {
   // The week is left out, since seven times the amount per day is never a shorter text.
@@ -162,14 +158,15 @@ fn shortest_decimal(value: Number, choices: [Candidate]) -> Unit? {
     powers = value.powers.over(choice.scale.powers)
     if powers.threes < 0 { continue }
     places = decimal_places(powers)
-    shifted = powers.times(Powers.of_ten(places))
+    tens = Powers.of_ten(places)
+    shifted = powers.times(tens)
     if decimal_size(digits_at_least(core_log, shifted), places) + choice.least_added >= best_size {
       continue
     }
 
-    (core, ratio) = in_unit(value, choice.scale)
-    if not has_a_decimal(ratio) { continue }
-    size = decimal_size(digit_count(core, ratio.top, shifted), places) + choice.suffix_size
+    count = in_unit(value, choice.scale)
+    if not has_a_decimal(count) { continue }
+    size = decimal_size(digit_count(count.times(tens)), places) + choice.suffix_size
     if size < best_size { (best, best_size) = (choice.unit, size) }
   }
 
@@ -182,20 +179,14 @@ fn decimal_size(digits: Size, places: Size) -> Int { max(digits, places + 1) + I
 fn fraction_size(value: Number, unit: Scale) -> Int {
   require not value.is_zero(), unit.powers.are_within(max_exponent)
 
-  (core, ratio) = in_unit(value, unit)
-  digit_count(core, ratio.top, ratio.powers.numerator())
-    + 1
-    + digit_count(1, ratio.bottom, ratio.powers.denominator())
+  count = in_unit(value, unit)
+  digit_count(count.numerator()) + 1 + digit_count(count.denominator())
 }
 
-fn digit_count(core: i128, term: SevenOrOne, powers: Powers) -> Size {
-  require core > 0, powers.are_whole(), powers.are_within(2 * max_in_unit)
+fn digit_count(n: Multiple) -> Size {
+  require n.core > 0, n.is_whole(), n.scale.powers.are_within(2 * max_in_unit)
 
-  if in_word(core, term, powers) is some(n) {
-    n.ilog10() + 1
-  } else {
-    powers.multiply_big(core).mul_int(term).decimal().size
-  }
+  if n.to_int() is some(word) { word.ilog10() + 1 } else { n.to_big().decimal().size }
 }
 
 // Logarithms to base ten, in units of 2^-16. They're rounded down, so an estimate is never too

@@ -71,3 +71,47 @@ pub fn Scale.apply_seven(self, take a: Integer, take b: Integer) -> (Integer, In
   if @divides_by_seven() { return (a, b.mul_int(7)) }
   (a, b)
 }
+
+// The number core * scale, which is how a value is counted in a unit so that it can be printed.
+pub data Multiple { core: i128, scale: Scale }
+
+// Cancels a seven that's in both the core and the scale's bottom.
+pub inline fn Multiple.reduced(self) -> Multiple {
+  if not @scale.divides_by_seven() or @core % 7 != 0 { return self }
+  Multiple { core: @core / 7, scale: Scale { ..@scale, bottom: 1 } }
+}
+
+pub fn Multiple.times(self, powers: Powers) -> Multiple {
+  require @scale.powers.are_within(max_bound), powers.are_within(max_bound)
+
+  Multiple { ..self, scale: @scale.times(powers) }
+}
+
+pub fn Multiple.numerator(self) -> Multiple {
+  Multiple { ..self, scale: Scale { top: @scale.top, powers: @scale.powers.numerator() } }
+}
+
+pub fn Multiple.denominator(self) -> Multiple {
+  require @scale.powers.are_within(max_bound)
+
+  Multiple { core: 1, scale: Scale { top: @scale.bottom, powers: @scale.powers.denominator() } }
+}
+
+pub fn Multiple.is_whole(self) -> Bool { @scale.bottom == 1 and @scale.powers.are_whole() }
+
+// Multiplies it out without allocating. If this returns none, use `to_big`.
+pub fn Multiple.to_int(self) -> Int? {
+  require @is_whole()
+
+  claim if result is some(n) { n == @core * @scale.above() }
+
+  (try Int.of(try @scale.powers.multiply(@core))).checked_mul(@scale.top)
+}
+
+pub fn Multiple.to_big(self) -> Integer {
+  require @is_whole(), @scale.powers.are_within(max_big_exponent)
+
+  claim result.value() == @core * @scale.above()
+
+  @scale.powers.multiply_big(@core).mul_int(@scale.top)
+}

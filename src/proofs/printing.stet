@@ -130,11 +130,11 @@ proof fn text_reads_back(is_negative: Bool, body: [u8], count: Fraction, unit: U
 
 proof fn count_times_unit(value: Number, unit: Unit) {
   spec count = in_unit(value, scale_of(unit))
-  spec size = count.1.amount(count.0).times(units.worth(unit))
+  spec size = count.scale.amount(count.core).times(units.worth(unit))
 
   claim value.exact() == if value.core < 0 { size.negated() } else { size }
 
-  (core, ratio) = count
+  (core, ratio) = (count.core, count.scale)
   worth = scale_of(unit)
   (x, y) = (ratio.powers.with_core(core * ratio.top), worth.powers.with_core(worth.top))
   factored.divided_product(x, ratio.bottom, y, worth.bottom)
