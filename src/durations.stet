@@ -86,6 +86,9 @@ const week = 7 * day
 
 type Nanoseconds = Int where 1 <= it <= week
 
+// TimeUnit has these lengths too, as exponents. Here each is one integer with a known limit, which
+// `add_multiple` needs for its columns. The lemma `nanoseconds_are_right` proves that the two
+// agree.
 table nanoseconds_in(unit: TimeUnit) -> Nanoseconds {
   :nanosecond  => 1
   :microsecond => 1000

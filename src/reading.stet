@@ -98,26 +98,11 @@ pub inline fn decimal_value(whole: Str, fraction: Str, exponent: Int?, unit: Sca
   proof long_decimal(digits, (exponent else 0) - fraction.size, unit)
 
   // A value that's inexact is reported as that, even if it's beyond the limits below.
-  if unit.bottom == 7 and not is_multiple_of_seven(digits) { fail :inexact }
+  if unit.leaves_a_seventh(digits) { fail :inexact }
   (significand, zeros) = long_integer(digits)
   if significand.is_zero() { return number.zero }
   shift = i128(exponent else fail :overflow) + zeros - fraction.size
   Number.of_big_units(significand, unit.times(power_of_ten(shift)))
-}
-
-fn is_multiple_of_seven(digits: Str) -> Bool {
-  proved require are_digits(digits)
-
-  claim result == (value_of_digits(digits, 10) % 7 == 0)
-
-  var remainder = 0
-  for at, byte in digits.bytes {
-    invariant remainder == value_of_digits(digits.bytes[..at], 10) % 7
-
-    remainder = (remainder * 10 + Int(byte - '0')) % 7
-  }
-
-  remainder == 0
 }
 
 fn word_of(digits: Str) -> Int {

@@ -1,11 +1,12 @@
 // What a unit is worth. Powers of two, three and five cover every unit but those with a week in
-// them, which also multiply or divide by seven.
+// them, which also multiply or divide by seven. The rules for that seven are kept here.
 
 part proofs/scale
 
 import big { Integer }
 import ./factored { is_inexact }
 import ./fractions { Fraction, fraction }
+import ./grammar { are_digits }
 import ./powers { Powers, max_big_exponent, max_bound }
 
 pub type SevenOrOne = Int where it == 1 or it == 7
@@ -70,6 +71,31 @@ pub fn Scale.apply_seven(self, take a: Integer, take b: Integer) -> (Integer, In
   if @multiplies_by_seven() { return (a.mul_int(7), b) }
   if @divides_by_seven() { return (a, b.mul_int(7)) }
   (a, b)
+}
+
+// Whether so many of the unit leave a seventh over, which no Number can hold. It goes by the
+// digits, since they may be too many to make an integer of.
+pub fn Scale.leaves_a_seventh(self, digits: Str) -> Bool {
+  proved require are_digits(digits)
+
+  claim result == (value_of_digits(digits, 10) % @bottom != 0)
+
+  @divides_by_seven() and not is_multiple_of_seven(digits)
+}
+
+fn is_multiple_of_seven(digits: Str) -> Bool {
+  proved require are_digits(digits)
+
+  claim result == (value_of_digits(digits, 10) % 7 == 0)
+
+  var remainder = 0
+  for at, byte in digits.bytes {
+    invariant remainder == value_of_digits(digits.bytes[..at], 10) % 7
+
+    remainder = (remainder * 10 + Int(byte - '0')) % 7
+  }
+
+  remainder == 0
 }
 
 // The number core * scale, which is how a value is counted in a unit so that it can be printed.

@@ -69,7 +69,8 @@ pub table SizeUnit | symbol: Str | twos: i8 | fives: i8 {
   yobibit          | "Yibit"     | 77       | 0
 }
 
-// The unit's length in seconds is its core times the powers that the exponents give.
+// The unit's length in seconds is its core times the powers that the exponents give. A new unit
+// also needs a row in `nanoseconds_in`, in durations.stet.
 pub table TimeUnit | symbol: Str | core: u8 | twos: i8 | threes: i8 | fives: i8 {
   nanosecond       | "ns"        | 1        | -9       | 0          | -9
   microsecond      | "us"        | 1        | -6       | 0          | -6
@@ -125,7 +126,7 @@ pub table Dimension.base_unit(self) -> Unit {
 // so that a size divided by a rate needs no correction.
 pub fn scale_of(unit: Unit) -> Scale {
   claim result.powers.are_within(100)
-  claim (result.bottom == 7) == unit.is_per_week()
+  claim result.divides_by_seven() == unit.is_per_week()
 
   match unit {
     :one => Scale {}
