@@ -35,7 +35,8 @@ pub fn Forms.read(self, text: Str) -> Quotient fails Error {
   symbol = rest.trim_start()
   spec written = (grammar.split_numeral(unsigned) else never).0
   prove numeral.matches(written)
-  magnitude = if @suffix(symbol, numeral is :fraction(_, _)) is some(suffix) {
+  found = if numeral is :fraction(_, _) { @suffix_after_fraction(symbol) } else { @suffix(symbol) }
+  magnitude = if found is some(suffix) {
     proof true_values.signed_per_count(written, suffix.count, units.worth(suffix.unit))
     true_value(numeral, suffix.count, scale_of(suffix.unit))
   } else if @dimension == :duration and durations.split(unsigned) is some(parts) {
@@ -48,7 +49,7 @@ pub fn Forms.read(self, text: Str) -> Quotient fails Error {
 }
 
 // Returns what a symbol stands for, if it's one of this dimension's.
-fn Forms.suffix(self, symbol: Str, follows_fraction: Bool) -> Suffix? {
+fn Forms.suffix(self, symbol: Str) -> Suffix? {
   claim if result is some(suffix) { are_digits(suffix.count) }
   claim terminates
 
@@ -57,26 +58,34 @@ fn Forms.suffix(self, symbol: Str, follows_fraction: Bool) -> Suffix? {
   }
 
   if symbol.is_empty() { return Suffix { unit: try @bare_unit } }
-
-  // In "100/5s" the count has been cut off with the number, and 100/5 a second is the same value.
-  if @dimension == :frequency and follows_fraction and time_named(symbol) is some(time) {
-    return Suffix { unit: :frequency(time) }
-  }
-
   match @dimension {
     :number => none
     :size => Suffix { unit: :size(try short_size(symbol, @base)) }
     :duration => Suffix { unit: :duration(try time_named(symbol)) }
-    :rate | :frequency => {
-      (amount, period) = symbol.cut('/')
-      (count, time) = try split_period(try period)
-      match (@dimension, try Unit.from_symbol(amount)) {
-        (:rate, :size(size)) => Suffix { unit: :rate(size, time), count }
-        (:frequency, :one) => Suffix { unit: :frequency(time), count }
-        else => none
-      }
-    }
+    :rate => rate_suffix(symbol)
+    :frequency => frequency_suffix(symbol)
   }
+}
+
+// A frequency has one more form here. In "100/5s" the slash and the count have been cut off with
+// the number, and 100/5 a second is the same value.
+fn Forms.suffix_after_fraction(self, symbol: Str) -> Suffix? {
+  @suffix(symbol) else {
+    if @dimension != :frequency { return none }
+    Suffix { unit: :frequency(try time_named(symbol)) }
+  }
+}
+
+fn rate_suffix(symbol: Str) -> Suffix? {
+  (amount, period) = symbol.cut('/')
+  (count, time) = try split_period(try period)
+  :size(size) = try Unit.from_symbol(amount) else return none
+  Suffix { unit: :rate(size, time), count }
+}
+
+fn frequency_suffix(symbol: Str) -> Suffix? {
+  (count, time) = try split_period(try symbol.strip_prefix("/"))
+  Suffix { unit: :frequency(time), count }
 }
 
 // Returns the count and the unit of a period such as "15 min" or "hour".
@@ -107,7 +116,7 @@ table letter_size(letter: Str, base: Base) -> SizeUnit? {
 }
 
 // The value that a text stands for, if it's in one of these forms, and whether it's a fraction with
-// too many digits. This takes `suffix` and `durations.split` as given.
+// too many digits. This takes the suffixes and `durations.split` as given.
 pub spec fn Forms.value_of(self, text: [u8]) -> (Fraction, Bool)? {
   opaque
 
@@ -115,7 +124,8 @@ pub spec fn Forms.value_of(self, text: [u8]) -> (Fraction, Bool)? {
   (numeral, rest) = try grammar.split_numeral(unsigned)
   symbol = rest.trim_start_chars(grammar.space)
   if not is_text(symbol) { return none }
-  (size, is_too_long) = if @suffix(symbol, numeral is :fraction(_, _)) is some(suffix) {
+  found = if numeral is :fraction(_, _) { @suffix_after_fraction(symbol) } else { @suffix(symbol) }
+  (size, is_too_long) = if found is some(suffix) {
     (try numeral.per(suffix.count, units.worth(suffix.unit)), numeral.is_too_long_per(suffix.count))
   } else if @dimension == :duration and is_text(unsigned) {
     (durations.total_of(try durations.split(unsigned)), false)
