@@ -37,28 +37,33 @@ pub Refusal is Shown {
     kind = noun(@dimension)
     expected: LogLine = match @reason {
       :bad_number => "{kind}, written with a number such as 12, 1.5 or 1/3"
-      // No unit has a digit, so this is a duration in several parts that's badly written.
-      :unknown_unit(symbol) if @dimension == :duration and has_digit(symbol) => how_to_write_parts()
-      :unknown_unit(symbol) => "{kind}, and not the unknown unit {symbol}"
+      :unknown_unit(symbol) => instead_of_unknown_unit(@dimension, symbol)
       :mismatch(found) => "{kind}, and not {noun(found)}"
       :division_by_zero => "{kind}, and not a division by zero"
       :overflow => "{kind} that isn't too large, too small or too precise to hold"
       :too_small(least) => "at least {least}"
       :too_large(most) => "at most {most}"
       :not_whole(step) => "a whole number of steps of {step}"
-      :inexact if @dimension is :rate | :frequency =>
-        "{kind} that can be held exactly, such as a decimal amount per second, minute, hour or day"
-      :inexact => "{kind} that can be held exactly, as an integer times powers of 2, 3 and 5"
+      :inexact => "{kind} that can be held exactly, {exact_form(@dimension)}"
     }
 
     "setting {@name} can't be {@text}: expected {expected}"
   }
 }
 
-fn has_digit(symbol: Str) -> Bool { symbol.bytes.any(byte => byte.is_digit()) }
+fn instead_of_unknown_unit(dimension: Dimension, symbol: Str) -> LogLine {
+  // No unit has a digit, so this is a duration in several parts that's badly written.
+  if dimension == :duration and symbol.bytes.any(byte => byte.is_digit()) {
+    "a duration such as 1h30m, where each part is a decimal number and a unit, and each unit is smaller than the one before"
+  } else {
+    "{noun(dimension)}, and not the unknown unit {symbol}"
+  }
+}
 
-fn how_to_write_parts() -> LogLine {
-  "a duration such as 1h30m, where each part is a decimal number and a unit, and each unit is smaller than the one before"
+// How to write a value that can be held exactly.
+table exact_form(dimension: Dimension) -> LogLine {
+  :rate or :frequency           => "such as a decimal amount per second, minute, hour or day"
+  :number or :size or :duration => "as an integer times powers of 2, 3 and 5"
 }
 
 pub data BadDeclaration { name: Text, dimension: Dimension, flaw: Flaw }
