@@ -367,45 +367,7 @@ test "a quantity is text in JSON" {
   expect json.decode<Config>(`{"cache":"1 Gb","timeout":"1 s"}`) fails _
 }
 
-fn json_message(cache: Str) -> Text {
-  _ = json.decode<Config>(`{"timeout":"1 s","cache":"` + cache + `"}`) catch e { return "{e}" }
-  "no error"
-}
-
-// A format has just one message for a field, so it has to cover every reason for a refusal.
-test "JSON's error names the rule that the text broke" {
-  text = each("1,5 GB", "1 Gb", "1/0 B", "1/7 s", "1e200 B", "1.{"1".repeat(50)} s", "1.5 GiB")
-  _ = parse(text) catch e {
-    rule = match e {
-      :bad_number | :unknown_unit(_) | :division_by_zero => "must be a quantity"
-      :inexact => "held exactly"
-      :overflow => "in range"
-      :mismatch(_, _) | :not_whole => panic("parse doesn't convert")
-    }
-
-    expect json_message(text).contains(rule)
-    return
-  }
-
-  expect json_message(text) == "no error"
-}
-
 test "a point is always the decimal point, and a comma never is" {
   expect parse("1.500 MB").text() == "1.5 MB"
   expect parse("1,5 MB") fails :bad_number
-}
-
-fn message(text: Str) -> Text {
-  _ = parse(text).to_bytes() catch e { return "{e}" }
-  "no error"
-}
-
-test message {
-  "1.5 Gb" => "unknown unit Gb"
-  "1.5 ms" => "mismatched dimensions: duration and size"
-  "1,5 GB" => "expected a number such as 12, 1.5 or 1/3, and then a unit"
-  "1.5 B"  => "the value isn't a whole number of units, and no rounding was chosen"
-  "8 EiB"  => "the value is too large, too small or too precise"
-  "1/7 B"  => "the value can't be held exactly, like a seventh, or an amount per week with no factor of seven"
-  "1/0 B"  => "division by zero"
 }

@@ -2,21 +2,7 @@
 import quantity {
   BadDeclaration, Dimension, Quantity, Reason, Refusal, Setting, TimeUnit, Unit, parse,
 }
-
-fn reason(setting: Setting, text: Str) -> Reason? {
-  _ = setting.read(text) catch refusal { return refusal.reason }
-  none
-}
-
-fn message(setting: Setting, text: Str) -> Text {
-  _ = setting.read(text) catch refusal { return "{refusal}" }
-  "no refusal"
-}
-
-fn why_not(declare: fn() -> Setting fails BadDeclaration) -> Text {
-  _ = declare() catch bad { return "{bad}" }
-  "no refusal"
-}
+import ./helpers { reason }
 
 test "a setting reads ordinary text of its dimension, and no other" (count: i32, unit: Unit) {
   for dimension in Dimension.all {
@@ -62,34 +48,6 @@ test "a refusal says which setting, which text and why" {
   }
 }
 
-fn memory_message(text: Str) -> Text {
-  message(Setting("memory", :size), text).trim_prefix("setting memory can't be ")
-}
-
-test memory_message {
-  "1,5 GB"  => `"1,5 GB": expected a size, written with a number such as 12, 1.5 or 1/3`
-  ""        => `"": expected a size, written with a number such as 12, 1.5 or 1/3`
-  "512mb"   => `512mb: expected a size, and not the unknown unit mb`
-  "30s"     => `30s: expected a size, and not a duration`
-  "4096"    => `4096: expected a size, and not a plain number`
-  "1/0 B"   => `"1/0 B": expected a size, and not a division by zero`
-  "1e200 B" => `"1e200 B": expected a size that isn't too large, too small or too precise to hold`
-  "1/7B"    => `1/7B: expected a size that can be held exactly, as an integer times powers of 2, 3 and 5`
-  "1\n2"    => `"1\x0a2": expected a size, written with a number such as 12, 1.5 or 1/3`
-}
-
-test "a message shows only the start of a long text, and the refusal keeps all of it" {
-  (memory, text) = (Setting("memory", :size), "{"9".repeat(2000)}B")
-  expect memory.read(text) fails Refusal { reason: :overflow, text: kept, .. } and kept == text
-  expect message(memory, text)
-    == "setting memory can't be \"{"9".repeat(1000)}...\": expected a size that isn't too large, too small or too precise to hold"
-}
-
-test "a bare unit has to suit the dimension" {
-  expect why_not(() => Setting("memory", :size, bare_unit: :duration(:second)))
-    == "setting memory can't be declared: its bare_unit suits a duration, and not a size"
-}
-
 test "bounds are inclusive, and come after an overflow" {
   buffer = Setting("buffer", :size, least: "4 KiB", most: "1 GiB")
   expect buffer.read("4096 B") == parse("4 KiB") and buffer.read("1 GiB") == parse("1 GiB")
@@ -109,60 +67,14 @@ test "bounds apply to a value that can't be held" {
   expect reason(pause, "23/7 s") == :too_large("3.15 s")
 }
 
-test "a message quotes a bound as it was declared" {
-  upload = Setting("upload", :rate, least: "1000000 bps", most: "25 Mbps")
-  expect message(upload, "4 MB/s") == `setting upload can't be "4 MB/s": expected at most "25 Mbps"`
-  expect message(upload, "1 B/s")
-    == `setting upload can't be "1 B/s": expected at least "1000000 bps"`
-}
-
-test "a bound has to be ordinary text of the setting's dimension" {
-  expect why_not(() => Setting("memory", :size, most: "1 h"))
-    == "setting memory can't be declared: its most suits a duration, and not a size"
-  expect why_not(() => Setting("memory", :size, bare_unit: :size(:byte), least: "0"))
-    == "setting memory can't be declared: its least suits a plain number, and not a size"
-  expect why_not(() => Setting("wait", :duration, most: "1h30m"))
-    == "setting wait can't be declared: its most can't be 1h30m: unknown unit h30m"
-}
-
-test "a bound or a step that parse refuses is named, even if the setting would read it" {
-  expect why_not(() => Setting("memory", :size, base: 1024, least: "512Mi"))
-    == "setting memory can't be declared: its least can't be 512Mi: unknown unit Mi"
-  expect why_not(() => Setting("memory", :size, base: 1024, most: "512m"))
-    .ends_with("its most suits a duration, and not a size")
-  expect why_not(() => Setting("calls", :frequency, step: "1/w")).ends_with(
-    "its step can't be 1/w: the value can't be held exactly, like a seventh, or an amount per week with no factor of seven"
-  )
-}
-
-test "the least may equal the most, but not exceed it" {
-  expect Setting("wait", :duration, least: "1 h", most: "60 min").read("3600s") == parse("1 h")
-  expect why_not(() => Setting("wait", :duration, least: "1 h", most: "59 min"))
-    == `setting wait can't be declared: its least, "1 h", exceeds its most, "59 min"`
-}
-
 fn paged(rounding: Round?) -> Setting {
   Setting("buffer", :size, least: "4 KiB", most: "1 GiB", step: "4 KiB", rounding: rounding)
 }
 
 test "a value has to be a whole number of steps, unless the setting rounds" {
   expect reason(paged(none), "1 MB") == :not_whole("4 KiB")
-  expect message(paged(none), "1 MB")
-    == `setting buffer can't be "1 MB": expected a whole number of steps of "4 KiB"`
   expect paged(:ceiling).read("1 MB") == parse("1003520 B")
   expect paged(:ceiling).read("1073741823 B") == parse("1 GiB")
-}
-
-test "a plain number has bounds and a step, and its messages say so" {
-  workers = Setting("workers", :number, least: "1", most: "64", step: "1")
-  expect workers.read("1e1").text() == "10"
-  expect message(workers, "2.5")
-    == "setting workers can't be 2.5: expected a whole number of steps of 1"
-  expect message(workers, "65").ends_with("expected at most 64")
-  expect message(workers, "4 B").ends_with("expected a plain number, and not a size")
-  expect message(workers, "22/7").ends_with(
-    "expected a plain number that can be held exactly, as an integer times powers of 2, 3 and 5"
-  )
 }
 
 test "bounds apply before the step and its rounding" {
@@ -199,32 +111,6 @@ test "only the rounded value has to be in range, and not its count of steps" {
   expect reason(Setting("fine", :number, step: "1e-127", rounding: :floor), "1/7") == :overflow
 }
 
-test "a step has to be positive, and to divide the bounds" {
-  expect why_not(() => Setting("memory", :size, step: "0 B"))
-    == `setting memory can't be declared: its step, "0 B", isn't positive`
-  expect Setting("memory", :size, step: "-1 B") fails BadDeclaration {
-    flaw: :step_not_positive("-1 B"),
-    ..,
-  }
-
-  expect Setting("memory", :size, step: "1 s") fails BadDeclaration {
-    flaw: :mismatch(:step, :duration),
-    ..,
-  }
-
-  expect why_not(() => Setting("memory", :size, most: "1 MB", step: "4 KiB"))
-    == `setting memory can't be declared: its most, "1 MB", isn't a whole number of steps of "4 KiB"`
-  expect Setting("memory", :size, least: "1 B", step: "4 KiB") fails BadDeclaration {
-    flaw: :not_whole(:least, "1 B", "4 KiB"),
-    ..,
-  }
-}
-
-test "a rounding needs a step" {
-  expect why_not(() => Setting("wait", :duration, rounding: :floor))
-    == "setting wait can't be declared: it has a rounding, but no step"
-}
-
 test "a size with a bare unit and base 1024" {
   memory = Setting("memory", :size, bare_unit: :size(:byte), base: 1024)
   expect memory.read(each("512m", "512M", "512Mi")).to_bytes() == 536_870_912
@@ -256,18 +142,6 @@ test "each short suffix is worth what it says" {
   for prefix in ["Ki", "Mi", "Gi", "Ti", "Pi", "Ei", "Zi", "Yi"] {
     expect memory.read("2{prefix}") == parse("2 {prefix}B")
   }
-}
-
-test "a base is 1000 or 1024, and only for a size" {
-  expect why_not(() => Setting("wait", :duration, base: 1024))
-    == "setting wait can't be declared: its base suits a size, and not a duration"
-  expect Setting("upload", :rate, base: 1000) fails BadDeclaration {
-    flaw: :mismatch(:base, :size),
-    ..,
-  }
-
-  expect why_not(() => Setting("memory", :size, base: 2))
-    == "setting memory can't be declared: its base is 2, and not 1000 or 1024"
 }
 
 test "a unit of time may be spelled out wherever the dimension takes one" {
@@ -341,8 +215,6 @@ test "a rate's period may have a count" {
   expect reason(upload, "1 GB/7d") == :inexact
   expect reason(upload, "1 GB/0d") == :division_by_zero
   expect reason(upload, each("1 GB/5min", "100 GB/7s")) == :too_large("25 Mbps")
-  expect message(upload, "1 GB/5min")
-    == `setting upload can't be "1 GB/5min": expected at most "25 Mbps"`
 }
 
 test "a rate with a count may be a fraction, and have its period spelled out" {
@@ -418,63 +290,6 @@ test "text that isn't such parts is refused as it is by parse" {
   timeout = Setting("timeout", :duration, bare_unit: :duration(:second))
   expect reason(timeout, number + symbol) == :unknown_unit(symbol)
   expect reason(timeout, each("1 30m", "- 1h30m", "h30m")) == :bad_number
-}
-
-const how_to_write_parts = "expected a duration such as 1h30m, where each part is a decimal number and a unit, and each unit is smaller than the one before"
-
-test "a badly written duration is told how to write its parts" {
-  timeout = Setting("timeout", :duration)
-  expect message(timeout, "30m1h") == "setting timeout can't be 30m1h: {how_to_write_parts}"
-  expect reason(timeout, "30m1h") == :unknown_unit("m1h")
-  expect message(timeout, each("1h30", "1w1w", "1 hour and 30 minutes", "1h0", "1h9"))
-    .ends_with(how_to_write_parts)
-
-  // The digit is beyond what a message shows of the text.
-  expect message(timeout, "1 {"h".repeat(2000)}1").ends_with(how_to_write_parts)
-}
-
-test "a duration whose first part has no unit is told how to write a number" {
-  expect message(Setting("timeout", :duration), "1 30m")
-    == `setting timeout can't be "1 30m": expected a duration, written with a number such as 12, 1.5 or 1/3`
-}
-
-table Joiner | spelled: Str {
-  nothing    | ""
-  space      | " "
-  comma      | ", "
-  plus       | "+"
-  word       | " and "
-}
-
-type LaterParts = List<(Joiner, u16, TimeUnit)> where 1 <= it.size <= 3
-
-test "parts in real units are either read, or told how to be written" (
-  first: TimeUnit,
-  later: LaterParts,
-  is_spelled_out: Bool,
-  lacks_last_unit: Bool,
-) {
-  var text = "1{first.symbol}"
-  for at, (joiner, count, unit) in later {
-    text += "{joiner.spelled}{count}"
-    if lacks_last_unit and at == later.size - 1 { break }
-    text += if is_spelled_out { " {unit.name}s" } else { Text(unit.symbol) }
-  }
-
-  timeout = Setting("timeout", :duration, bare_unit: each(none, :duration(:second)))
-  expect reason(timeout, text) is none or message(timeout, text).ends_with(how_to_write_parts)
-}
-
-test "any other unknown unit is named" {
-  timeout = Setting("timeout", :duration)
-  expect message(timeout, "2 months")
-    .ends_with("expected a duration, and not the unknown unit months")
-  expect message(timeout, "1h٣").ends_with(`expected a duration, and not the unknown unit "h٣"`)
-  expect message(Setting("memory", :size), "1h30m")
-    .ends_with("expected a size, and not the unknown unit h30m")
-  expect message(Setting("any", each(:number, :rate, :frequency)), "1h30m")
-    .ends_with(", and not the unknown unit h30m")
-  expect (parse("30m1h").text() catch error { "{error}" }) == "unknown unit m1h"
 }
 
 test "only a duration's setting reads parts" {

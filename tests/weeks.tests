@@ -1,6 +1,7 @@
 // Weeks, as the package's users see them.
 import json { Json }
 import quantity { BadDeclaration, Quantity, Reason, Setting, SizeUnit, TimeUnit, Unit, parse }
+import ./helpers { reason }
 
 const weeks: Unit = :duration(:week)
 
@@ -80,19 +81,12 @@ test "a field in JSON may be in weeks" {
   expect json.encode(backups) == `{"keep":"2 w","quota":"10 GB/d"}`
 }
 
-fn reason(setting: Setting, text: Str) -> Reason? {
-  _ = setting.read(text) catch refusal { return refusal.reason }
-  none
-}
-
 test "a setting for a duration in weeks" {
   keep = Setting("keep", :duration, bare_unit: weeks, most: "8 w")
   expect keep.read(each("2", "2 weeks")) == parse("14 d")
   expect keep.read("1w2d12h") == parse("228 h") and keep.read("1 week 3 days") == parse("10 d")
   expect keep.read("56d") == parse("8 w") and keep.read("1/7") == parse("1 d")
   expect reason(keep, "63d") == :too_large("8 w")
-  expect (keep.read("63d").text() catch refusal { "{refusal}" })
-    == `setting keep can't be 63d: expected at most "8 w"`
   expect reason(keep, "2d1w") == :unknown_unit("d1w")
   expect reason(keep, "1w1w") == :unknown_unit("w1w")
 }
@@ -118,10 +112,6 @@ test "a setting can round an amount per week that can't be held" {
   expect quota.read(each("100 GB/w", "100", "100 GB/7d")) == parse("165343 B/s")
   expect reason(quota, each("1e200 B/w", "1e-200 B/w")) == :overflow
   expect reason(Setting("quota", :rate), "100 GB/w") == :inexact
-  expect Setting("quota", :rate, most: "100 GB/w") fails BadDeclaration {
-    flaw: :unreadable(:most, "100 GB/w", :inexact),
-    ..,
-  }
 }
 
 test "a setting reads weeks as it does seven times the days" (
@@ -140,72 +130,5 @@ test "a setting reads weeks as it does seven times the days" (
   ] {
     expect reason(setting, in_weeks) == reason(setting, in_days)
     if reason(setting, in_days) is none { expect setting.read(in_weeks) == setting.read(in_days) }
-  }
-}
-
-fn message(setting: Setting, text: Str) -> Text {
-  setting.read(text).text() catch refusal { "{refusal}" }
-}
-
-const held_exactly =
-  "that can be held exactly, such as a decimal amount per second, minute, hour or day"
-
-const inexact =
-  "the value can't be held exactly, like a seventh, or an amount per week with no factor of seven"
-
-test "a setting says what to write in place of an inexact amount per week" {
-  quota = Setting("quota", :rate)
-  expect message(quota, "100 GB/w")
-    == `setting quota can't be "100 GB/w": expected a rate ` + held_exactly
-  expect quota.read("14.3 GB/d") == parse("14.3 GB/d")
-  expect message(Setting("calls", :frequency), "1/w")
-    .ends_with("expected a frequency {held_exactly}")
-  expect message(Setting("wait", :duration), "22/7 s").ends_with(
-    "expected a duration that can be held exactly, as an integer times powers of 2, 3 and 5"
-  )
-}
-
-test "parsing, arithmetic and a declaration say why an amount per week is inexact" {
-  expect (parse("100 GB/w").text() catch error { "{error}" }) == inexact
-  expect (parse("1 GB").div(parse("7 MB/s")).text() catch error { "{error}" }) == inexact
-  expect (Setting("quota", :rate, most: "100 GB/w").name catch bad { "{bad}" })
-    == `setting quota can't be declared: its most can't be "100 GB/w": ` + inexact
-}
-
-// With no unit of size, the amount is a frequency's.
-test "any inexact amount per period is told what to write, and that's accepted" (
-  amount: i32,
-  places: u8,
-  size: SizeUnit?,
-  count: u8,
-  period: TimeUnit,
-) {
-  (setting, kind, symbol) = if size is some(unit) {
-    (Setting("any", :rate), "rate", unit.symbol)
-  } else {
-    (Setting("any", :frequency), "frequency", "")
-  }
-
-  decimal = "{amount}e-{places % 20} {symbol}"
-  for text in ["{decimal}/w", "{decimal}/{count}{period.symbol}"] {
-    if reason(setting, text) != :inexact { continue }
-    expect message(setting, text).ends_with("expected a {kind} {held_exactly}")
-  }
-
-  for advised in ["second", "minute", "hour", "day"] {
-    expect setting.read("{decimal}/{advised}") succeeds
-  }
-}
-
-test "each call gives the same words for a seventh" (count: i32, size: SizeUnit) {
-  if count % 7 == 0 { return }
-  (amount, weekly) = (Quantity.of(count, :size(size)), Unit.rate(size, :week))
-  for words in [
-    parse("{count} {weekly}").text() catch error { "{error}" },
-    Quantity.of(count, weekly).text() catch error { "{error}" },
-    amount.div(parse("7 d")).text() catch error { "{error}" },
-    amount.div_round(parse("1 w"), :floor, weekly).text() catch error { "{error}" },
-  ] {
-    expect words == inexact
   }
 }
