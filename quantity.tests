@@ -27,7 +27,7 @@ test "text becomes an exact count" {
   expect parse("1024").to_bytes() fails :mismatch(:number, :size)
 }
 
-test "a duration in weeks" {
+test "a duration may be written in weeks of seven days" {
   expect parse(each("2w", "2 w")) == parse("14 d")
   expect parse("2w").to_nanoseconds() == 1_209_600_000_000_000
   expect parse("1.5 w") == parse("252 h") and parse("1/2 w") == parse("84 h")
@@ -40,7 +40,7 @@ test "only w is a week, and months and years stay unknown" {
   expect parse(number + symbol) fails :unknown_unit(named) and named == symbol
 }
 
-test "values that floating point would get wrong" {
+test "values that floating point would get wrong are exact" {
   expect parse("0.1 s").add(parse("0.2 s")) == parse("0.3 s")
   expect parse("9007199254740993 B").to_bytes() == 9_007_199_254_740_993
   expect parse("4.35 kB").to_bytes() == 4350
@@ -82,7 +82,7 @@ test "a frequency multiplies and divides with the other dimensions" {
   expect parse("1 GB/s").div(parse("250/s")).text() == "4 MB"
 }
 
-test "a week as a period, and in arithmetic" {
+test "a week may be a period, and is seven days in arithmetic" {
   expect parse("70 GB/w") == parse("10 GB/d") and parse("168/w") == parse("1/h")
   expect parse("70 GB/w").mul(parse("2w")) == parse("140 GB")
   expect parse("1w").add(parse("12 h")) == parse("180 h")
@@ -155,7 +155,7 @@ test "a count goes to the ends of an Int, and no further" {
   expect just_over.to_bytes(:ceiling) fails :overflow
 }
 
-test "so does a count of nanoseconds, or of bytes per second" {
+test "a count of nanoseconds, or of bytes per second, goes to the ends of an Int" {
   (end, beyond) =
     each((Int.max_value(), i128(Int.max_value()) + 1), (Int.min_value(), i128(Int.min_value()) - 1))
   expect Quantity.of(end, :duration(:nanosecond)).to_nanoseconds() == end
@@ -187,7 +187,7 @@ test "a quantity is made, counted and written in weeks" {
   expect parse("1 d").text_in(weeks) == "1/7 w" and parse("-8 h").text_in(weeks) == "-1/21 w"
 }
 
-test "and per week" {
+test "a rate or a frequency is made, counted and written per week" {
   expect Quantity.of(70, :rate(:gigabyte, :week)) == parse("10 GB/d")
   expect parse("1.5 GB/d").text_in(:rate(:gigabyte, :week)) == "10.5 GB/w"
   expect parse("1/h").count_in(:frequency(:week)) == 168
@@ -410,7 +410,7 @@ test "the text is the shortest, and the first of those that tie" (
   expect shortest_text(given) == given.text()
 }
 
-test "the same holds of an everyday amount" (count: u16, unit: Unit) {
+test "an everyday amount is printed as its shortest text" (count: u16, unit: Unit) {
   set_time_limit(120s)
 
   // An amount per week can be held only if seven divides it.
@@ -420,7 +420,12 @@ test "the same holds of an everyday amount" (count: u16, unit: Unit) {
 }
 
 // Few generated values have a seven for the week to cancel.
-test "and of an amount of weeks" (count: i32, twos: Near, threes: Near, fives: Near) {
+test "an amount of weeks is printed as its shortest text" (
+  count: i32,
+  twos: Near,
+  threes: Near,
+  fives: Near,
+) {
   given = Quantity {
     dimension: :duration,
     value: Number.of(i128(count) * 7, Powers { twos, threes, fives }),

@@ -103,7 +103,7 @@ test "so many of a unit agree with the model" (count: i128, measure: Measure) {
   }
 }
 
-test "so do counts and rounded quotients in a unit" (
+test "counts and rounded quotients in a unit agree with the model" (
   first: Sample,
   second: Sample,
   measure: Measure,

@@ -24,14 +24,14 @@ test "a value that can't be held has a Number's limits on its exponents" {
   expect Quotient.of_fraction(top, bottom.mul_int(5), Powers { fives: -127 }) fails :overflow
 }
 
-test "and on its core" {
+test "a value that can't be held has a Number's limit on its core" {
   sign = each(-1, 1)
   limit = int(7).shl(127)
   expect Quotient.of_fraction(limit.add_int(-3).mul_int(sign), int(7), Powers {}) succeeds
   expect Quotient.of_fraction(limit.add_int(3).mul_int(sign), int(7), Powers {}) fails :overflow
 }
 
-test "it can't be nearer to zero than every Number" {
+test "a value that can't be held may not be nearer to zero than every Number" {
   sign = each(-1, 1)
   finest = Powers { twos: -127, threes: -127, fives: -127 }
   expect Quotient.of_fraction(int(sign * 13), int(11), finest) succeeds

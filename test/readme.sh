@@ -29,7 +29,7 @@ test "the example settings refuse what makes no sense" {
   }
 }
 
-test "and accept what does" {
+test "the example settings accept sensible values" {
   expect example("memory").read("0").text() == "0 B"
   expect example("calls").read("0/s").text() == "0/s"
   expect example("upload").read("1 B/s") == parse("1 B/s")

@@ -201,7 +201,7 @@ test "parts in real units are either read, or told how to be written" (
   expect reason(timeout, text) is none or message(timeout, text).ends_with(how_to_write_parts)
 }
 
-test "any other unknown unit is named" {
+test "a message names an unknown unit, unless it's a duration's badly written parts" {
   timeout = Setting("timeout", :duration)
   expect message(timeout, "2 months")
     .ends_with("expected a duration, and not the unknown unit months")

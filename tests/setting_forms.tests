@@ -18,7 +18,7 @@ test "with no unit declared, a bare number is a mismatch, except as a plain numb
   expect Setting("workers", :number).read(text) == parse(text)
 }
 
-test "a size with a bare unit and base 1024" {
+test "with base 1024, a size's letters are binary, and MB is still decimal" {
   memory = Setting("memory", :size, bare_unit: :size(:byte), base: 1024)
   expect memory.read(each("512m", "512M", "512Mi")).to_bytes() == 536_870_912
   expect memory.read("1.5g").to_bytes() == 1_610_612_736
@@ -28,7 +28,7 @@ test "a size with a bare unit and base 1024" {
   expect reason(memory, each("30s", "1/7 s", "512min")) == :mismatch(:duration)
 }
 
-test "a size with base 1000, or with none" {
+test "a size's letters are decimal with base 1000, and refused with no base" {
   (disk, plain) = (Setting("disk", :size, base: 1000), Setting("plain", :size))
   expect disk.read("512m").to_bytes() == 512_000_000
   expect disk.read("512Mi").to_bytes() == 536_870_912
@@ -68,7 +68,7 @@ test "a unit of time may be spelled out wherever the dimension takes one" {
   expect Setting("calls", :frequency).read("700/{word}") == parse("700/{symbol}")
 }
 
-test "other spellings are unknown, and so are the forms of another dimension" {
+test "a misspelled unit is unknown, and so is a form of another dimension" {
   (dimension, symbol): (Dimension, Str) = each(
     (:size, "ki"),
     (:size, "i"),
@@ -109,7 +109,7 @@ test "a frequency's period may have a count" {
   expect reason(calls, "20 s") == :mismatch(:duration)
 }
 
-test "elsewhere, 100/5s is still a duration" {
+test "100/5s is a duration, except in a setting for a frequency" {
   expect Setting("wait", :duration).read("100/5s") == parse("20 s")
   expect reason(Setting("upload", :rate), "100/5s") == :mismatch(:duration)
   expect Setting("calls", :frequency, bare_unit: :frequency(:hour)).read("100/5") == parse("20/h")
@@ -175,7 +175,7 @@ test "a duration's parts are summed" {
   expect timeout.read("90") == parse("90 s") and timeout.read("100/5s") == parse("20 s")
 }
 
-test "a setting for a duration in weeks" {
+test "a duration's bare unit, parts and bound may be in weeks" {
   keep = Setting("keep", :duration, bare_unit: :duration(:week), most: "8 w")
   expect keep.read(each("2", "2 weeks")) == parse("14 d")
   expect keep.read("1w2d12h") == parse("228 h") and keep.read("1 week 3 days") == parse("10 d")
@@ -185,7 +185,7 @@ test "a setting for a duration in weeks" {
   expect reason(keep, "1w1w") == :unknown_unit("w1w")
 }
 
-test "text that isn't such parts is refused as it is by parse" {
+test "a duration's badly written parts are refused as they are by parse" {
   (number, symbol) = each(
     ("30", "m1h"),
     ("1", "h1h"),
@@ -213,7 +213,7 @@ test "only a duration's setting reads parts" {
     == :unknown_unit("h30m")
 }
 
-test "only the sum has to be in range, however long the parts are" {
+test "only a duration's sum has to be in range, however long its parts are" {
   (wait, size) = (Setting("wait", :duration), each(50, 200, 20_000))
   (nines, zeros) = ("9".repeat(size), "0".repeat(size))
   expect wait.read("0.999{nines}s 0.{zeros[1..]}1ms") == parse("1 s")

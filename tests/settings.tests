@@ -137,7 +137,7 @@ test "a setting reads weeks as it does seven times the days" (
   }
 }
 
-test "the sum is rounded, and the parts aren't" {
+test "a duration's sum is rounded, and its parts aren't" {
   wait = Setting("wait", :duration, step: "1 s", rounding: :half_even)
   expect wait.read("1.4s 400ms") == parse("2 s")
 }
