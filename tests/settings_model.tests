@@ -1,6 +1,7 @@
 // Settings against a plain version of their rules, on generated declarations and texts.
-import quantity { Dimension, Quantity, Setting, SizeUnit, TimeUnit, parse }
+import quantity { Dimension, Quantity, Reason, Setting, SizeUnit, TimeUnit, parse }
 import ../src/model { Outcome, Ratio, whole }
+import ./helpers { reason }
 
 type Places = Int where 0 <= it <= 5
 
@@ -84,25 +85,24 @@ fn expected(value: Ratio, least: Ratio?, most: Ratio?, step: Ratio?, rounding: R
   value.outcome()
 }
 
-fn refusal(setting: Setting, text: Str) -> Text {
-  _ = setting.read(text) catch refused {
-    return match refused.reason {
-      :too_small(_) => "too small"
-      :too_large(_) => "too large"
-      :not_whole(_) => "not whole"
-      :unknown_unit(_) => "unknown unit"
-      else => "{refused.reason}".trim_prefix(":")
-    }
-  }
-
-  "none"
+// The model's word for a reason.
+table model_word(given: Reason) -> Str {
+  :bad_number       => "bad number"
+  :unknown_unit(_)  => "unknown unit"
+  :mismatch(_)      => "mismatch"
+  :division_by_zero => "division by zero"
+  :overflow         => "overflow"
+  :too_small(_)     => "too small"
+  :too_large(_)     => "too large"
+  :not_whole(_)     => "not whole"
+  :inexact          => "inexact"
 }
 
 test "a setting agrees with the model" (form: Form, is_negative: Bool, rules: Rules) {
   (dimension, unsigned, magnitude) = form.written()
   text = if is_negative { "-{unsigned}" } else { unsigned }
   if magnitude is none {
-    expect refusal(Setting("any", dimension), text) == "unknown unit"
+    expect reason(Setting("any", dimension), text) is some(:unknown_unit(_))
   }
 
   value = (magnitude else return).mul(whole(if is_negative { -1 } else { 1 }))
@@ -125,7 +125,7 @@ test "a setting agrees with the model" (form: Form, is_negative: Bool, rules: Ru
   )
 
   match expected(value, least, most, step, rounding) {
-    :refused(why) => expect refusal(setting, text) == why
+    :refused(why) => expect reason(setting, text) is some(found) and model_word(found) == why
     :value(right) => {
       given = setting.read(text)
       expect given == parse(spell(right, dimension))
