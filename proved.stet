@@ -18,7 +18,7 @@ pub fn text_in_parses_back(given: Quantity, unit: Unit) -> Bool {
   quantity.parse(given.text_in(unit)) == given
 }
 
-// So does the reader that JSON and TOML use.
+// So does the reader that JSON uses.
 pub fn text_reads_back(given: Quantity) -> Bool {
   claim result
   claim terminates

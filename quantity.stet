@@ -306,7 +306,7 @@ pub fn Quantity.text_in(self, unit: Unit) -> Text fails Error {
   printing.text_in(@value, unit)
 }
 
-// This lets a Quantity be interpolated, and be a field of a record that's read from JSON or TOML.
+// This lets a Quantity be interpolated, and be a field of a record that's read from JSON.
 pub Quantity is Shown, FromText {
   misfit = "must be a quantity, such as 1.5 GiB or 250 ms, that's in range and can be held exactly"
 

@@ -7,7 +7,7 @@ part proofs/number
 
 import big { Integer }
 import ./errors { Error }
-import ./factored { Factored, has_no_small_factor, is_inexact, smooth }
+import ./factored { Factored, has_no_small_factor, is_inexact }
 import ./fractions { Fraction, fraction, is_count }
 import ./powers { Powers, factor, factor_big }
 import ./scale { Scale }
@@ -21,7 +21,6 @@ pub type Number { pub readonly core: i128, pub readonly powers: Powers }
   claim if @core == 0 { @powers == Powers {} } else { has_no_small_factor(@core) }
 
 pub const zero = Number { core: 0, powers: Powers {} }
-pub const one = Number { core: 1, powers: Powers {} }
 
 pub spec fn Number.factored(self) -> Factored { @powers.with_core(@core) }
 
@@ -135,7 +134,7 @@ pub fn Number.of_fraction(top: Integer, bottom: Integer, powers: Powers) -> Numb
     powers.with_core(1),
   )
   proof factored.exact_quotient(powers.with_core(top.value()), found.with_core(core.value()))
-  division = top.div_rem_truncated(core) else fail :division_by_zero
+  division = top.div_rem_truncated(core) else never
   prove division.quotient.value() == top.value() / core.value()
     and division.remainder.value() == top.value() % core.value()
   if not division.remainder.is_zero() { fail :inexact }

@@ -123,6 +123,6 @@ test "a unit's seven doesn't make a step on the way overflow" {
   largest = whole(i128.max_value())
   expect ratio(Number.of_units(1 << 126, times_seven)) == model.product(7, 126, 0, 0)
   expect Number.of_units(i128.max_value(), times_seven) fails :overflow
-  expect largest.div_round(one, over_seven, :floor) == largest
+  expect largest.div_round(whole(1), over_seven, :floor) == largest
   expect largest.count(over_seven.times(Powers { twos: 127 }), :ceiling) == 7
 }

@@ -1,5 +1,6 @@
-// Products of powers of two, three and five. Every unit is one: a KiB is 2^10 bytes, a kB is
-// 2^3 * 5^3 bytes, and an hour is 2^4 * 3^2 * 5^2 seconds.
+// Products of powers of two, three and five. Most units are one: a KiB is 2^10 bytes, a kB is
+// 2^3 * 5^3 bytes, and an hour is 2^4 * 3^2 * 5^2 seconds. A week also has a seven, which a Scale
+// adds.
 import big { Integer }
 import ./factored { Factored, has_no_small_factor, smooth }
 

@@ -2,7 +2,7 @@
 
 part proofs/printing
 
-import ./factored { Factored }
+import ./factored
 import ./fractions { Fraction }
 import ./grammar { are_digits, meaning }
 import ./number { Number, max_exponent }

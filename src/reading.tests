@@ -3,6 +3,8 @@ import ./samples { Measure, outcome, ratio, worth_of }
 
 fn value(text: Str) -> Number { read(text).0 }
 
+fn one() -> Number { Number.of(1, Powers {}) }
+
 test "a number can be written in several ways" {
   text = each(
     "1500 ms",
@@ -24,7 +26,7 @@ test "a number can be written in several ways" {
 
 test "an E or a slash can start the unit" {
   expect read("2EB").1 == :size(:exabyte) and read("2E1EiB").1 == :size(:exbibyte)
-  expect read(each("1/s", "1 /s", "1.0/s", "3/3/s")) == (number.one, :frequency(:second))
+  expect read(each("1/s", "1 /s", "1.0/s", "3/3/s")) == (one(), :frequency(:second))
 }
 
 test "a malformed number is refused" {
@@ -99,13 +101,13 @@ test "only the value has to be in range, however it's written" {
     "7{zeros}/7{zeros}",
     "1e{zeros}",
   )
-  expect value(text) == number.one
+  expect value(text) == one()
   expect value("1e130 ns") == value("1e121 s")
 }
 
 test "a fraction's terms may have up to 1000 significant digits" {
   (long, too_long) = ("7".repeat(1000), "7".repeat(1001))
-  expect value("{long}/{long}") == number.one
+  expect value("{long}/{long}") == one()
   expect read("{too_long}/{too_long}") fails :overflow
 }
 
