@@ -24,15 +24,15 @@ release_prints() {
   diff "$work/expected" "$work/printed"
 }
 
+# Prints README.md's nth block of code in a language.
+block() {
+  awk -v fence="\`\`\`$1" -v n="$2" '/^```/ { inside = $0 == fence && ++seen == n; next } inside' \
+    "$package/README.md"
+}
+
 start example tool
-sed -n '/^## Settings/,/^```$/p' "$package/README.md" | sed '1,/^```stet/d; $d' > src/main.stet
-release_prints <<'END'
-536870912
-1.5 h
-20/s
-1653
-setting upload can't be "1 GB/5min": expected at most "25 Mbps"
-END
+block stet 1 > src/main.stet
+block text 1 | release_prints
 
 start one_setting tool
 cat > src/main.stet <<'END'

@@ -1,10 +1,29 @@
 #!/bin/sh
-# Tests the settings that README.md's example declares, since people copy them.
+# Runs README.md's examples as it shows them, and tests their settings, since people copy them.
 set -eu
 
+package=$PWD
 mkdir -p tmp
 work=$(mktemp -d tmp/readme_XXXXXX)
-trap 'rm -rf "$work"' EXIT
+empty=$(mktemp -d)
+trap 'rm -rf "$work" "$empty"' EXIT
+
+# Prints README.md's nth block of code in a language.
+block() {
+  awk -v fence="\`\`\`$1" -v n="$2" '/^```/ { inside = $0 == fence && ++seen == n; next } inside' \
+    "$package/README.md"
+}
+
+# The commands make a project. Each program then has to print the block of text that follows it.
+(
+  cd "$empty"
+  eval "$(block sh 1 | sed 's|PATH/TO/THIS/FOLDER|"$package"|')"
+  for n in $(seq "$(grep -c '^```stet' "$package/README.md")"); do
+    block stet "$n" > src/main.stet
+    stet run > "$empty/printed"
+    block text "$n" | diff - "$empty/printed"
+  done
+)
 
 {
   echo 'import quantity { Refusal, Setting, Unit, parse }'
