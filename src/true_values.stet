@@ -55,6 +55,8 @@ pub fn true_value(numeral: Numeral, count: Str, unit: Scale) -> Quotient fails E
   // term is read. `Terms.of` sees to a zero in the numeral.
   if is_zero(count) { fail :division_by_zero }
   terms_or_zero = Terms.of(top, bottom, unit)
+
+  // A count that's too long is refused even if the amount is zero.
   (periods, count_zeros) = long_integer(count)
   amount = terms_or_zero else return Quotient.of(number.zero)
   shift = i128(exponent else fail :overflow) - places + amount.tens - count_zeros
