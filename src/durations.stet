@@ -69,6 +69,7 @@ pub fn sum(parts: [DurationPart]) -> Number fails Error {
   var total = "0"
   proof factored.sign_is_in_core(in_nanoseconds(0, places))
   for at, part in parts {
+    // The total is the sum of the parts so far, in nanoseconds with `places` decimal places.
     invariant are_digits(total)
     invariant total_of(parts[..at]) == in_nanoseconds(value_of_digits(total, 10), places).exact()
 

@@ -44,8 +44,6 @@ pub fn Terms.of(top: Str, bottom: Str, unit: Scale) -> Terms? fails Error {
       and terms.tens == grammar.final_zeros(top) - grammar.final_zeros(bottom)
   }
 
-  proof grammar.significant_value(bottom)
-
   // The bottom comes first, since a division by zero is reported even if the top is too long.
   (denominator, bottom_zeros) = long_integer(bottom)
   if denominator.is_zero() { fail :division_by_zero }

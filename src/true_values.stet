@@ -43,7 +43,7 @@ pub fn true_value(numeral: Numeral, count: Str, unit: Scale) -> Quotient fails E
   }
 
   proof grammar.significant_value(top)
-  proof grammar.significant_value(bottom)
+  proof grammar.significant_value(bottom)  // Each term is read without its zeros.
   proof grammar.significant_value(count)
   prove every written: grammar.Numeral {
     if numeral.matches(written) { comes_to(written, top, bottom, count, unit) }

@@ -68,8 +68,6 @@ proof fn zero_in_unit(bottom: Int, unit: Scale) {
   }
 
   claim not is_inexact(number.zero.exact())
-
-  factored.sign_is_in_core(number.zero.factored())
 }
 
 // An exponent that's beyond an Int leaves a zero as it is, and puts all else out of range.
