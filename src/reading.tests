@@ -172,9 +172,10 @@ test "a fraction is read exactly in any scale" (top: u64, bottom: u8, measure: M
 }
 
 test "a decimal that's both inexact and out of range is reported as inexact" {
-  (sevenths, exponent) = (Scale { bottom: 7 }, each(some(200), some(-20_000), none))
-  expect decimal_value("1", "", exponent, sevenths) fails :inexact
-  expect decimal_value("7", "", exponent, sevenths) fails :overflow
-  expect decimal_value("7".repeat(1001), "1", 0, sevenths) fails :inexact
-  expect decimal_value("7".repeat(1001), "7", 0, sevenths) fails :overflow
+  // The last exponent is beyond an Int.
+  (sevens, exponent) = ("7".repeat(1001), each("200", "-20000", "99999999999999999999"))
+  expect read("1e{exponent}/w") fails :inexact
+  expect read("7e{exponent}/w") fails :overflow
+  expect read("{sevens}.1/w") fails :inexact
+  expect read("{sevens}.7/w") fails :overflow
 }
